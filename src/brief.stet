@@ -1,0 +1,52 @@
+// What an operator says about a title: the film, what may be tried on it, and what it's for.
+import json { Json }
+
+pub type Name = Text
+  where not it.is_blank() and it.char_count() <= 200, "must have 1 to 200 characters"
+
+// Where workers find a film, or have left an encode. The service never opens it.
+pub type Location = Text where not it.is_blank() and it.size <= 2_000, "must have 1 to 2,000 bytes"
+
+const day_ms = 86_400_000
+
+pub type OffsetMs = Int where 0 <= it <= day_ms
+pub type LengthMs = Int where 1 <= it <= day_ms
+pub type Pixels = Int where 1 <= it <= 16_384
+pub type Kbps = Int where 1 <= it <= 1_000_000
+pub type Budget = Int where 1 <= it <= 5_000
+
+pub type Score = Decimal(2)
+pub type Quality = Score where 0 <= it <= 100
+
+pub data Scene { start_ms: OffsetMs, duration_ms: LengthMs }
+
+fn Scene.end_ms(self) -> Int { @start_ms + @duration_ms }
+
+pub data Picture { width: Pixels, height: Pixels }
+
+pub fn Picture.area(self) -> Int { @width * @height }
+
+pub type Scenes = List<Scene>
+  where 1 <= it.size <= 50 and every i in 1..it.size { it[i - 1].end_ms() <= it[i].start_ms },
+    "must be 1 to 50 scenes, in order and not overlapping"
+
+pub type Pictures = List<Picture>
+  where 1 <= it.size <= 20 and every i in 1..it.size { it[i - 1].area() < it[i].area() },
+    "must be 1 to 20 picture sizes, each with more pixels than the one before"
+
+pub type Speeds = List<Kbps>
+  where 1 <= it.size <= 20 and every i in 1..it.size { it[i - 1] < it[i] },
+    "must be 1 to 20 speeds, each faster than the one before"
+
+pub data Brief {
+  name: Name,
+  source: Location,
+  scenes: Scenes,
+  pictures: Pictures,
+  connections_kbps: Speeds,
+  trial_budget: Budget,            // A trial is one scene at one setting.
+  target_quality: Quality = 95,    // Quality above this isn't worth more bytes.
+  max_quality_jump: Quality = 10,  // between neighboring versions
+} where scenes.size <= trial_budget, "trial_budget must allow a trial of every scene"
+
+pub Brief is Json
