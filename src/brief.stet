@@ -50,3 +50,19 @@ pub data Brief {
 } where scenes.size <= trial_budget, "trial_budget must allow a trial of every scene"
 
 pub Brief is Json
+
+// Returns the length of all the sample scenes together.
+pub fn Brief.sample_ms(self) -> Int { @scenes.sum(scene => scene.duration_ms) }
+
+// Returns whether a connection keeps up with sample scenes that took this many bytes.
+pub fn Brief.fits(self, bytes: Size, connection: Kbps) -> Bool {
+  bytes * 8 <= connection * @sample_ms()
+}
+
+// Returns the data rate of sample scenes that took this many bytes.
+pub fn Brief.kbps_of(self, bytes: Size) -> Int {
+  // It's rounded up, so a version never looks as if it fits a connection when it doesn't.
+  claim every connection: Kbps { (result <= connection) == @fits(bytes, connection) }
+
+  (bytes * 8).ceil_div(@sample_ms())
+}
