@@ -1,0 +1,138 @@
+// Picks the versions to encode from the tested settings, and names the quality gaps that they
+// leave.
+import ./brief { Brief, Kbps }
+import ./tradeoffs { Point, frontier, is_rising }
+
+// Returns the versions that a title deserves, smallest first. Each connection gets the best that
+// fits it, up to the smallest that meets the target. Between those go as few more as keep the jumps
+// in quality within the brief's limit.
+pub fn pick(brief: Brief, tested: [Point]) -> List<Point> {
+  claim is_rising(result)
+  claim every version in result {
+    tested.has(version) and every other in tested { not other.beats(version) }
+  }
+
+  // No viewer would have been better off with a setting that was passed over.
+  claim loses_nothing(brief, result, tested)
+
+  // Nothing is encoded that nobody can play, or that's larger than one that meets the target.
+  claim every version in result { is_playable(brief, version) }
+  claim every i in 1..result.size { result[i - 1].quality < brief.target_quality }
+
+  thin_out(brief, worthwhile(brief, frontier(tested)))
+}
+
+pub spec fn loses_nothing(brief: Brief, ladder: [Point], others: [Point]) -> Bool {
+  every connection in brief.connections_kbps {
+    every other in others { serves_as_well(brief, ladder, connection, other) }
+  }
+}
+
+// Whether the ladder gives this connection all that `other` could, up to the target.
+spec fn serves_as_well(brief: Brief, ladder: [Point], connection: Kbps, other: Point) -> Bool {
+  not brief.fits(other.bytes, connection) or any version in ladder {
+    brief.fits(version.bytes, connection)
+      and (version.quality >= other.quality or version.quality >= brief.target_quality)
+  }
+}
+
+fn is_playable(brief: Brief, point: Point) -> Bool {
+  brief.connections_kbps.any(connection => brief.fits(point.bytes, connection))
+}
+
+// Cuts the frontier off where it meets the target, or outgrows the fastest connection.
+fn worthwhile(brief: Brief, best: [Point]) -> List<Point> {
+  proved require is_rising(best)
+  claim loses_nothing(brief, result, best)
+
+  for at, point in best {
+    if not is_playable(brief, point) { return best[..at] }
+    if point.quality >= brief.target_quality { return best[..at + 1] }
+  }
+
+  best
+}
+
+fn thin_out(brief: Brief, choices: [Point]) -> List<Point> {
+  proved require is_rising(choices)
+  claim is_rising(result) and every version in result { choices.has(version) }
+  claim loses_nothing(brief, result, choices)
+
+  var ladder = List<Point>()
+  for at, choice in choices {
+    // A connection has its version once the choices have outgrown it.
+    invariant every connection in brief.connections_kbps {
+      (at < choices.size and brief.fits(choices[at].bytes, connection))
+        or every i in 0..at { serves_as_well(brief, ladder, connection, choices[i]) }
+    }
+
+    if choices.get(at + 1) is some(next) and can_skip(brief, ladder, choice, next) { continue }
+    ladder.push(choice)
+  }
+
+  ladder
+}
+
+// Whether the ladder so far can go straight on to `next`, and leave out the choice just below it.
+fn can_skip(brief: Brief, ladder: [Point], choice: Point, next: Point) -> Bool {
+  is_needed_as_bridge = ladder.last() is some(last) and is_jump(brief, last, next)
+  not is_needed_as_bridge and brief.connections_kbps.all(connection => {
+    brief.fits(next.bytes, connection) or not brief.fits(choice.bytes, connection)
+  })
+}
+
+fn is_jump(brief: Brief, lower: Point, upper: Point) -> Bool {
+  upper.quality - lower.quality > brief.max_quality_jump
+}
+
+// Returns the best of some rising points that a connection can play.
+pub fn best_for(brief: Brief, points: [Point], connection: Kbps) -> Point? {
+  points.last_where(point => brief.fits(point.bytes, connection))
+}
+
+pub type Gap =
+  | unserved(Kbps)       // No version fits this connection.
+  | jump(Point, Point)   // These neighbors are further apart in quality than the brief allows.
+  | below_target(Point)  // This is the best version, and it doesn't meet the target.
+
+// Returns a ladder's gaps, from its slow end to its fast end.
+pub fn gaps(brief: Brief, ladder: [Point]) -> List<Gap> {
+  claim every connection in brief.connections_kbps {
+    result.has(:unserved(connection))
+      or any version in ladder { brief.fits(version.bytes, connection) }
+  }
+
+  claim every i in 1..ladder.size {
+    result.has(:jump(ladder[i - 1], ladder[i]))
+      or ladder[i].quality - ladder[i - 1].quality <= brief.max_quality_jump
+  }
+
+  claim if ladder.last() is some(top) {
+    result.has(:below_target(top)) or top.quality >= brief.target_quality
+  }
+
+  claim every gap in result { is_real(brief, ladder, gap) }
+
+  var found = List<Gap>()
+  for connection in brief.connections_kbps {
+    if best_for(brief, ladder, connection) is none { found.push(:unserved(connection)) }
+  }
+
+  for at in 1..ladder.size {
+    if is_jump(brief, ladder[at - 1], ladder[at]) { found.push(:jump(ladder[at - 1], ladder[at])) }
+  }
+
+  if ladder.last() is some(top) and top.quality < brief.target_quality {
+    found.push(:below_target(top))
+  }
+
+  found
+}
+
+spec fn is_real(brief: Brief, ladder: [Point], gap: Gap) -> Bool {
+  match gap {
+    :unserved(connection) => every version in ladder { not brief.fits(version.bytes, connection) }
+    :jump(lower, upper) => upper.quality - lower.quality > brief.max_quality_jump
+    :below_target(top) => ladder.last() == some(top) and top.quality < brief.target_quality
+  }
+}

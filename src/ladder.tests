@@ -1,0 +1,48 @@
+import ./samples { Notch, film, grid_points, point }
+
+// The film's connections are 500, 2,000 and 6,000 kbps. Its target is 95, and it allows jumps
+// of 10.
+
+test "each connection gets the best that fits it, and nothing else is picked" {
+  wanted = [point(500, 80), point(1_900, 88), point(5_500, 95)]
+  others = [point(300, 60), point(900, 84), point(2_000, 87), point(2_001, 90), point(7_000, 99)]
+  expect pick(film(), others[..] + wanted) == wanted
+  expect gaps(film(), wanted).is_empty()
+}
+
+test "an easy title stops at the smallest version that meets the target" {
+  tested = [point(450, 90), point(800, 95), point(1_900, 98), point(5_700, 99)]
+  expect pick(film(), tested) == [point(450, 90), point(800, 95)]
+}
+
+test "a wide jump is bridged by as few versions as will do" {
+  tested = [point(500, 50), point(700, 55), point(900, 60), point(1_200, 65), point(2_000, 70)]
+  expect pick(film(), tested) == [point(500, 50), point(900, 60), point(2_000, 70)]
+}
+
+test "each kind of gap is named" {
+  ladder = [point(501, 60), point(2_000, 70), point(6_000, 80.01)]
+  expect gaps(film(), ladder)
+    == [:unserved(500), :jump(ladder[1], ladder[2]), :below_target(ladder[2])]
+}
+
+test "when nothing can be played, every connection is unserved" {
+  expect pick(film(), []).is_empty() and pick(film(), [point(6_001, 99)]).is_empty()
+  expect gaps(film(), []) == [:unserved(500), :unserved(2_000), :unserved(6_000)]
+}
+
+test "a jump is left only where no tradeoff lies inside it" (notches: List<(Notch, Notch)>) {
+  tested = grid_points(notches)
+  for gap in gaps(film(), pick(film(), tested)) {
+    :jump(lower, upper) = gap else continue
+    expect not frontier(tested).any(it => lower.bytes < it.bytes < upper.bytes)
+  }
+}
+
+test "each version is some connection's best, or bridges a jump" (notches: List<(Notch, Notch)>) {
+  ladder = pick(film(), grid_points(notches))
+  for at, version in ladder {
+    if film().connections_kbps.any(it => best_for(film(), ladder, it) == version) { continue }
+    expect ladder[at + 1].quality - ladder[at - 1].quality > 10
+  }
+}
