@@ -1,0 +1,132 @@
+// Proposes which settings to try next. These are only guesses: a poor one wastes trials, but can't
+// break the budget or the ladder's rules.
+import ./brief { Brief, Kbps, Picture }
+import ./ladder
+import ./tradeoffs { Point, Setting, frontier }
+
+// Encoders overshoot a little, so a trial asks for this much of a connection's speed.
+const aim_percent = 95
+
+// Two rates that are this close teach the same about a picture size.
+const same_rate_percent = 4
+
+// What ordinary footage needs each second. Only the first round goes by it.
+const usual_bits_per_pixel = 2
+
+// One thing to find out, as the settings that would tell, with the most promising first.
+type Lead = List<Setting>
+
+// Returns the next round's settings, with the most pressing first, or none if there's no more to
+// learn. `ordered` is every setting so far, and `tested` is those of them that could be measured.
+pub fn next_round(brief: Brief, ordered: [Setting], tested: [Point]) -> List<Setting> {
+  leads = if ordered.is_empty() { opening_leads(brief) } else { later_leads(brief, tested) }
+  var round = List<Setting>()
+  for lead in leads {
+    if lead.first_where(it => is_new(it, ordered) and is_new(it, round)) is some(setting) {
+      round.push(setting)
+    }
+  }
+
+  round
+}
+
+fn is_new(setting: Setting, others: [Setting]) -> Bool {
+  not others.any(other => {
+    other.picture == setting.picture
+      and (other.kbps - setting.kbps).abs() * 100 <= other.kbps * same_rate_percent
+  })
+}
+
+// The slowest connection comes first and the fastest next, so that a small budget covers both ends.
+fn opening_leads(brief: Brief) -> List<Lead> {
+  connections = brief.connections_kbps[..1] + brief.connections_kbps[1..].reversed()
+  connections.map(connection => {
+    kbps = rate_for(connection)
+    picture = brief.pictures.last_where(it => it.area() * usual_bits_per_pixel <= kbps * 1_000)
+    lead: Lead = [Setting { picture: picture else brief.pictures[0], kbps }]
+    lead
+  })
+}
+
+fn later_leads(brief: Brief, tested: [Point]) -> List<Lead> {
+  best = frontier(tested)
+  versions = ladder.pick(brief, tested)
+  var leads = ladder.gaps(brief, versions).map(gap => to_close(brief, best, gap))
+  leads += brief.connections_kbps.flat_map(connection => to_fill(brief, best, connection))
+  leads += versions.flat_map(version => other_pictures(brief, version.setting))
+  if versions.last() is some(top) and top.quality >= brief.target_quality {
+    leads.push(to_save_bytes(best, top))
+  }
+
+  leads
+}
+
+fn to_close(brief: Brief, best: [Point], gap: ladder.Gap) -> Lead {
+  match gap {
+    :unserved(connection) => best.first_items(1).map(it => aimed_at(brief, it, connection))
+      + brief.pictures.map(picture => Setting { picture, kbps: rate_for(connection) })
+    :jump(lower, upper) => between(lower.setting, upper.setting)
+    :below_target(top) => brief.connections_kbps.last_items(1).map(it => aimed_at(brief, top, it))
+  }
+}
+
+// Tries the tradeoffs on each side of a connection's speed again, at a rate that just fits it.
+fn to_fill(brief: Brief, best: [Point], connection: Kbps) -> List<Lead> {
+  var leads = List<Lead>()
+  if ladder.best_for(brief, best, connection) is some(under) {
+    if under.quality >= brief.target_quality { return [] }
+    leads.push([aimed_at(brief, under, connection)])
+  }
+
+  if best.first_where(it => not brief.fits(it.bytes, connection)) is some(over) {
+    leads.push([aimed_at(brief, over, connection)])
+  }
+
+  leads
+}
+
+// Tries the same rate at the next larger and the next smaller picture size.
+fn other_pictures(brief: Brief, setting: Setting) -> List<Lead> {
+  at = brief.pictures.find(setting.picture) else panic("only the brief's picture sizes are tried")
+  var leads = List<Lead>()
+  for neighbor in [at + 1, at - 1] {
+    if brief.pictures.get(neighbor) is some(picture) {
+      leads.push([Setting { ..setting, picture }])
+    }
+  }
+
+  leads
+}
+
+// Looks for a smaller version that meets the target too.
+fn to_save_bytes(best: [Point], top: Point) -> Lead {
+  if best.last_where(it => it.bytes < top.bytes) is some(below) {
+    return between(below.setting, top.setting)
+  }
+
+  [Setting { ..top.setting, kbps: top.setting.kbps.ceil_div(2) }]
+}
+
+// Quality follows the logarithm of the rate, so the middle is the geometric mean. The rates on each
+// side of it are for when the middle has failed, or didn't help.
+fn between(lower: Setting, upper: Setting) -> Lead {
+  middle = midway(lower.kbps, upper.kbps)
+  [
+    Setting { ..upper, kbps: middle },
+    Setting { ..lower, kbps: middle },
+    Setting { ..upper, kbps: midway(middle, upper.kbps) },
+    Setting { ..lower, kbps: midway(lower.kbps, middle) },
+  ]
+}
+
+fn midway(low: Kbps, high: Kbps) -> Kbps { (low * high).isqrt() }
+
+fn rate_for(connection: Kbps) -> Kbps { (connection * aim_percent).ceil_div(100) }
+
+// Returns the point's picture size at a rate for this connection, less what its encoder overshot
+// by. It never makes up for an undershoot, since the rest of the film may use all that's asked for.
+fn aimed_at(brief: Brief, point: Point, connection: Kbps) -> Setting {
+  asked = point.setting.kbps
+  delivered = max(asked, brief.kbps_of(point.bytes))
+  Setting { ..point.setting, kbps: (rate_for(connection) * asked).ceil_div(delivered) }
+}

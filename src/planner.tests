@@ -1,0 +1,36 @@
+import ./samples { film, large, medium, point, small }
+
+fn at(picture: Picture, kbps: Kbps) -> Setting { Setting { picture, kbps } }
+
+fn after(tested: [Point]) -> List<Setting> {
+  next_round(film(), tested.map(it => it.setting), tested)
+}
+
+test "the first round has a setting for each connection, with the two ends first" {
+  expect after([]) == [at(small, 475), at(large, 5_700), at(medium, 1_900)]
+}
+
+test "a wide jump is split first, and then each version's neighboring picture sizes are tried" {
+  tested = [point(475, 60, small), point(1_900, 85, medium), point(5_700, 92, large)]
+  expect after(tested)
+    == [at(medium, 950), at(medium, 475), at(large, 1_900), at(small, 1_900), at(medium, 5_700)]
+}
+
+test "a jump whose middle couldn't be encoded is tried another way" {
+  tested = [point(475, 60, small), point(1_900, 85, medium)]
+  ordered = tested.map(it => it.setting) + [at(medium, 950)]
+  expect next_round(film(), ordered, tested)[0] == at(small, 950)
+}
+
+test "an encoder that overshoots a connection is asked for less" {
+  overshot = Point { ..point(475, 60, small), bytes: 950_000 }
+  expect after([overshot])[0] == at(small, 238)
+}
+
+test "a title that meets its target at the lowest rate is tried lower, and never higher" {
+  expect after([point(475, 97, small)]) == [at(medium, 475), at(small, 238)]
+}
+
+test "when the whole first round failed, other picture sizes are tried" {
+  expect next_round(film(), after([]), []) == [at(medium, 475), at(small, 1_900), at(small, 5_700)]
+}
