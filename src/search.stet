@@ -1,0 +1,103 @@
+// One title's search for its ladder. It goes in rounds, and plans a round only when the last is
+// over, so the order in which workers report makes no difference to what it finds.
+import server/store
+import ./brief { Brief }
+import ./ladder
+import ./planner
+import ./tradeoffs { Point, Report, Setting, measure }
+
+// A setting whose trials have been ordered. It has a place for each scene's report.
+pub data Candidate {
+  setting: Setting,
+  round: Int,
+  reports: List<Report?>,
+  is_abandoned: Bool = false,  // One of its scenes couldn't be encoded.
+}
+
+pub fn Candidate.is_waiting(self) -> Bool {
+  not @is_abandoned and @reports.any(report => report is none)
+}
+
+pub type StopReason = nothing_left_to_try | budget_spent
+
+pub data Decision { ladder: List<Point>, stop_reason: StopReason }
+
+pub type Search {
+  pub readonly brief: Brief,
+  pub readonly candidates: List<Candidate> = [],
+  pub readonly decision: Decision? = none,
+}
+  claim every candidate in @candidates { candidate.reports.size == @brief.scenes.size }
+  claim @candidates.size * @brief.scenes.size <= @brief.trial_budget
+
+  // Nothing is decided while a report may still come.
+  claim @decision is none or every candidate in @candidates { not candidate.is_waiting() }
+
+pub Search is store.Row
+
+pub fn Search.new(brief: Brief) -> Search { Search { brief } }
+
+pub fn Search.trials_ordered(self) -> Int { @candidates.size * @brief.scenes.size }
+
+// Returns the settings that may be compared.
+pub fn Search.tested(self) -> List<Point> {
+  claim every point in result { @has_every_scene(point.setting) }
+  claim every candidate in @candidates {
+    if measure(@brief, candidate.setting, candidate.reports) is some(point) { result.has(point) }
+  }
+
+  @candidates.filter_map(candidate => measure(@brief, candidate.setting, candidate.reports))
+}
+
+spec fn Search.has_every_scene(self, setting: Setting) -> Bool {
+  any candidate in @candidates {
+    candidate.setting == setting and every report in candidate.reports { report is not none }
+  }
+}
+
+// Takes one scene's report for the candidate at this position.
+pub fn Search.record(edit self, candidate: Int, scene: Int, report: Report) {
+  require @candidates.get(candidate) is some(it)
+    and not it.is_abandoned
+    and it.reports.get(scene) is some(none)
+
+  @candidates[candidate].reports[scene] = report
+}
+
+pub fn Search.abandon(edit self, candidate: Int) {
+  require @candidates.get(candidate) is some(it) and it.is_waiting()
+
+  @candidates[candidate].is_abandoned = true
+}
+
+// If a round is over, adds the next one's candidates, or else decides the ladder.
+pub fn Search.advance(edit self) {
+  // A search never stalls, and a decision is final.
+  claim @decision is not none or any candidate in @candidates { candidate.is_waiting() }
+  claim if old @decision is not none { identical(self, old self) }
+
+  claim if old @decision is none and @decision is some(decision) {
+    decision.ladder == ladder.pick(@brief, @tested())
+  }
+
+  // The budget is blamed only if it can't pay for one more setting.
+  claim if old @decision is none and @decision?.stop_reason == :budget_spent {
+    (@candidates.size + 1) * @brief.scenes.size > @brief.trial_budget
+  }
+
+  if @decision is not none or @candidates.any(candidate => candidate.is_waiting()) { return }
+
+  tested = @tested()
+  wanted = planner.next_round(@brief, @candidates.map(candidate => candidate.setting), tested)
+  affordable = @brief.trial_budget / @brief.scenes.size - @candidates.size
+  if wanted.is_empty() or affordable == 0 {
+    stop_reason: StopReason = if wanted.is_empty() { :nothing_left_to_try } else { :budget_spent }
+    @decision = Decision { ladder: ladder.pick(@brief, tested), stop_reason }
+    return
+  }
+
+  round = (@candidates.last()?.round else 0) + 1
+  reports = List<Report?>.filled(@brief.scenes.size, none)
+  @candidates += wanted.first_items(affordable)
+    .map(setting => Candidate { setting, round, reports })
+}

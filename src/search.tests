@@ -1,0 +1,115 @@
+import ./brief { Quality }
+import ./samples { Footage, film, large, small }
+
+// Runs a search to its end. `encode` returns none for a scene that can't be encoded.
+fn finished(brief: Brief, encode: fn(Setting, Int) -> Report?) -> Search {
+  var search = Search(brief), next = 0
+  search.advance()
+  while search.decision is none {
+    for scene in 0..brief.scenes.size {
+      report = encode(search.candidates[next].setting, scene) else {
+        search.abandon(next)
+        break
+      }
+
+      search.record(next, scene, report)
+    }
+
+    search.advance()
+    next += 1
+  }
+
+  search
+}
+
+fn searched(brief: Brief, footage: Footage) -> Search {
+  finished(brief, (setting, scene) => footage.encode(setting, brief.scenes[scene]))
+}
+
+fn Search.versions(self) -> List<Point> { @decision?.ladder else panic("it isn't decided") }
+
+test "a cartoon gets fewer and smaller versions than a football match" {
+  cartoon = searched(film(), :cartoon).versions()
+  football = searched(film(), :football).versions()
+  expect cartoon.size < football.size
+  expect cartoon.last() is some(top) and top.quality >= 95 and top.setting.kbps < 700
+  expect football.last() is some(top) and top.setting.kbps > 5_000
+  expect cartoon[0].setting.picture == large and football[0].setting.picture == small
+}
+
+test "with enough budget, each connection is within 2 points of an exhaustive search" {
+  footage = each(Footage.all)
+  search = searched(film(), footage)
+  expect search.decision?.stop_reason == :nothing_left_to_try
+  expect ladder.gaps(film(), search.versions()).all(gap => gap is :below_target(_))
+  for picture in film().pictures {
+    for kbps in 50..=6_000 by 50 {
+      setting = Setting { picture, kbps }
+      reports = film().scenes.map(scene => some(footage.encode(setting, scene)))
+      other = measure(film(), setting, reports) else panic("every scene has reported")
+      for connection in film().connections_kbps.filter(it => film().fits(other.bytes, it)) {
+        expect ladder.best_for(film(), search.versions(), connection) is some(version)
+          and version.quality + 2 >= min(other.quality, 95)
+      }
+    }
+  }
+}
+
+test "a budget is spent on whole settings, and the gaps that it leaves are named" {
+  brief = Brief { ..film(), trial_budget: 5 }
+  search = searched(brief, :football)
+  expect search.trials_ordered() == 4 and search.decision?.stop_reason == :budget_spent
+  [low, high] = search.versions() else panic("both settings are chosen")
+  expect ladder.gaps(brief, search.versions()) == [:jump(low, high), :below_target(high)]
+}
+
+test "a setting that shines on one scene and never finishes the other isn't chosen" {
+  search = finished(film(), (setting, scene) => {
+    if setting.picture != large {
+      return Footage.football.encode(setting, film().scenes[scene])
+    }
+
+    if scene == 0 { Report { bytes: 1, quality: 100 } } else { none }
+  })
+
+  expect not search.versions().is_empty()
+  expect search.versions().all(version => version.setting.picture != large)
+}
+
+test "a round's last report is awaited before anything more is planned" {
+  var search = Search(film())
+  search.advance()
+  for trial in 0..6 {
+    expect search.candidates.size == 3 and search.tested().size == trial / 2
+    search.record(trial / 2, trial % 2, Report { bytes: 1_000, quality: 50 })
+    search.advance()
+  }
+
+  expect search.candidates.size > 3
+}
+
+// Returns a candidate's bytes and its weighted score with no rounding, if every scene has reported.
+fn exact_totals(brief: Brief, candidate: Candidate) -> (Int, Int)? {
+  reports = candidate.reports.filter_map(report => report)
+  if reports.size < brief.scenes.size { return none }
+  scores = List.filled_by(reports.size, i => reports[i].quality.units * brief.scenes[i].duration_ms)
+  (reports.sum(report => report.bytes), scores.sum())
+}
+
+test "whatever workers report, the rules hold" (brief: Brief, first: Report, rest: List<Report?>) {
+  answers = [some(first)] + rest
+  var calls = 0
+  search = finished(brief, (_, _) => {
+    calls += 1
+    answers[calls % answers.size]
+  })
+
+  expect calls <= brief.trial_budget
+  expect Set.of(search.candidates.map(it => it.setting)).size == search.candidates.size
+  all_totals = search.candidates.filter_map(it => exact_totals(brief, it))
+  for version in search.versions() {
+    expect search.candidates.first_where(it => it.setting == version.setting) is some(chosen)
+      and exact_totals(brief, chosen) is some((bytes, score))
+      and not all_totals.any(other => bytes > other.0 and score < other.1)
+  }
+}
