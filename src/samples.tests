@@ -35,8 +35,8 @@ pub fn grid_points(notches: [(Notch, Notch)]) -> List<Point> {
 
 // `motion` is how hard the footage is to compress.
 pub table Footage | motion: F64 {
-  cartoon | 0.1
-  football | 1.0
+  cartoon         | 0.1
+  football        | 1.0
 }
 
 // A made-up encoder. A larger picture can look better, but needs more bits to get there. Later
