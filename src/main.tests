@@ -56,3 +56,19 @@ test "a title that makes no sense is refused, with the reason" {
     }
   })
 }
+
+// Submits a title, and returns its path.
+fn submit(budget: Int) -> Text {
+  "/titles/{operator().post("/titles", brief_json(budget)).text_at("id")}"
+}
+
+test "a new title has its first round ordered, and survives a crash" {
+  with_server(() => {
+    title = submit(50)
+    kill()
+    start([])
+    expect operator().get(title).text_at("status") == "trialing"
+    expect operator().get(title).json_at("trials") == `{"budget":50,"ordered":4,"reported":0}`
+    expect operator().get("/titles/nothing").status() == 404
+  })
+}

@@ -2,17 +2,40 @@
 import server/saved_state { Tx }
 import server/store
 import ./access
-import ./brief { Brief }
+import ./job { Job, Kind }
+import ./search { Search }
 
-pub type State { pub titles: store.Table<Text, Brief> = store.Table() }
+// A title's id, and the job's number within that title. Ids sort by age, so jobs do too.
+pub type JobKey = (Text, Int)
+
+pub type State {
+  pub titles: store.Table<Text, Search> = store.Table(),
+  pub jobs: store.Table<JobKey, Job, store.InMemory, JobIndexes> = store.Table(),
+}
+
 pub State is store.Tables
 
 pub const database = saved_state.Database<State>.new()
 
+pub data JobIndexes { title_and_kind: store.Index<(Text, Text)> }
+
+pub JobIndexes is store.Indexes<JobKey, Job> {
+  fn add_keys(edit self, key: JobKey, job: Job) {
+    @title_and_kind.add((key.0, job.work.kind().name))
+  }
+}
+
+// These two are for keys that came from the State itself, and not from a caller.
+pub fn State.job(self, key: JobKey) -> Job { @jobs.get(key) else panic("the job exists") }
+
+pub fn State.title_of(self, key: JobKey) -> Search {
+  @titles.get(key.0) else panic("a job's title exists")
+}
+
 pub State is saved_state.Stored {
   fn rules(before: State, after: State, edit tx: Tx) {
     // A new table won't compile until it's listed here.
-    State { titles } = after
+    State { titles, jobs } = after
 
     same_titles =
       titles.all_changes(before.titles, (_, was, now) => was is not none and now is not none)
@@ -20,5 +43,16 @@ pub State is saved_state.Stored {
       "only an operator adds or removes a title",
       same_titles or tx.role >= access.operator_role,
     )
+
+    within_budget = jobs.all_changes(before.jobs, ((title_id, _), was, _) => {
+      was is not none or after.is_within_budget(title_id)
+    })
+
+    tx.guard_rule("trials stay within the budget", within_budget)
   }
+}
+
+fn State.is_within_budget(self, title_id: Str) -> Bool {
+  budget = @titles.read(title_id, search => search.brief.trial_budget) else return false
+  @jobs.count_by(it => it.title_and_kind, (title_id, Kind.trial.name)) <= budget
 }

@@ -1,0 +1,36 @@
+// The changes that keep a title's search and its jobs in step. Each runs inside one transaction, so
+// the work that a result leads to is saved along with it.
+import ./brief { Brief }
+import ./job { Job, Work }
+import ./search { Search }
+import ./state { State }
+import ./tradeoffs { Setting }
+
+pub fn submit(edit state: State, title_id: Str, brief: Brief) {
+  advance(edit state, title_id, Search(brief))
+}
+
+// Moves an undecided search on, orders the trials or the full encodes that it calls for, and saves
+// it.
+fn advance(edit state: State, title_id: Str, take search: Search) {
+  require search.decision is none
+
+  already_ordered = search.candidates.size
+  search.advance()
+  for candidate in already_ordered..search.candidates.size {
+    for scene in 0..search.brief.scenes.size {
+      order(edit state, title_id, search.candidates[candidate].setting, :trial(candidate, scene))
+    }
+  }
+
+  if search.decision is some(decision) {
+    for version in decision.ladder { order(edit state, title_id, version.setting, :full) }
+  }
+
+  state.titles.put(title_id, search)
+}
+
+fn order(edit state: State, title_id: Str, setting: Setting, work: Work) {
+  number = state.jobs.count_under(title_id) + 1
+  state.jobs.insert((title_id, number), Job { setting, work })
+}

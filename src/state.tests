@@ -1,0 +1,39 @@
+// Each test breaks a rule on purpose, so that it's noticed if the rule is weakened or removed.
+import ./brief { Brief }
+import ./coordinator
+import ./samples { film }
+
+// Returns the name of the rule that this change breaks, or "" if it breaks none.
+fn broken_rule(before: State, user: Str, change: fn(edit State)) -> Text {
+  role = if user == "olga" { access.operator_role } else { 0 }
+  var after = copy before, tx = saved_state.fake_tx(user, Moment.epoch(), role)
+  change(edit after)
+  saved_state.run_rules(before, after, edit tx)
+  tx.broken_rule.map(rule => "{rule.reason}") else ""
+}
+
+// Its budget covers one setting, so its jobs 1 and 2 are its only trials.
+fn submit(edit state: State) {
+  coordinator.submit(edit state, "film", Brief { ..film(), trial_budget: 2 })
+}
+
+fn trialing() -> State {
+  var state = State {}
+  submit(edit state)
+  state
+}
+
+test "only an operator adds or removes a title" {
+  rule = "only an operator adds or removes a title"
+  expect broken_rule(State {}, "olga", submit) == ""
+  expect broken_rule(State {}, "ann", submit) == rule
+  expect broken_rule(trialing(), "ann", state => state.titles.remove("film")) == rule
+}
+
+test "no trial is ordered past the budget" {
+  expect broken_rule(
+    trialing(),
+    "olga",
+    state => state.jobs.put(("film", 3), state.job(("film", 1))),
+  ) == "trials stay within the budget"
+}
