@@ -1,13 +1,26 @@
 // The changes that keep a title's search and its jobs in step. Each runs inside one transaction, so
 // the work that a result leads to is saved along with it.
 import ./brief { Brief }
-import ./job { Job, Work }
+import ./job { Job, Output, Work }
 import ./search { Search }
-import ./state { State }
+import ./state { JobKey, State }
 import ./tradeoffs { Setting }
 
 pub fn submit(edit state: State, title_id: Str, brief: Brief) {
   advance(edit state, title_id, Search(brief))
+}
+
+pub fn finish(edit state: State, key: JobKey, worker: Str, output: Output, now: Moment) {
+  var job = state.job(key)
+  is_new = job.finish(worker, output, now)
+  if not is_new { return }
+
+  state.jobs.put(key, job)
+  if job.work is :trial(candidate, scene) and output is :trial(report) {
+    var search = state.title_of(key)
+    search.record(candidate, scene, report)
+    advance(edit state, key.0, search)
+  }
 }
 
 // Moves an undecided search on, orders the trials or the full encodes that it calls for, and saves

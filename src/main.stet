@@ -10,9 +10,11 @@ import server/saved_state
 import ./access { Callers }
 import ./operator_routes
 import ./state { database }
+import ./worker_routes
 
 fn add_routes(edit router: http.Router<Text>) {
   operator_routes.add_routes(edit router)
+  worker_routes.add_routes(edit router)
   router.health("/healthz", () => true)
 }
 

@@ -1,4 +1,5 @@
 // These tests run the real server on a simulated network, disk and clock.
+import tasks
 import server/scenarios { Reply, TestClient, anonymous, as_user, kill, start }
 
 with scenarios
@@ -70,5 +71,98 @@ test "a new title has its first round ordered, and survives a crash" {
     expect operator().get(title).text_at("status") == "trialing"
     expect operator().get(title).json_at("trials") == `{"budget":50,"ordered":4,"reported":0}`
     expect operator().get("/titles/nothing").status() == 404
+  })
+}
+
+fn claim_job(worker: Str) -> Reply { client(worker).post("/leases", "") }
+
+// Sends something about a claimed job, such as its "result".
+fn send(worker: Str, claimed: Reply, what: Str, body: Str) -> Reply {
+  client(worker).post("/leases/{claimed.text_at("lease")}/{what}", body)
+}
+
+const score = `{"bytes":100000,"quality":71.236}`
+
+test "workers get each scene in turn, oldest title first, until none is left" {
+  with_server(() => {
+    titles = [submit(2), submit(2)]
+    expect client("ann").post("/leases?kind=full", "").status() == 204
+    for i in 0..4 {
+      job = claim_job("ann")
+      expect "/titles/{job.text_at("title")}" == titles[i / 2]
+      expect job.text_at("kind") == "trial" and job.text_at("source") == "films/final.mov"
+      expect job.json_at("setting") == `{"picture":{"width":640,"height":360},"kbps":475}`
+      expect job.int_at("scene.start_ms") == i % 2 * 60_000
+    }
+
+    expect claim_job("ann").status() == 204
+  })
+}
+
+test "a result counts once, and only from the worker who holds the job" {
+  with_server(() => {
+    title = submit(50)
+    job = claim_job("ann")
+    expect send("bo", job, "result", score).text_at("error") == "lease_lost"
+    for _ in 0..2 { expect send("ann", job, "result", score).status() == 204 }
+    expect send("ann", job, "result", `{"bytes":1,"quality":99}`).text_at("error")
+      == "already_reported"
+    expect operator().get(title).int_at("trials.reported") == 1
+  })
+}
+
+test "a result that makes no sense is refused, and the worker keeps the job" {
+  with_server(() => {
+    _ = submit(50)
+    job = claim_job("ann")
+    for bad in [
+      `{"bytes":0,"quality":50}`,
+      `{"bytes":9223372036854775807,"quality":50}`,
+      `{"bytes":1,"quality":100.001}`,
+      `{"bytes":1,"quality":-1}`,
+      `{"bytes":1}`,
+      `{"bytes":1,"location":"a.mp4"}`,
+      `{"bytes":1,"quality":50,"location":"a.mp4"}`,
+    ] {
+      expect send("ann", job, "result", bad).status() == 400
+    }
+
+    expect send("ann", job, "result", score).status() == 204
+  })
+}
+
+const workers = ["ann", "bo"]
+
+test "workers who act at once never share a job, and a version is commissioned once" {
+  with_server(() => {
+    _ = submit(2)
+    claims = simulate(only: [], () => tasks.map_index(3, i => {
+      job = client(workers[i % 2]).post("/leases?kind=trial", "")
+      if job.status() == 204 { return 0 }
+      expect send(workers[i % 2], job, "result", score).status() == 204
+      job.int_at("job")
+    }))
+
+    expect claims.sorted() == [0, 1, 2]
+    expect claim_job("ann").text_at("kind") == "full"
+    expect claim_job("ann").status() == 204
+  })
+}
+
+test "whatever fails, an accepted result is kept, and a retry doesn't commission a version twice" {
+  with_server(() => {
+    title = submit(2)
+    jobs = workers.map(worker => claim_job(worker))
+    replies = simulate(() => tasks.map_index(2, i => send(workers[i], jobs[i], "result", score)))
+    accepted = replies.count(reply => reply.end is :status(204))
+    expect operator().get(title).int_at("trials.reported") >= accepted
+
+    for i, reply in replies {
+      if reply.end is :status(204) { continue }
+      expect send(workers[i], jobs[i], "result", score).status() == 204
+    }
+
+    expect claim_job("ann").text_at("kind") == "full"
+    expect claim_job("ann").status() == 204
   })
 }

@@ -17,11 +17,20 @@ pub State is store.Tables
 
 pub const database = saved_state.Database<State>.new()
 
-pub data JobIndexes { title_and_kind: store.Index<(Text, Text)> }
+pub data JobIndexes {
+  pub title_and_kind: store.Index<(Text, Text)>,
+  pub queued: store.Index<Text>,  // by kind
+  pub lease: store.Index<Text>,
+}
 
 pub JobIndexes is store.Indexes<JobKey, Job> {
   fn add_keys(edit self, key: JobKey, job: Job) {
-    @title_and_kind.add((key.0, job.work.kind().name))
+    kind = job.work.kind().name
+    @title_and_kind.add((key.0, kind))
+    match job.status {
+      :queued => @queued.add(kind)
+      :running(lease) | :done(lease, _) => @lease.add_unique(lease.id)
+    }
   }
 }
 
@@ -30,6 +39,12 @@ pub fn State.job(self, key: JobKey) -> Job { @jobs.get(key) else panic("the job 
 
 pub fn State.title_of(self, key: JobKey) -> Search {
   @titles.get(key.0) else panic("a job's title exists")
+}
+
+// Returns the first queued job of the oldest title that has one, of any kind unless one is given.
+pub fn State.next_job(self, wanted: Kind?) -> JobKey? {
+  kinds = Kind.all.filter(kind => wanted is none or wanted == kind)
+  kinds.flat_map(kind => @jobs.all_with_key(it => it.queued, kind.name).limit(1).keys()).min()
 }
 
 pub State is saved_state.Stored {
@@ -49,6 +64,18 @@ pub State is saved_state.Stored {
     })
 
     tx.guard_rule("trials stay within the budget", within_budget)
+
+    honest_results = jobs.all_changes(
+      before.jobs,
+      (_, was, now) => match (was?.status, now?.status) {
+        (some(:done(_, _)), _) => now is none or now == was
+        (status, some(:done(lease, _))) => status == some(:running(lease))
+          and lease.worker == tx.user_id
+          and tx.now < lease.expires_at
+        else => true
+      },
+    )
+    tx.guard_rule("a result comes from the job's holder, and is final", honest_results)
   }
 }
 

@@ -2,6 +2,7 @@
 import ./brief { Brief }
 import ./coordinator
 import ./samples { film }
+import ./tradeoffs { Report }
 
 // Returns the name of the rule that this change breaks, or "" if it breaks none.
 fn broken_rule(before: State, user: Str, change: fn(edit State)) -> Text {
@@ -36,4 +37,29 @@ test "no trial is ordered past the budget" {
     "olga",
     state => state.jobs.put(("film", 3), state.job(("film", 1))),
   ) == "trials stay within the budget"
+}
+
+fn start_trial(edit state: State, number: Int) {
+  expect state.jobs.update(("film", number), job => {
+    _ = job.start("{number}", "ann", Moment.epoch())
+  })
+}
+
+fn finish_trial(edit state: State, number: Int) {
+  report = Report { bytes: 1_000, quality: 80 }
+  coordinator.finish(edit state, ("film", number), "ann", :trial(report), Moment.epoch()) catch _ {
+    panic("Ann holds the job")
+  }
+}
+
+test "a result comes from the job's holder, and is final" {
+  rule = "a result comes from the job's holder, and is final"
+  var before = trialing()
+  start_trial(edit before, 1)
+  expect broken_rule(before, "ann", state => finish_trial(edit state, 1)) == ""
+  expect broken_rule(before, "bo", state => finish_trial(edit state, 1)) == rule
+
+  finish_trial(edit before, 1)
+  queued_again = trialing().job(("film", 1))
+  expect broken_rule(before, "ann", state => state.jobs.put(("film", 1), queued_again)) == rule
 }

@@ -1,0 +1,97 @@
+// The routes by which outside workers claim jobs and report on them.
+import error
+import json { Json }
+import server/http { Created, Reply, Request, Response, SignedIn }
+import server/saved_state { Tx }
+import server/verbs { Verbs }
+import ./brief { Location, Scene, Score }
+import ./coordinator
+import ./job { Encode, Kind, Output, Refusal }
+import ./state { JobKey, State, database }
+import ./tradeoffs { ByteCount, Report, Setting }
+
+pub fn add_routes(edit router: http.Router<Text>) {
+  router.write("POST /leases", claim_job)
+  router.write("POST /leases/:id/result", report_result)
+}
+
+data Wanted is http.Query { kind: Kind? }
+
+data Assignment is Json {
+  lease: Text,
+  expires_at: Moment,
+  title: Text,
+  job: Int,
+  kind: Kind,
+  source: Text,
+  setting: Setting,
+  scene: Scene?,  // only for a trial
+}
+
+fn claim_job(worker: SignedIn<Text>, request: Request, wanted: Wanted) -> Response {
+  database.write(request, worker, (state, tx) => {
+    key = state.next_job(wanted.kind) else return http.empty(204)
+    var job = state.job(key)
+    lease = job.start(tx.new_id(), tx.user_id, tx.now)
+    state.jobs.put(key, job)
+
+    brief = state.title_of(key).brief
+    assignment = Assignment {
+      lease: lease.id,
+      expires_at: lease.expires_at,
+      title: key.0,
+      job: key.1,
+      kind: job.work.kind(),
+      source: brief.source,
+      setting: job.setting,
+      scene: if job.work is :trial(_, scene) { brief.scenes[scene] } else { none },
+    }
+
+    Created(assignment).respond()
+  })
+}
+
+// Tools print scores to many places, so any are taken, and rounded to two.
+type SentScore = F64 where 0.0 <= it <= 100.0, "must be 0 to 100"
+
+data SentResult is Json { bytes: ByteCount, quality: SentScore?, location: Location? }
+
+fn SentResult.output(self) -> Output {
+  match (@quality, @location) {
+    (some(score), none) => {
+      quality = Score.from_float(score, :half_even) else panic("a score is 0 to 100")
+      :trial(Report { bytes: @bytes, quality })
+    }
+    (none, some(location)) => :full(Encode { bytes: @bytes, location })
+    else => fail error.bad_request("send a trial's quality, or else a full encode's location")
+  }
+}
+
+fn report_result(worker: SignedIn<Text>, request: Request, id: Str, sent: SentResult) -> Response {
+  output = sent.output()
+  write_leased(worker, request, id, (state, tx, key) => {
+    coordinator.finish(edit state, key, tx.user_id, output, tx.now)
+    http.empty(204)
+  })
+}
+
+// Makes a change to the job that a lease is for.
+fn write_leased(
+  worker: SignedIn<Text>,
+  request: Request,
+  lease_id: Str,
+  change: fn(edit State, Tx, JobKey) -> Response fails Refusal,
+) -> Response {
+  database.write(request, worker, (state, tx) => {
+    (key, _) = state.jobs.find(it => it.lease, lease_id) else fail refused(:lease_lost)
+    change(edit state, tx, key) catch refusal { fail refused(refusal) }
+  })
+}
+
+fn refused(refusal: Refusal) -> error.Error {
+  match refusal {
+    :lease_lost => error.conflict("you don't hold that lease", code: "lease_lost")
+    :already_reported => error.conflict("the job has another result", code: "already_reported")
+    :wrong_kind => error.bad_request("that result is for another kind of job", code: "wrong_kind")
+  }
+}
