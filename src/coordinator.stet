@@ -23,6 +23,34 @@ pub fn finish(edit state: State, key: JobKey, worker: Str, output: Output, now: 
   }
 }
 
+pub fn give_back(edit state: State, key: JobKey, worker: Str, reason: Str, now: Moment) {
+  var job = state.job(key)
+  job.give_back(worker, reason, now)
+  save_after_setback(edit state, key, job)
+}
+
+// Ends a lease that has run out, or queues a job whose retry is due.
+pub fn wake(edit state: State, key: JobKey, now: Moment) {
+  var job = state.job(key)
+  job.wake(now)
+  save_after_setback(edit state, key, job)
+}
+
+// A trial that has failed for good takes its whole setting with it, since that can never be
+// compared.
+fn save_after_setback(edit state: State, key: JobKey, job: Job) {
+  state.jobs.put(key, job)
+  if job.status is :failed and job.work is :trial(candidate, _) {
+    for (other_key, other) in state.jobs_of(key.0, :trial) {
+      if other.setting == job.setting { _ = state.jobs.update(other_key, it => it.cancel()) }
+    }
+
+    var search = state.title_of(key)
+    search.abandon(candidate)
+    advance(edit state, key.0, search)
+  }
+}
+
 // Moves an undecided search on, orders the trials or the full encodes that it calls for, and saves
 // it.
 fn advance(edit state: State, title_id: Str, take search: Search) {

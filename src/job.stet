@@ -4,6 +4,10 @@ import ./brief { Location }
 import ./tradeoffs { ByteCount, Report, Setting }
 
 const lease_time = 5m
+const max_attempts = 3
+
+// Without a pause, a short outage at the workers would use up every job's attempts.
+const retry_delay = 1m
 
 pub type Kind = trial | full
 
@@ -18,18 +22,31 @@ pub fn Work.kind(self) -> Kind {
   }
 }
 
+pub type Percent = Int where 0 <= it <= 100
+
 // One worker's hold on a job. Each claim has a new id, so a late result can't pass for a current
 // one.
-pub data Lease { id: Text, worker: Text, expires_at: Moment }
+pub data Lease { id: Text, worker: Text, expires_at: Moment, percent_done: Percent = 0 }
 
 pub data Encode is Json { bytes: ByteCount, location: Location }
 
 pub type Output = trial(Report) | full(Encode)
 
-// A job that's done keeps its lease, so that a repeat of its result is recognized.
-pub type Status = queued | running(Lease) | done(Lease, Output)
+pub type Status =
+  | queued
+  | running(Lease)
+  | retrying(at: Moment)
+  | done(Lease, Output)  // The lease is kept, so that a repeat of its result is recognized.
+  | failed               // It has used all its attempts.
+  | canceled             // It's a trial of a setting that has failed on another scene.
 
-pub data Job { setting: Setting, work: Work, status: Status = :queued }
+pub data Job {
+  setting: Setting,
+  work: Work,
+  status: Status = :queued,
+  failures: Int = 0,
+  last_failure: Text? = none,
+}
 
 pub type Refusal = lease_lost | already_reported | wrong_kind
 
@@ -67,4 +84,45 @@ pub fn Job.finish(edit self, worker: Str, output: Output, now: Moment) -> Bool {
   if (@work is :full) != (output is :full(_)) { fail Refusal.wrong_kind }
   @status = :done(lease, output)
   true
+}
+
+// Gives the holder more time, and returns when the lease now ends.
+pub fn Job.renew(edit self, worker: Str, percent_done: Percent, now: Moment) -> Moment {
+  lease = Lease { ..@lease_of(worker, now), expires_at: now + lease_time, percent_done }
+  @status = :running(lease)
+  lease.expires_at
+}
+
+pub fn Job.give_back(edit self, worker: Str, reason: Str, now: Moment) {
+  _ = @lease_of(worker, now)
+  @count_failure("{worker}: {reason}", now)
+}
+
+// Returns when `wake` has to be called, if the job is waiting on the clock.
+pub fn Job.wakes_at(self) -> Moment? {
+  match @status {
+    :running(lease) => lease.expires_at
+    :retrying(at) => at
+    :queued | :done(_, _) | :failed | :canceled => none
+  }
+}
+
+pub fn Job.wake(edit self, now: Moment) {
+  require @wakes_at() is not none
+
+  if @status is :running(lease) {
+    @count_failure("{lease.worker}: the lease ran out", now)
+  } else {
+    @status = :queued
+  }
+}
+
+fn Job.count_failure(edit self, reason: Str, now: Moment) {
+  @failures += 1
+  @last_failure = reason
+  @status = if @failures < max_attempts { :retrying(now + retry_delay) } else { :failed }
+}
+
+pub fn Job.cancel(edit self) {
+  if @status is :queued | :running(_) | :retrying(_) { @status = :canceled }
 }

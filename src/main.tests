@@ -1,6 +1,6 @@
 // These tests run the real server on a simulated network, disk and clock.
 import tasks
-import server/scenarios { Reply, TestClient, anonymous, as_user, kill, start }
+import server/scenarios { Reply, TestClient, anonymous, as_user, kill, start, wait }
 
 with scenarios
 
@@ -164,5 +164,64 @@ test "whatever fails, an accepted result is kept, and a retry doesn't commission
 
     expect claim_job("ann").text_at("kind") == "full"
     expect claim_job("ann").status() == 204
+  })
+}
+
+const crash = `{"reason":"the encoder crashed"}`
+
+test "a silent worker loses its job, even across a restart, and its late result is refused" {
+  with_server(() => {
+    _ = submit(2)
+    (silent, busy) = (claim_job("ann"), claim_job("bo"))
+    wait(4m)
+    expect send("bo", busy, "progress", `{"percent":40}`).is_time_near("expires_at", 5m)
+    kill()
+    start([])
+    wait(3m)
+
+    // The same worker claims it again, and still can't use the old lease.
+    again = claim_job("ann")
+    expect again.int_at("job") == silent.int_at("job")
+    for (what, body) in [("result", score), ("progress", `{"percent":1}`), ("failure", crash)] {
+      expect send("ann", silent, what, body).text_at("error") == "lease_lost"
+      expect send("ann", busy, what, body).text_at("error") == "lease_lost"
+    }
+
+    expect send("ann", again, "result", score).status() == 204
+    expect send("bo", busy, "result", score).status() == 204
+  })
+}
+
+// Uses up the attempts of the job at the front of the queue.
+fn fail_next_job(is_silent: Bool = false) {
+  for _ in 0..3 {
+    job = claim_job("ann")
+    if is_silent { wait(5m) } else { expect send("ann", job, "failure", crash).status() == 204 }
+    wait(65s)
+  }
+}
+
+test "a scene that fails three times drops its setting, and the search goes on without it" {
+  with_server(() => {
+    _ = submit(4)
+    fail_next_job(is_silent: each(false, true))
+    for number in 3..=4 {
+      job = claim_job("bo")
+      expect job.int_at("job") == number and send("bo", job, "result", score).status() == 204
+    }
+
+    full = claim_job("bo")
+    expect full.text_at("kind") == "full" and full.int_at("setting.kbps") == 4_750
+    expect claim_job("bo").status() == 204
+  })
+}
+
+test "a worker who holds another scene of a dropped setting is told to stop" {
+  with_server(() => {
+    _ = submit(2)
+    held = claim_job("bo")
+    fail_next_job()
+    expect send("bo", held, "result", score).text_at("error") == "lease_lost"
+    expect claim_job("bo").status() == 204
   })
 }

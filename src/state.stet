@@ -21,15 +21,18 @@ pub data JobIndexes {
   pub title_and_kind: store.Index<(Text, Text)>,
   pub queued: store.Index<Text>,  // by kind
   pub lease: store.Index<Text>,
+  pub wakes_at: store.Due,
 }
 
 pub JobIndexes is store.Indexes<JobKey, Job> {
   fn add_keys(edit self, key: JobKey, job: Job) {
     kind = job.work.kind().name
     @title_and_kind.add((key.0, kind))
+    @wakes_at.add(job.wakes_at())
     match job.status {
       :queued => @queued.add(kind)
       :running(lease) | :done(lease, _) => @lease.add_unique(lease.id)
+      :retrying(_) | :failed | :canceled => {}
     }
   }
 }
@@ -39,6 +42,10 @@ pub fn State.job(self, key: JobKey) -> Job { @jobs.get(key) else panic("the job 
 
 pub fn State.title_of(self, key: JobKey) -> Search {
   @titles.get(key.0) else panic("a job's title exists")
+}
+
+pub fn State.jobs_of(self, title_id: Str, kind: Kind) -> List<(JobKey, Job)> {
+  @jobs.all_with_key(it => it.title_and_kind, (title_id, kind.name)).to_list()
 }
 
 // Returns the first queued job of the oldest title that has one, of any kind unless one is given.

@@ -2,18 +2,26 @@
 import error
 import json { Json }
 import server/http { Created, Reply, Request, Response, SignedIn }
+import server/jobs
 import server/saved_state { Tx }
 import server/verbs { Verbs }
 import ./brief { Location, Scene, Score }
 import ./coordinator
-import ./job { Encode, Kind, Output, Refusal }
+import ./job { Encode, Kind, Output, Percent, Refusal }
 import ./state { JobKey, State, database }
 import ./tradeoffs { ByteCount, Report, Setting }
 
 pub fn add_routes(edit router: http.Router<Text>) {
   router.write("POST /leases", claim_job)
   router.write("POST /leases/:id/result", report_result)
+  router.write("POST /leases/:id/progress", report_progress)
+  router.write("POST /leases/:id/failure", report_failure)
+  router.background(
+    () => jobs.when_due(database, state => state.jobs.times(it => it.wakes_at), wake)
+  )
 }
+
+fn wake(edit state: State, edit tx: Tx, key: JobKey) { coordinator.wake(edit state, key, tx.now) }
 
 data Wanted is http.Query { kind: Kind? }
 
@@ -71,6 +79,38 @@ fn report_result(worker: SignedIn<Text>, request: Request, id: Str, sent: SentRe
   output = sent.output()
   write_leased(worker, request, id, (state, tx, key) => {
     coordinator.finish(edit state, key, tx.user_id, output, tx.now)
+    http.empty(204)
+  })
+}
+
+data SentProgress is Json { percent: Percent }
+data Renewed is Json { expires_at: Moment }
+
+fn report_progress(
+  worker: SignedIn<Text>,
+  request: Request,
+  id: Str,
+  sent: SentProgress,
+) -> Response {
+  write_leased(worker, request, id, (state, tx, key) => {
+    var job = state.job(key)
+    expires_at = job.renew(tx.user_id, sent.percent, tx.now)
+    state.jobs.put(key, job)
+    http.json_of(200, Renewed { expires_at })
+  })
+}
+
+type Reason = Text where not it.is_blank() and it.size <= 2_000, "must have 1 to 2,000 bytes"
+data SentFailure is Json { reason: Reason }
+
+fn report_failure(
+  worker: SignedIn<Text>,
+  request: Request,
+  id: Str,
+  sent: SentFailure,
+) -> Response {
+  write_leased(worker, request, id, (state, tx, key) => {
+    coordinator.give_back(edit state, key, tx.user_id, sent.reason, tx.now)
     http.empty(204)
   })
 }
