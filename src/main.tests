@@ -225,3 +225,73 @@ test "a worker who holds another scene of a dropped setting is told to stop" {
     expect claim_job("bo").status() == 204
   })
 }
+
+// Submits a title whose budget covers two settings, and reports them at 400 and 4,800 kbps.
+fn decided_title() -> Text {
+  title = submit(5)
+  for result in [
+    `{"bytes":100000,"quality":40}`,
+    `{"bytes":300000,"quality":60}`,
+    `{"bytes":1200000,"quality":89.996}`,
+    `{"bytes":3600000,"quality":90}`,
+  ] {
+    expect not operator().get(title).contains("ladder")
+    expect send("ann", claim_job("ann"), "result", result).status() == 204
+  }
+
+  title
+}
+
+test "when the budget is spent, operators get the ladder and the gaps that are left" {
+  with_server(() => {
+    shown = operator().get(decided_title())
+    expect shown.json_at("trials")
+      == `{"budget":5,"ordered":4,"reported":4,"stop_reason":"budget_spent"}`
+    expect shown.int_at("ladder.size") == 2 and shown.int_at("gaps.size") == 2
+    for at, (kbps, quality, best_for) in [(400, "55.00", "[500]"), (4_800, "90.00", "[5000]")] {
+      expect shown.int_at("ladder.{at}.measured_kbps") == kbps
+      expect shown.int_at("ladder.{at}.sample_bytes") == kbps * 1_000
+      expect shown.json_at("ladder.{at}.quality") == quality
+      expect shown.json_at("ladder.{at}.best_for_kbps") == best_for
+    }
+
+    expect shown.text_at("gaps.0.kind") == "quality_jump"
+      and shown.json_at("gaps.0.jump") == "35.00"
+    expect shown.json_at("gaps.0.lower.setting") == shown.json_at("ladder.0.setting")
+    expect shown.text_at("gaps.1.kind") == "below_target"
+      and shown.json_at("gaps.1.short_by") == "5.00"
+  })
+}
+
+const encoded = `{"bytes":270000000,"location":"out/final.mp4"}`
+
+test "operators follow the full encodes until the title is ready" {
+  with_server(() => {
+    title = decided_title()
+    for at in 0..2 {
+      job = claim_job("bo")
+      expect send("bo", job, "progress", `{"percent":40}`).status() == 200
+      shown = operator().get(title)
+      expect shown.text_at("status") == "encoding"
+      expect shown.json_at("ladder.{at}.setting") == job.json_at("setting")
+      expect shown.int_at("ladder.{at}.job.percent_done") == 40
+      expect shown.text_at("ladder.{at}.job.worker") == "bo"
+      expect send("bo", job, "result", encoded).status() == 204
+    }
+
+    expect operator().get(title).text_at("status") == "ready"
+    expect operator().get(title).json_at("ladder.1.job.encode") == encoded
+    expect claim_job("bo").status() == 204
+  })
+}
+
+test "a title with no setting that works fails, and names its unserved connections" {
+  with_server(() => {
+    title = submit(2)
+    fail_next_job()
+    shown = operator().get(title)
+    expect shown.text_at("status") == "failed" and shown.int_at("ladder.size") == 0
+    expect shown.int_at("gaps.size") == 2
+    expect shown.json_at("gaps.0") == `{"kind":"unserved_connection","connection_kbps":500}`
+  })
+}
