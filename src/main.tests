@@ -295,3 +295,13 @@ test "a title with no setting that works fails, and names its unserved connectio
     expect shown.json_at("gaps.0") == `{"kind":"unserved_connection","connection_kbps":500}`
   })
 }
+
+test "the evidence has each scene's report as it comes" {
+  with_server(() => {
+    title = submit(2)
+    expect send("ann", claim_job("ann"), "result", score).status() == 204
+    shown = operator().get("{title}/evidence")
+    expect shown.json_at("settings.0.scenes") == `[{"bytes":100000,"quality":71.24},null]`
+    expect shown.text_at("settings.0.verdict") == "waiting" and shown.int_at("frontier.size") == 0
+  })
+}
