@@ -10,6 +10,11 @@ pub fn submit(edit state: State, title_id: Str, brief: Brief) {
   advance(edit state, title_id, Search(brief))
 }
 
+pub fn remove(edit state: State, title_id: Str) {
+  state.titles.remove(title_id)
+  _ = state.jobs.remove_range(:under(title_id))
+}
+
 pub fn finish(edit state: State, key: JobKey, worker: Str, output: Output, now: Moment) {
   var job = state.job(key)
   is_new = job.finish(worker, output, now)

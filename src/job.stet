@@ -126,3 +126,11 @@ fn Job.count_failure(edit self, reason: Str, now: Moment) {
 pub fn Job.cancel(edit self) {
   if @status is :queued | :running(_) | :retrying(_) { @status = :canceled }
 }
+
+// Gives a failed full encode one more attempt, and returns false for any other job. A failed trial
+// gets none, since its search has gone on without it.
+pub fn Job.retry(edit self) -> Bool {
+  if @work is not :full or @status is not :failed { return false }
+  @status = :queued
+  true
+}

@@ -305,3 +305,50 @@ test "the evidence has each scene's report as it comes" {
     expect shown.text_at("settings.0.verdict") == "waiting" and shown.int_at("frontier.size") == 0
   })
 }
+
+test "titles and jobs are listed in pages" {
+  with_server(() => {
+    (older, newer) = (decided_title(), submit(2))
+    first = operator().get("/titles?limit=1")
+    expect "/titles/{first.text_at("titles.0.id")}" == newer
+    second = operator().get("/titles?limit=1&from={first.text_at("next")}")
+    expect second.text_at("titles.0.status") == "encoding" and not second.contains("next")
+
+    jobs = operator().get("{older}/jobs?limit=4")
+    expect jobs.int_at("jobs.3.scene") == 1 and jobs.text_at("jobs.3.worker") == "ann"
+    rest = operator().get("{older}/jobs?from={jobs.text_at("next")}")
+    expect rest.int_at("jobs.size") == 2 and rest.text_at("jobs.0.kind") == "full"
+  })
+}
+
+test "an operator can retry a full encode that has failed, and no other job" {
+  with_server(() => {
+    title = decided_title()
+    expect send("bo", claim_job("bo"), "result", encoded).status() == 204
+    fail_next_job()
+    expect operator().get(title).text_at("status") == "failed"
+    expect operator().get(title).text_at("ladder.1.job.last_failure") == "ann: the encoder crashed"
+
+    expect operator().post("{title}/jobs/5/retry", "").status() == 409
+    expect operator().post("{title}/jobs/7/retry", "").status() == 404
+    expect operator().post("{title}/jobs/6/retry", "").text_at("status") == "queued"
+    expect send("bo", claim_job("bo"), "result", encoded).status() == 204
+    expect operator().get(title).text_at("status") == "ready"
+
+    hopeless = submit(2)
+    fail_next_job()
+    expect operator().post("{hopeless}/jobs/1/retry", "").status() == 409
+  })
+}
+
+test "removing a title withdraws its jobs, and leaves the others'" {
+  with_server(() => {
+    (removed, kept) = (submit(2), submit(2))
+    held = claim_job("ann")
+    expect operator().delete(removed).status() == 204
+    expect operator().delete(removed).status() == 404
+    expect operator().get("{removed}/jobs").status() == 404
+    expect send("ann", held, "result", score).text_at("error") == "lease_lost"
+    expect "/titles/{claim_job("ann").text_at("title")}" == kept
+  })
+}

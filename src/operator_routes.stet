@@ -1,18 +1,23 @@
 // The routes by which operators submit titles and follow them.
 import error
+import json { Json }
 import server/http { Created, Reply, Request, Response, Staff }
 import server/verbs { Verbs }
 import ./brief { Brief }
 import ./coordinator
 import ./evidence { Evidence }
 import ./state { database }
-import ./views { TitleView }
+import ./views { JobView, Summary, TitleView }
 
 pub fn add_routes(edit router: http.Router<Text>) {
   // allow(mass-assignment): all of a Brief is the operator's to set
   router.write("POST /titles", submit)
+  router.read("GET /titles", list)
   router.read("GET /titles/:id", show)
   router.read("GET /titles/:id/evidence", show_evidence)
+  router.read("GET /titles/:id/jobs", list_jobs)
+  router.write("POST /titles/:id/jobs/:number/retry", retry)
+  router.write("DELETE /titles/:id", remove)
 }
 
 fn submit(operator: Staff<Text>, request: Request, brief: Brief) -> Response {
@@ -29,4 +34,49 @@ fn show(_: Staff<Text>, request: Request, id: Str) -> TitleView {
 
 fn show_evidence(_: Staff<Text>, request: Request, id: Str) -> Evidence {
   database.read(request, state => Evidence.of(error.found(state.titles.get(id))))
+}
+
+type PageSize = Int where 1 <= it <= 200
+data Paging is http.Query { from: Text = "", limit: PageSize = 50 }
+
+data Titles is Json { titles: List<Summary>, next: Text? }
+
+fn list(_: Staff<Text>, request: Request, paging: Paging) -> Titles {
+  database.read(request, state => {
+    newest_first = state.titles.all().reversed()
+    page =
+      newest_first.page(paging.from, paging.limit, (id, search) => views.summary(state, id, search))
+    Titles { titles: page.items, next: page.next }
+  })
+}
+
+data Jobs is Json { jobs: List<JobView>, next: Text? }
+
+fn list_jobs(_: Staff<Text>, request: Request, id: Str, paging: Paging) -> Jobs {
+  database.read(request, state => {
+    if not state.titles.has(id) { fail error.not_found() }
+    jobs = state.jobs.all().under(id)
+    page = jobs.page(paging.from, paging.limit, ((_, number), job) => JobView.of(number, job))
+    Jobs { jobs: page.items, next: page.next }
+  })
+}
+
+fn retry(operator: Staff<Text>, request: Request, id: Str, number: Int) -> Response {
+  database.write(request, operator, (state, _) => {
+    var job = error.found(state.jobs.get((id, number)))
+    if not job.retry() {
+      fail error.conflict("only a full encode that has failed can be retried", code: "cannot_retry")
+    }
+
+    state.jobs.put((id, number), job)
+    http.json_of(200, JobView.of(number, job))
+  })
+}
+
+fn remove(operator: Staff<Text>, request: Request, id: Str) -> Response {
+  database.write(request, operator, (state, _) => {
+    if not state.titles.has(id) { fail error.not_found() }
+    coordinator.remove(edit state, id)
+    http.empty(204)
+  })
 }

@@ -41,6 +41,13 @@ pub fn title(state: State, id: Str) -> TitleView {
   }
 }
 
+pub data Summary is Json { id: Text, name: Text, status: Stage, trials: Trials }
+
+pub fn summary(state: State, id: Str, search: Search) -> Summary {
+  status = stage(search, full_jobs(state, id))
+  Summary { id, name: search.brief.name, status, trials: trials(search) }
+}
+
 fn full_jobs(state: State, id: Str) -> List<JobView> {
   state.jobs_of(id, :full).map(((key, job)) => JobView.of(key.1, job))
 }
@@ -103,7 +110,7 @@ fn GapView.of(brief: Brief, gap: Gap) -> GapView {
 
 type JobStatus = queued | running | retrying | done | failed | canceled
 
-pub data JobView {
+pub data JobView is Json {
   number: Int,
   kind: Kind,
   setting: Setting,
