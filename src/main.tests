@@ -1,5 +1,7 @@
 // These tests run the real server on a simulated network, disk and clock.
 import tasks
+import server/access_test { Customer }
+import server/request_search
 import server/scenarios { Reply, TestClient, anonymous, as_user, kill, start, wait }
 
 with scenarios
@@ -351,4 +353,40 @@ test "removing a title withdraws its jobs, and leaves the others'" {
     expect send("ann", held, "result", score).text_at("error") == "lease_lost"
     expect "/titles/{claim_job("ann").text_at("title")}" == kept
   })
+}
+
+test "workers can't use the operators' routes, and strangers can't use any" {
+  with_server(() => {
+    title = submit(2)
+    lease = "/leases/{claim_job("ann").text_at("lease")}"
+    for path in ["/titles", title, "{title}/evidence", "{title}/jobs"] {
+      expect client("ann").get(path).status() == 403 and anonymous().get(path).status() == 401
+    }
+
+    for (caller, status) in [(client("ann"), 403), (anonymous(), 401)] {
+      expect caller.post("{title}/jobs/1/retry", "").status() == status
+      expect caller.delete(title).status() == status
+    }
+
+    for path in ["/leases", "{lease}/result", "{lease}/progress", "{lease}/failure"] {
+      expect anonymous().post(path, score).status() == 401
+    }
+  })
+}
+
+// Passes through every kind of write, so that the search can replay them in other orders.
+fn use_every_route(_name: Str) -> Customer {
+  title = decided_title()
+  job = claim_job("bo")
+  expect send("bo", job, "progress", `{"percent":40}`).status() == 200
+  expect send("bo", job, "result", encoded).status() == 204
+  fail_next_job()
+  expect operator().post("{title}/jobs/6/retry", "").status() == 200
+  expect send("bo", claim_job("bo"), "result", encoded).status() == 204
+  Customer { people: [operator(), client("ann"), client("bo")] }
+}
+
+test "no sequence of requests breaks a rule or causes a panic" (seed: request_search.Seed) {
+  set_time_limit(5m)
+  request_search.run(with_server, seed, use_every_route)
 }

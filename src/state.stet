@@ -4,6 +4,7 @@ import server/store
 import ./access
 import ./job { Job, Kind }
 import ./search { Search }
+import ./tradeoffs { Setting }
 
 // A title's id, and the job's number within that title. Ids sort by age, so jobs do too.
 pub type JobKey = (Text, Int)
@@ -22,6 +23,7 @@ pub data JobIndexes {
   pub queued: store.Index<Text>,  // by kind
   pub lease: store.Index<Text>,
   pub wakes_at: store.Due,
+  pub version: store.Index<(Text, Int, Int, Int)>,  // so that none is commissioned twice
 }
 
 pub JobIndexes is store.Indexes<JobKey, Job> {
@@ -29,6 +31,11 @@ pub JobIndexes is store.Indexes<JobKey, Job> {
     kind = job.work.kind().name
     @title_and_kind.add((key.0, kind))
     @wakes_at.add(job.wakes_at())
+    if job.work is :full {
+      picture = job.setting.picture
+      @version.add_unique((key.0, picture.width, picture.height, job.setting.kbps))
+    }
+
     match job.status {
       :queued => @queued.add(kind)
       :running(lease) | :done(lease, _) => @lease.add_unique(lease.id)
@@ -83,10 +90,28 @@ pub State is saved_state.Stored {
       },
     )
     tx.guard_rule("a result comes from the job's holder, and is final", honest_results)
+
+    final_ladders = titles.all_changes(before.titles, (_, was, now) => {
+      was?.decision is none or now is none or now == was
+    })
+
+    tx.guard_rule("a ladder and its evidence never change", final_ladders)
+
+    only_chosen = jobs.all_changes(before.jobs, ((title_id, _), _, now) => {
+      job = now else return true
+      job.work is not :full or after.is_chosen(title_id, job.setting)
+    })
+
+    tx.guard_rule("only the ladder's versions are encoded in full", only_chosen)
   }
 }
 
 fn State.is_within_budget(self, title_id: Str) -> Bool {
   budget = @titles.read(title_id, search => search.brief.trial_budget) else return false
   @jobs.count_by(it => it.title_and_kind, (title_id, Kind.trial.name)) <= budget
+}
+
+fn State.is_chosen(self, title_id: Str, setting: Setting) -> Bool {
+  decision = @titles.get(title_id)?.decision else return false
+  decision.ladder.any(version => version.setting == setting)
 }

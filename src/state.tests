@@ -63,3 +63,30 @@ test "a result comes from the job's holder, and is final" {
   queued_again = trialing().job(("film", 1))
   expect broken_rule(before, "ann", state => state.jobs.put(("film", 1), queued_again)) == rule
 }
+
+// Its job 3 is the full encode of its only version.
+fn encoding() -> State {
+  var state = trialing()
+  for number in 1..=2 {
+    start_trial(edit state, number)
+    finish_trial(edit state, number)
+  }
+
+  state
+}
+
+test "a ladder and its evidence never change" {
+  undecided = trialing().title_of(("film", 1))
+  expect broken_rule(encoding(), "olga", state => state.titles.put("film", undecided))
+    == "a ladder and its evidence never change"
+  expect broken_rule(encoding(), "olga", state => coordinator.remove(edit state, "film")) == ""
+}
+
+test "only the ladder's versions are encoded in full, once each" {
+  rule = "only the ladder's versions are encoded in full"
+  chosen = encoding().job(("film", 3))
+  other = Job { ..chosen, setting: Setting { ..chosen.setting, kbps: 1 } }
+  expect broken_rule(trialing(), "olga", state => state.jobs.put(("film", 3), chosen)) == rule
+  expect broken_rule(encoding(), "olga", state => state.jobs.put(("film", 4), other)) == rule
+  expect encoding().jobs.has_conflict(("film", 4), chosen)
+}
