@@ -3,6 +3,9 @@
 import ./brief { Brief, Kbps }
 import ./tradeoffs { Point, frontier, is_rising }
 
+// A version has to save this much over the next, unless a connection's speed lies between them.
+const min_saving_percent = 10
+
 // Returns the versions that a title deserves, smallest first. Each connection gets the best that
 // fits it, up to the smallest that meets the target. Between those go as few more as keep the jumps
 // in quality within the brief's limit.
@@ -19,7 +22,7 @@ pub fn pick(brief: Brief, tested: [Point]) -> List<Point> {
   claim every version in result { is_playable(brief, version) }
   claim every i in 1..result.size { result[i - 1].quality < brief.target_quality }
 
-  thin_out(brief, worthwhile(brief, frontier(tested)))
+  thin_out(brief, spaced(brief, worthwhile(brief, frontier(tested))))
 }
 
 pub spec fn loses_nothing(brief: Brief, ladder: [Point], others: [Point]) -> Bool {
@@ -53,6 +56,35 @@ fn worthwhile(brief: Brief, best: [Point]) -> List<Point> {
   best
 }
 
+// Drops each choice that's barely smaller than a better one. Several picture sizes at one rate
+// would otherwise pass for steps in quality, and hide the gap below them.
+fn spaced(brief: Brief, choices: [Point]) -> List<Point> {
+  proved require is_rising(choices)
+  claim is_rising(result) and every kept in result { choices.has(kept) }
+  claim loses_nothing(brief, result, choices)
+
+  var apart = List<Point>()
+  for at, choice in reverse choices {
+    invariant is_rising(apart) and every kept in apart { choices[at..].has(kept) }
+    invariant loses_nothing(brief, apart, choices[at..])
+
+    is_redundant = apart.first() is some(next)
+      and not is_clearly_smaller(choice, next)
+      and reaches_same_connections(brief, choice, next)
+    if not is_redundant { apart.insert(0, choice) }
+  }
+
+  apart
+}
+
+pub fn is_clearly_smaller(lower: Point, upper: Point) -> Bool {
+  lower.bytes * 100 <= upper.bytes * (100 - min_saving_percent)
+}
+
+fn reaches_same_connections(brief: Brief, lower: Point, upper: Point) -> Bool {
+  brief.connections_kbps.all(it => brief.fits(upper.bytes, it) or not brief.fits(lower.bytes, it))
+}
+
 fn thin_out(brief: Brief, choices: [Point]) -> List<Point> {
   proved require is_rising(choices)
   claim is_rising(result) and every version in result { choices.has(version) }
@@ -76,9 +108,7 @@ fn thin_out(brief: Brief, choices: [Point]) -> List<Point> {
 // Whether the ladder so far can go straight on to `next`, and leave out the choice just below it.
 fn can_skip(brief: Brief, ladder: [Point], choice: Point, next: Point) -> Bool {
   is_needed_as_bridge = ladder.last() is some(last) and is_jump(brief, last, next)
-  not is_needed_as_bridge and brief.connections_kbps.all(connection => {
-    brief.fits(next.bytes, connection) or not brief.fits(choice.bytes, connection)
-  })
+  not is_needed_as_bridge and reaches_same_connections(brief, choice, next)
 }
 
 fn is_jump(brief: Brief, lower: Point, upper: Point) -> Bool {

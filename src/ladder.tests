@@ -20,6 +20,16 @@ test "a wide jump is bridged by as few versions as will do" {
   expect pick(film(), tested) == [point(500, 50), point(900, 60), point(2_000, 70)]
 }
 
+test "settings of nearly one size don't bridge a jump, or hide it" {
+  tested = [point(480, 44), point(1_880, 47), point(1_910, 55), point(1_920, 64)]
+  expect pick(film(), tested) == [tested[0], tested[3]]
+  expect gaps(film(), pick(film(), tested)).has(:jump(tested[0], tested[3]))
+}
+
+test "two of nearly one size are both picked if a connection can only play the smaller" {
+  expect pick(film(), [point(500, 90), point(501, 95)]) == [point(500, 90), point(501, 95)]
+}
+
 test "each kind of gap is named" {
   ladder = [point(501, 60), point(2_000, 70), point(6_000, 80.01)]
   expect gaps(film(), ladder)
@@ -31,11 +41,11 @@ test "when nothing can be played, every connection is unserved" {
   expect gaps(film(), []) == [:unserved(500), :unserved(2_000), :unserved(6_000)]
 }
 
-test "a jump is left only where no tradeoff lies inside it" (notches: List<(Notch, Notch)>) {
+test "a jump has no tradeoff inside it that saves a tenth" (notches: List<(Notch, Notch)>) {
   tested = grid_points(notches)
   for gap in gaps(film(), pick(film(), tested)) {
     :jump(lower, upper) = gap else continue
-    expect not frontier(tested).any(it => lower.bytes < it.bytes < upper.bytes)
+    expect not frontier(tested).any(it => lower.bytes < it.bytes <= upper.bytes * 9 / 10)
   }
 }
 

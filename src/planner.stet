@@ -100,7 +100,7 @@ fn other_pictures(brief: Brief, setting: Setting) -> List<Lead> {
 
 // Looks for a smaller version that meets the target too.
 fn to_save_bytes(best: [Point], top: Point) -> Lead {
-  if best.last_where(it => it.bytes < top.bytes) is some(below) {
+  if best.last_where(it => ladder.is_clearly_smaller(it, top)) is some(below) {
     return between(below.setting, top.setting)
   }
 

@@ -34,3 +34,8 @@ test "a title that meets its target at the lowest rate is tried lower, and never
 test "when the whole first round failed, other picture sizes are tried" {
   expect next_round(film(), after([]), []) == [at(medium, 475), at(small, 1_900), at(small, 5_700)]
 }
+
+test "a worse picture size at the same rate doesn't end the search for a smaller version" {
+  worse = Point { ..point(475, 90, small), bytes: 470_000 }
+  expect after([worse, point(475, 99, medium)]).has(at(medium, 238))
+}
