@@ -1,0 +1,121 @@
+#!/usr/bin/env python3
+"""Takes the largest title through the built server, with eight workers at once and a kill."""
+import http.client
+import json
+import math
+import os
+import random
+import subprocess
+from concurrent.futures import ThreadPoolExecutor
+from contextlib import contextmanager
+
+WORKERS = [f"worker{n}" for n in range(8)]
+
+
+def token(name):
+    return f"{name}-0123456789abcdef"
+
+
+@contextmanager
+def server():
+    """Runs the server, and kills it without warning afterward."""
+    settings = {
+        "OPERATOR_TOKENS": f"olga:{token('olga')}",
+        "WORKER_TOKENS": ",".join(f"{name}:{token(name)}" for name in WORKERS),
+    }
+    process = subprocess.Popen(
+        [os.environ["PROGRAM"]], env=os.environ | settings, stdout=subprocess.PIPE
+    )
+    try:
+        assert process.stdout.readline(), "the server didn't start"
+        yield
+    finally:
+        process.kill()
+        process.wait()
+
+
+class Client:
+    def __init__(self, name):
+        self.connection = http.client.HTTPConnection("127.0.0.1", os.environ["PORT"], timeout=60)
+        self.headers = {"authorization": f"Bearer {token(name)}", "content-type": "application/json"}
+
+    def call(self, method, path, body=None):
+        self.connection.request(method, path, body and json.dumps(body), self.headers)
+        response = self.connection.getresponse()
+        text = response.read()
+        assert response.status < 300, (path, response.status, text)
+        return json.loads(text) if text else None
+
+
+def largest_brief(scenes):
+    """A jump of 0 is never satisfied, so this title spends its whole budget."""
+    return {
+        "name": "n" * 200,
+        "source": "s" * 2000,
+        "scenes": [{"start_ms": n * 60_000, "duration_ms": 4000 + n * 100} for n in range(scenes)],
+        "pictures": [{"width": 192 * n, "height": 108 * n} for n in range(1, 21)],
+        "connections_kbps": [round(10 ** (1.25 + n / 4)) for n in range(20)],
+        "trial_budget": 5000,
+        "target_quality": 100,
+        "max_quality_jump": 0,
+    }
+
+
+def encode(job):
+    """A made-up encoder, which misses its rate and whose scores are noisy."""
+    if job["kind"] == "full":
+        return {"bytes": 10**14, "location": "l" * 2000}
+    noise = random.Random(json.dumps([job["setting"], job["scene"]]))
+    kbps = job["setting"]["kbps"] * noise.uniform(0.9, 1.1)
+    return {
+        "bytes": math.ceil(kbps * job["scene"]["duration_ms"] / 8),
+        "quality": 7 * math.log(1 + kbps) + noise.uniform(0, 0.02),
+    }
+
+
+def work_until_idle(kind):
+    # Whoever sends a round's last result finds the next round queued, so none is left behind.
+    def work(name):
+        worker = Client(name)
+        while job := worker.call("POST", f"/leases?kind={kind}"):
+            worker.call("POST", f"/leases/{job['lease']}/result", encode(job))
+
+    with ThreadPoolExecutor(len(WORKERS)) as pool:
+        list(pool.map(work, WORKERS))
+
+
+def check_ladder(brief, title, evidence):
+    """Judges the ladder by the workers' own reports, and not by the server's totals."""
+
+    def totals(finding):
+        pairs = list(zip(finding["scenes"], brief["scenes"], strict=True))
+        size = sum(report["bytes"] for report, _ in pairs)
+        score = sum(round(report["quality"] * 100) * scene["duration_ms"] for report, scene in pairs)
+        return size, score
+
+    tested = {json.dumps(finding["setting"]): totals(finding) for finding in evidence["settings"]}
+    assert len(tested) * len(brief["scenes"]) == brief["trial_budget"]
+    assert title["trials"]["stop_reason"] == "budget_spent"
+    assert title["ladder"] and title["gaps"][-1]["kind"] == "below_target"
+    for version in title["ladder"]:
+        size, score = tested[json.dumps(version["setting"])]
+        assert not any(size > other[0] and score < other[1] for other in tested.values())
+
+
+def run(brief):
+    with server():
+        path = "/titles/" + Client("olga").call("POST", "/titles", brief)["id"]
+        work_until_idle("trial")
+        decided = Client("olga").call("GET", path)
+
+    with server():
+        assert Client("olga").call("GET", path) == decided
+        check_ladder(brief, decided, Client("olga").call("GET", f"{path}/evidence"))
+        work_until_idle("full")
+        assert Client("olga").call("GET", "/titles")["titles"][0]["status"] == "ready"
+        assert len(Client("olga").call("GET", f"{path}/jobs?limit=200")["jobs"]) == 200
+        Client("olga").call("DELETE", path)
+
+
+if __name__ == "__main__":
+    run(largest_brief(scenes=50))
