@@ -51,6 +51,8 @@ fn save_after_setback(edit state: State, key: JobKey, job: Job) {
     }
 
     var search = state.title_of(key)
+
+    // allow(slow-guard): the check looks at one setting's reports, which are 50 at most
     search.abandon(candidate)
     advance(edit state, key.0, search)
   }

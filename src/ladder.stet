@@ -15,6 +15,13 @@ pub fn pick(brief: Brief, tested: [Point]) -> List<Point> {
     tested.has(version) and every other in tested { not other.beats(version) }
   }
 
+  // The harm itself, without relying on `beats`.
+  claim every version in result {
+    not any other in tested {
+      version.bytes > other.bytes and version.quality < other.quality
+    }
+  }
+
   // No viewer would have been better off with a setting that was passed over.
   claim loses_nothing(brief, result, tested)
 

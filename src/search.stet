@@ -42,6 +42,12 @@ pub fn Search.trials_ordered(self) -> Int { @candidates.size * @brief.scenes.siz
 // Returns the settings that may be compared.
 pub fn Search.tested(self) -> List<Point> {
   claim every point in result { @has_every_scene(point.setting) }
+  claim every point in result {
+    any candidate in @candidates {
+      measure(@brief, candidate.setting, candidate.reports) == some(point)
+    }
+  }
+
   claim every candidate in @candidates {
     if measure(@brief, candidate.setting, candidate.reports) is some(point) { result.has(point) }
   }
