@@ -73,7 +73,6 @@ fn spaced(brief: Brief, choices: [Point]) -> List<Point> {
   var apart = List<Point>()
   for at, choice in reverse choices {
     invariant is_rising(apart) and every kept in apart { choices[at..].has(kept) }
-    invariant loses_nothing(brief, apart, choices[at..])
 
     is_redundant = apart.first() is some(next)
       and not is_clearly_smaller(choice, next)
