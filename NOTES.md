@@ -14,3 +14,16 @@
 5. Each connection speed gets the best tested version that fits it, or one that meets the target.
 6. Only the ladder's versions are encoded in full, once each, and the ladder never changes afterward.
 7. A result counts only if it's from the worker who holds the job, and once accepted it's never lost or replaced.
+
+## Other rules
+- A reported score is rounded to two places, and a setting's mean is rounded down to two.
+- A version fits a connection if its sample scenes' measured rate is at most that speed. Nothing is set aside for audio or for peaks, so operators give the speeds that the video may use.
+- A trial asks for at most 95% of the fastest connection's speed, rounded up. An encoder that overshoots is asked for less, but one that undershoots isn't asked for more.
+- A version that only bridges a jump has to be at least a tenth smaller than the next. Of two settings that tie, the one ordered first is chosen.
+- A setting is ordered for all the scenes or for none, so a remainder of the budget can go unused.
+- Workers get the oldest title's jobs first. An operator's token works on the workers' routes too.
+- A job that fails, or whose lease runs out, is queued again after a minute, and gets three attempts. Leases keep running while the server is down.
+- When a trial uses up its attempts, its setting is abandoned and that setting's other trials are canceled. The budget isn't refunded.
+- A title is `failed` if its ladder is empty or one of its full encodes has failed. Its other full encodes go on.
+- A full encode's size is recorded, but doesn't change the ladder.
+- A title can't be edited. For a larger budget, submit it again.
