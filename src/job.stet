@@ -58,6 +58,10 @@ pub fn Job.start(edit self, lease_id: Str, worker: Str, now: Moment) -> Lease {
   lease
 }
 
+spec fn Job.is_held_by(self, worker: Str, now: Moment) -> Bool {
+  @status is :running(lease) and lease.worker == worker and now < lease.expires_at
+}
+
 fn Job.lease_of(self, worker: Str, now: Moment) -> Lease {
   :running(lease) = @status else fail Refusal.lease_lost
   if lease.worker != worker or now >= lease.expires_at { fail Refusal.lease_lost }
@@ -75,6 +79,15 @@ pub fn Job.finish(edit self, worker: Str, output: Output, now: Moment) -> Bool {
     self == old self
   }
 
+  // The holder's result is always taken, if it's of the right kind.
+  claim (succeeds and result)
+    == ((old self).is_held_by(worker, now) and (@work is :full) == (output is :full(_)))
+
+  // A worker is never told that a result was taken unless the job has that very result.
+  claim if succeeds {
+    @status is :done(lease, kept) and lease.worker == worker and kept == output
+  }
+
   if @status is :done(lease, first) and lease.worker == worker {
     if output != first { fail Refusal.already_reported }
     return false
@@ -88,12 +101,25 @@ pub fn Job.finish(edit self, worker: Str, output: Output, now: Moment) -> Bool {
 
 // Gives the holder more time, and returns when the lease now ends.
 pub fn Job.renew(edit self, worker: Str, percent_done: Percent, now: Moment) -> Moment {
+  claim succeeds == (old self).is_held_by(worker, now)
+  claim if succeeds {
+    result == now + 5m
+      and old @status is :running(held)
+      and self
+        == Job { ..old self, status: :running(Lease { ..held, expires_at: result, percent_done }) }
+  } else {
+    self == old self
+  }
+
   lease = Lease { ..@lease_of(worker, now), expires_at: now + lease_time, percent_done }
   @status = :running(lease)
   lease.expires_at
 }
 
 pub fn Job.give_back(edit self, worker: Str, reason: Str, now: Moment) {
+  claim succeeds == (old self).is_held_by(worker, now)
+  claim if succeeds { @has_lost_one_attempt(old self, now) } else { self == old self }
+
   _ = @lease_of(worker, now)
   @count_failure("{worker}: {reason}", now)
 }
@@ -108,13 +134,23 @@ pub fn Job.wakes_at(self) -> Moment? {
 }
 
 pub fn Job.wake(edit self, now: Moment) {
-  require @wakes_at() is not none
+  require @wakes_at() is some(due) and due <= now
+  claim if old @status is :running(_) {
+    @has_lost_one_attempt(old self, now)
+  } else {
+    @status is :queued
+  }
 
   if @status is :running(lease) {
     @count_failure("{lease.worker}: the lease ran out", now)
   } else {
     @status = :queued
   }
+}
+
+spec fn Job.has_lost_one_attempt(self, earlier: Job, now: Moment) -> Bool {
+  @failures == earlier.failures + 1
+    and if @failures < 3 { @status is :retrying(at) and at == now + 1m } else { @status is :failed }
 }
 
 fn Job.count_failure(edit self, reason: Str, now: Moment) {

@@ -16,6 +16,18 @@ test "only the holder can report, and only until the lease ends" {
   expect job.finish("ann", scored, start + 5m - 1ms)
 }
 
+test "only the holder can report progress or a failure, and only until the lease ends" {
+  var job = held_by_ann()
+  for (worker, now) in [("bo", start), ("ann", start + 5m)] {
+    expect job.renew(worker, 40, now) fails :lease_lost
+    expect job.give_back(worker, "no disk", now) fails :lease_lost
+  }
+
+  expect job.renew("ann", 40, start + 4m) == start + 9m
+  job.give_back("ann", "no disk", start + 8m)
+  expect job.status == :retrying(start + 9m)
+}
+
 test "a result may be repeated, but not changed" {
   var job = held_by_ann()
   expect job.finish("ann", scored, start)

@@ -2,7 +2,7 @@
 import server/saved_state { Tx }
 import server/store
 import ./access
-import ./job { Job, Kind }
+import ./job { Job, Kind, Status }
 import ./search { Search }
 import ./tradeoffs { Setting }
 
@@ -91,6 +91,12 @@ pub State is saved_state.Stored {
     )
     tx.guard_rule("a result comes from the job's holder, and is final", honest_results)
 
+    fair_leases = jobs.all_changes(before.jobs, (_, was, now) => {
+      respects_lease(was?.status, now?.status, tx.user_id, tx.now)
+    })
+
+    tx.guard_rule("only its holder can renew a lease or give it back", fair_leases)
+
     final_ladders = titles.all_changes(before.titles, (_, was, now) => {
       was?.decision is none or now is none or now == was
     })
@@ -103,6 +109,20 @@ pub State is saved_state.Stored {
     })
 
     tx.guard_rule("only the ladder's versions are encoded in full", only_chosen)
+  }
+}
+
+// Whether this caller may take a job from one status to the next. None is a job that isn't there.
+fn respects_lease(was: Status?, next: Status?, caller: Str, now: Moment) -> Bool {
+  match (was, next) {
+    (_, none | some(:canceled)) => true  // Its title is removed, or its setting is abandoned.
+    (some(:running(held)), some(:running(renewed))) => held.worker == caller
+      and now < held.expires_at
+      and renewed.worker == held.worker
+      and renewed.id == held.id
+    (some(:running(held)), _) => held.worker == caller or now >= held.expires_at
+    (_, some(:running(taken))) => was is some(:queued) and taken.worker == caller
+    else => true
   }
 }
 

@@ -1,6 +1,7 @@
 // Each test breaks a rule on purpose, so that it's noticed if the rule is weakened or removed.
 import ./brief { Brief }
 import ./coordinator
+import ./job { Lease }
 import ./samples { film }
 import ./tradeoffs { Report }
 
@@ -45,6 +46,10 @@ fn start_trial(edit state: State, number: Int) {
   })
 }
 
+fn set_status(edit state: State, number: Int, status: Status) {
+  expect state.jobs.update(("film", number), job => { job.status = status })
+}
+
 fn finish_trial(edit state: State, number: Int) {
   report = Report { bytes: 1_000, quality: 80 }
   coordinator.finish(edit state, ("film", number), "ann", :trial(report), Moment.epoch()) catch _ {
@@ -62,6 +67,27 @@ test "a result comes from the job's holder, and is final" {
   finish_trial(edit before, 1)
   queued_again = trialing().job(("film", 1))
   expect broken_rule(before, "ann", state => state.jobs.put(("film", 1), queued_again)) == rule
+}
+
+test "only its holder can renew a lease or give it back" {
+  rule = "only its holder can renew a lease or give it back"
+  var before = trialing()
+  expect broken_rule(before, "ann", state => start_trial(edit state, 1)) == ""
+  expect broken_rule(before, "bo", state => start_trial(edit state, 1)) == rule
+
+  start_trial(edit before, 1)
+  renewed = Lease { id: "1", worker: "ann", expires_at: Moment.epoch() + 1h }
+  for status in [Status.running(renewed), :retrying(Moment.epoch())] {
+    expect broken_rule(before, "ann", state => set_status(edit state, 1, status)) == ""
+    expect broken_rule(before, "bo", state => set_status(edit state, 1, status)) == rule
+    expect broken_rule(before, "", state => set_status(edit state, 1, status)) == rule
+  }
+
+  stolen = Status.running(Lease { ..renewed, worker: "bo" })
+  expect broken_rule(before, each("ann", "bo"), state => set_status(edit state, 1, stolen)) == rule
+
+  set_status(edit before, 1, :running(Lease { ..renewed, expires_at: Moment.epoch() }))
+  expect broken_rule(before, "ann", state => set_status(edit state, 1, :running(renewed))) == rule
 }
 
 // Its job 3 is the full encode of its only version.
