@@ -7,6 +7,8 @@ import ./state { JobKey, State }
 import ./tradeoffs { Setting }
 
 pub fn submit(edit state: State, title_id: Str, brief: Brief) {
+  require not state.titles.has(title_id)
+
   advance(edit state, title_id, Search(brief))
 }
 

@@ -68,10 +68,11 @@ pub State is saved_state.Stored {
 
     same_titles =
       titles.all_changes(before.titles, (_, was, now) => was is not none and now is not none)
-    tx.guard_rule(
+    kept_only_operators = tx.keeps_rule(
       "only an operator adds or removes a title",
       same_titles or tx.role >= access.operator_role,
     )
+    proved require kept_only_operators
 
     within_budget = jobs.all_changes(before.jobs, ((title_id, _), was, _) => {
       was is not none or after.is_within_budget(title_id)
@@ -89,19 +90,24 @@ pub State is saved_state.Stored {
         else => true
       },
     )
-    tx.guard_rule("a result comes from the job's holder, and is final", honest_results)
+    kept_honest_results =
+      tx.keeps_rule("a result comes from the job's holder, and is final", honest_results)
+    proved require kept_honest_results
 
     fair_leases = jobs.all_changes(before.jobs, (_, was, now) => {
       respects_lease(was?.status, now?.status, tx.user_id, tx.now)
     })
 
-    tx.guard_rule("only its holder can renew a lease or give it back", fair_leases)
+    kept_fair_leases =
+      tx.keeps_rule("only its holder can renew a lease or give it back", fair_leases)
+    proved require kept_fair_leases
 
     final_ladders = titles.all_changes(before.titles, (_, was, now) => {
       was?.decision is none or now is none or now == was
     })
 
-    tx.guard_rule("a ladder and its evidence never change", final_ladders)
+    kept_final_ladders = tx.keeps_rule("a ladder and its evidence never change", final_ladders)
+    proved require kept_final_ladders
 
     only_chosen = jobs.all_changes(before.jobs, ((title_id, _), _, now) => {
       job = now else return true
