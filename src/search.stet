@@ -18,6 +18,15 @@ pub fn Candidate.is_waiting(self) -> Bool {
   not @is_abandoned and @reports.any(report => report is none)
 }
 
+fn Candidate.continues(self, earlier: Candidate) -> Bool {
+  self == earlier
+    or (earlier.is_waiting()
+      and @setting == earlier.setting
+      and @round == earlier.round
+      and @reports.size == earlier.reports.size
+      and every scene, report in earlier.reports { report is none or @reports[scene] == report })
+}
+
 pub type StopReason = nothing_left_to_try | budget_spent
 
 pub data Decision { ladder: List<Point>, stop_reason: StopReason }
@@ -33,11 +42,20 @@ pub type Search {
   // Nothing is decided while a report may still come.
   claim @decision is none or every candidate in @candidates { not candidate.is_waiting() }
 
+  claim every method { @continues(old self) }
+
 pub Search is store.Row
 
 pub fn Search.new(brief: Brief) -> Search { Search { brief } }
 
 pub fn Search.trials_ordered(self) -> Int { @candidates.size * @brief.scenes.size }
+
+// Whether this has the earlier search's brief, and each of its settings and reports in its place.
+pub fn Search.continues(self, earlier: Search) -> Bool {
+  @brief == earlier.brief
+    and @candidates.size >= earlier.candidates.size
+    and every at, candidate in earlier.candidates { @candidates[at].continues(candidate) }
+}
 
 // Returns the settings that may be compared.
 pub fn Search.tested(self) -> List<Point> {
@@ -67,13 +85,27 @@ pub fn Search.record(edit self, candidate: Int, scene: Int, report: Report) {
     and not it.is_abandoned
     and it.reports.get(scene) is some(none)
 
+  claim @decision is none and @differs_only_at(old self, candidate)
+  claim not @candidates[candidate].is_abandoned
+  claim @candidates[candidate].reports
+    == (old self).candidates[candidate].reports.with_item_at(scene, some(report))
+
   @candidates[candidate].reports[scene] = report
 }
 
 pub fn Search.abandon(edit self, candidate: Int) {
   require @candidates.get(candidate) is some(it) and it.is_waiting()
+  claim @decision is none and @differs_only_at(old self, candidate)
+  claim @candidates[candidate]
+    == Candidate { ..(old self).candidates[candidate], is_abandoned: true }
 
   @candidates[candidate].is_abandoned = true
+}
+
+spec fn Search.differs_only_at(self, earlier: Search, candidate: Int) -> Bool {
+  @candidates.size == earlier.candidates.size and every at in 0..@candidates.size {
+    at == candidate or @candidates[at] == earlier.candidates[at]
+  }
 }
 
 // If a round is over, adds the next one's candidates, or else decides the ladder.
@@ -81,6 +113,12 @@ pub fn Search.advance(edit self) {
   // A search never stalls, and a decision is final.
   claim @decision is not none or any candidate in @candidates { candidate.is_waiting() }
   claim if old @decision is not none { identical(self, old self) }
+
+  // It leaves the earlier candidates alone, and adds none that has a report.
+  claim (old @candidates).is_prefix_of(@candidates)
+  claim every at in old @candidates.size..@candidates.size {
+    not @candidates[at].is_abandoned and every report in @candidates[at].reports { report is none }
+  }
 
   claim if old @decision is none and @decision is some(decision) {
     decision.ladder == ladder.pick(@brief, @tested())

@@ -102,6 +102,14 @@ pub State is saved_state.Stored {
       tx.keeps_rule("only its holder can renew a lease or give it back", fair_leases)
     proved require kept_fair_leases
 
+    lasting_evidence = titles.all_changes(before.titles, (_, was, now) => {
+      if was is some(earlier) and now is some(search) { search.continues(earlier) } else { true }
+    })
+
+    kept_lasting_evidence =
+      tx.keeps_rule("a title keeps its brief, its settings and their reports", lasting_evidence)
+    proved require kept_lasting_evidence
+
     final_ladders = titles.all_changes(before.titles, (_, was, now) => {
       was?.decision is none or now is none or now == was
     })

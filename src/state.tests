@@ -50,8 +50,9 @@ fn set_status(edit state: State, number: Int, status: Status) {
   expect state.jobs.update(("film", number), job => { job.status = status })
 }
 
+const report = Report { bytes: 1_000, quality: 80 }
+
 fn finish_trial(edit state: State, number: Int) {
-  report = Report { bytes: 1_000, quality: 80 }
   coordinator.finish(edit state, ("film", number), "ann", :trial(report), Moment.epoch()) catch _ {
     panic("Ann holds the job")
   }
@@ -101,8 +102,34 @@ fn encoding() -> State {
   state
 }
 
+const lasting_evidence = "a title keeps its brief, its settings and their reports"
+
+test "a title's budget can't be raised" {
+  var richer = Search(Brief { ..film(), trial_budget: 3 })
+  richer.advance()
+  expect broken_rule(trialing(), "olga", state => state.titles.put("film", richer))
+    == lasting_evidence
+}
+
+test "a report can't be dropped or replaced, and an abandoned setting stays so" {
+  var reported = trialing(), abandoned = trialing()
+  start_trial(edit reported, 1)
+  finish_trial(edit reported, 1)
+  expect abandoned.titles.update("film", search => search.abandon(0))
+
+  before = each(reported, abandoned)
+  unreported = trialing().title_of(("film", 1))
+  var replaced = copy unreported
+  replaced.record(0, 0, Report { ..report, quality: 81 })
+  for search in [Search(unreported.brief), unreported, replaced] {
+    expect broken_rule(before, "olga", state => state.titles.put("film", search))
+      == lasting_evidence
+  }
+}
+
 test "a ladder and its evidence never change" {
-  undecided = trialing().title_of(("film", 1))
+  var undecided = trialing().title_of(("film", 1))
+  for scene in 0..2 { undecided.record(0, scene, report) }
   expect broken_rule(encoding(), "olga", state => state.titles.put("film", undecided))
     == "a ladder and its evidence never change"
   expect broken_rule(encoding(), "olga", state => coordinator.remove(edit state, "film")) == ""
