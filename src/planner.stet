@@ -19,6 +19,9 @@ type Lead = List<Setting>
 // Returns the next round's settings, with the most pressing first, or none if there's no more to
 // learn. `ordered` is every setting so far, and `tested` is those of them that could be measured.
 pub fn next_round(brief: Brief, ordered: [Setting], tested: [Point]) -> List<Setting> {
+  // No setting is paid for twice.
+  claim every at, setting in result { not ordered.has(setting) and not result[..at].has(setting) }
+
   leads = if ordered.is_empty() { opening_leads(brief) } else { later_leads(brief, tested) }
   var round = List<Setting>()
   for lead in leads {
@@ -87,12 +90,11 @@ fn to_fill(brief: Brief, best: [Point], connection: Kbps) -> List<Lead> {
 
 // Tries the same rate at the next larger and the next smaller picture size.
 fn other_pictures(brief: Brief, setting: Setting) -> List<Lead> {
-  at = brief.pictures.find(setting.picture) else panic("only the brief's picture sizes are tried")
+  larger = brief.pictures.first_where(it => it.area() > setting.picture.area())
+  smaller = brief.pictures.last_where(it => it.area() < setting.picture.area())
   var leads = List<Lead>()
-  for neighbor in [at + 1, at - 1] {
-    if brief.pictures.get(neighbor) is some(picture) {
-      leads.push([Setting { ..setting, picture }])
-    }
+  for neighbor in [larger, smaller] {
+    if neighbor is some(picture) { leads.push([Setting { ..setting, picture }]) }
   }
 
   leads

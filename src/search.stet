@@ -38,15 +38,36 @@ pub type Search {
 }
   claim every candidate in @candidates { candidate.reports.size == @brief.scenes.size }
   claim @candidates.size * @brief.scenes.size <= @brief.trial_budget
+  claim every at, candidate in @candidates { candidate.round <= at + 1 }
 
   // Nothing is decided while a report may still come.
   claim @decision is none or every candidate in @candidates { not candidate.is_waiting() }
 
   claim every method { @continues(old self) }
+  claim every method {
+    if (old self).is_sound() { @is_sound() }
+  }
 
 pub Search is store.Row
 
-pub fn Search.new(brief: Brief) -> Search { Search { brief } }
+// These aren't claims on the type, since the store would test those each time that it read a title.
+pub spec fn Search.is_sound(self) -> Bool { @has_distinct_settings() and @follows_its_evidence() }
+
+spec fn Search.has_distinct_settings(self) -> Bool {
+  every later, candidate in @candidates {
+    every earlier in 0..later { @candidates[earlier].setting != candidate.setting }
+  }
+}
+
+spec fn Search.follows_its_evidence(self) -> Bool {
+  if @decision is some(decision) { decision.ladder == ladder.pick(@brief, @tested()) } else { true }
+}
+
+pub fn Search.new(brief: Brief) -> Search {
+  claim result.is_sound()
+
+  Search { brief }
+}
 
 pub fn Search.trials_ordered(self) -> Int { @candidates.size * @brief.scenes.size }
 
@@ -110,6 +131,9 @@ spec fn Search.differs_only_at(self, earlier: Search, candidate: Int) -> Bool {
 
 // If a round is over, adds the next one's candidates, or else decides the ladder.
 pub fn Search.advance(edit self) {
+  // A panic here would refuse a round's last result each time that it was sent.
+  claim never panics
+
   // A search never stalls, and a decision is final.
   claim @decision is not none or any candidate in @candidates { candidate.is_waiting() }
   claim if old @decision is not none { identical(self, old self) }
