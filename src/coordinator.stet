@@ -1,10 +1,10 @@
 // The changes that keep a title's search and its jobs in step. Each runs inside one transaction, so
 // the work that a result leads to is saved along with it.
 import ./brief { Brief }
-import ./job { Job, Output, Work }
+import ./job { Job, Output }
+import ./orders
 import ./search { Search }
 import ./state { JobKey, State }
-import ./tradeoffs { Setting }
 
 pub fn submit(edit state: State, title_id: Str, brief: Brief) {
   require not state.titles.has(title_id)
@@ -48,11 +48,13 @@ pub fn wake(edit state: State, key: JobKey, now: Moment) {
 fn save_after_setback(edit state: State, key: JobKey, job: Job) {
   state.jobs.put(key, job)
   if job.status is :failed and job.work is :trial(candidate, _) {
-    for (other_key, other) in state.jobs_of(key.0, :trial) {
-      if other.setting == job.setting { _ = state.jobs.update(other_key, it => it.cancel()) }
-    }
-
     var search = state.title_of(key)
+    for scene in 0..search.brief.scenes.size {
+      _ = state.jobs.update(
+        (key.0, orders.trial_number(search, candidate, scene)),
+        it => it.cancel(),
+      )
+    }
 
     // allow(slow-guard): the check looks at one setting's reports, which are 50 at most
     search.abandon(candidate)
@@ -69,18 +71,15 @@ fn advance(edit state: State, title_id: Str, take search: Search) {
   search.advance()
   for candidate in already_ordered..search.candidates.size {
     for scene in 0..search.brief.scenes.size {
-      order(edit state, title_id, search.candidates[candidate].setting, :trial(candidate, scene))
+      job = Job { setting: search.candidates[candidate].setting, work: :trial(candidate, scene) }
+      state.jobs.insert((title_id, orders.trial_number(search, candidate, scene)), job)
     }
   }
 
-  if search.decision is some(decision) {
-    for version in decision.ladder { order(edit state, title_id, version.setting, :full) }
+  for at, version in search.versions() {
+    job = Job { setting: version.setting, work: :full }
+    state.jobs.insert((title_id, orders.encode_number(search, at)), job)
   }
 
   state.titles.put(title_id, search)
-}
-
-fn order(edit state: State, title_id: Str, setting: Setting, work: Work) {
-  number = state.jobs.count_under(title_id) + 1
-  state.jobs.insert((title_id, number), Job { setting, work })
 }

@@ -71,6 +71,11 @@ pub fn Search.new(brief: Brief) -> Search {
 
 pub fn Search.trials_ordered(self) -> Int { @candidates.size * @brief.scenes.size }
 
+// Returns the ladder's versions, of which there are none until it's decided.
+pub fn Search.versions(self) -> [Point] {
+  if @decision is some(decision) { decision.ladder } else { [] }
+}
+
 // Whether this has the earlier search's brief, and each of its settings and reports in its place.
 pub fn Search.continues(self, earlier: Search) -> Bool {
   @brief == earlier.brief

@@ -26,8 +26,6 @@ fn searched(brief: Brief, footage: Footage) -> Search {
   finished(brief, (setting, scene) => footage.encode(setting, brief.scenes[scene]))
 }
 
-fn Search.versions(self) -> List<Point> { @decision?.ladder else panic("it isn't decided") }
-
 test "a cartoon gets fewer and smaller versions than a football match" {
   cartoon = searched(film(), :cartoon).versions()
   football = searched(film(), :football).versions()

@@ -3,6 +3,7 @@ import server/saved_state { Tx }
 import server/store
 import ./access
 import ./job { Job, Kind, Status }
+import ./orders
 import ./search { Search }
 import ./tradeoffs { Setting }
 
@@ -74,8 +75,8 @@ pub State is saved_state.Stored {
     )
     proved require kept_only_operators
 
-    within_budget = jobs.all_changes(before.jobs, ((title_id, _), was, _) => {
-      was is not none or after.is_within_budget(title_id)
+    within_budget = jobs.all_changes(before.jobs, (key, _, now) => {
+      now?.work is not some(:trial(_, _)) or after.is_within_budget(key)
     })
 
     tx.guard_rule("trials stay within the budget", within_budget)
@@ -123,6 +124,14 @@ pub State is saved_state.Stored {
     })
 
     tx.guard_rule("only the ladder's versions are encoded in full", only_chosen)
+
+    in_step = jobs.all_changes(before.jobs, (key, _, _) => after.is_in_step_at(key))
+      and titles.all_changes(before.titles, (id, was, now) => {
+        search = now else return jobs.count_under(id) == 0
+        after.is_in_step_since(id, was, search)
+      })
+
+    tx.guard_rule("a title has just the jobs that its search calls for", in_step)
   }
 }
 
@@ -140,12 +149,33 @@ fn respects_lease(was: Status?, next: Status?, caller: Str, now: Moment) -> Bool
   }
 }
 
-fn State.is_within_budget(self, title_id: Str) -> Bool {
-  budget = @titles.read(title_id, search => search.brief.trial_budget) else return false
-  @jobs.count_by(it => it.title_and_kind, (title_id, Kind.trial.name)) <= budget
+// A job keeps its number for as long as its title lasts, so this counts every trial ever ordered.
+fn State.is_within_budget(self, key: JobKey) -> Bool {
+  budget = @titles.read(key.0, search => search.brief.trial_budget) else return false
+  1 <= key.1 <= budget
 }
 
 fn State.is_chosen(self, title_id: Str, setting: Setting) -> Bool {
   decision = @titles.get(title_id)?.decision else return false
   decision.ladder.any(version => version.setting == setting)
+}
+
+fn State.is_in_step_at(self, key: JobKey) -> Bool {
+  job = @jobs.get(key)
+  @titles.read(key.0, search => orders.agrees(search, key.1, job)) else (job is none)
+}
+
+// Looks only at the jobs for what has changed in a search, since a title may have thousands.
+fn State.is_in_step_since(self, id: Str, earlier: Search?, search: Search) -> Bool {
+  for at, candidate in search.candidates {
+    if earlier is some(was) and at < was.candidates.size and was.candidates[at] == candidate {
+      continue
+    }
+
+    for scene in 0..search.brief.scenes.size {
+      if not @is_in_step_at((id, orders.trial_number(search, at, scene))) { return false }
+    }
+  }
+
+  every at in 0..search.versions().size { @is_in_step_at((id, orders.encode_number(search, at))) }
 }

@@ -143,3 +143,57 @@ test "only the ladder's versions are encoded in full, once each" {
   expect broken_rule(encoding(), "olga", state => state.jobs.put(("film", 4), other)) == rule
   expect encoding().jobs.has_conflict(("film", 4), chosen)
 }
+
+const in_step = "a title has just the jobs that its search calls for"
+
+test "no job is removed while its title stays, or stays when its title is removed" {
+  for (before, number) in [(trialing(), 1), (encoding(), 1), (encoding(), 3)] {
+    expect broken_rule(before, "olga", state => state.jobs.remove(("film", number))) == in_step
+    expect broken_rule(before, "olga", state => state.titles.remove("film")) == in_step
+  }
+}
+
+fn record(edit state: State, scene: Int, recorded: Report) {
+  expect state.titles.update("film", search => search.record(0, scene, recorded))
+}
+
+test "a trial's result and the evidence agree" {
+  var before = trialing()
+  start_trial(edit before, 1)
+  :running(lease) = before.job(("film", 1)).status else panic("it has started")
+  done = Status.done(lease, :trial(report))
+  expect broken_rule(before, "ann", state => set_status(edit state, 1, done)) == in_step
+  expect broken_rule(before, "ann", state => record(edit state, 0, report)) == in_step
+  for (scene, recorded, rule) in [
+    (0, report, ""),
+    (1, report, in_step),
+    (0, Report { ..report, bytes: 1 }, in_step),
+  ] {
+    expect broken_rule(before, "ann", state => {
+      set_status(edit state, 1, done)
+      record(edit state, scene, recorded)
+    }) == rule
+  }
+}
+
+test "a report is awaited just as long as its job can bring it" {
+  for status in [Status.failed, :canceled] {
+    expect broken_rule(trialing(), "olga", state => set_status(edit state, 1, status)) == in_step
+  }
+
+  var search = trialing().title_of(("film", 1))
+  expect broken_rule(State {}, "olga", state => state.titles.put("film", search)) == in_step
+  search.abandon(0)
+  expect broken_rule(trialing(), "olga", state => state.titles.put("film", search)) == in_step
+}
+
+test "a ladder isn't decided without a full encode of each version" {
+  var before = trialing()
+  for number in 1..=2 { start_trial(edit before, number) }
+  finish_trial(edit before, 1)
+  expect broken_rule(before, "ann", state => finish_trial(edit state, 2)) == ""
+  expect broken_rule(before, "ann", state => {
+    finish_trial(edit state, 2)
+    state.jobs.remove(("film", 3))
+  }) == in_step
+}
