@@ -8,16 +8,21 @@ import ./state { JobKey, State }
 
 pub fn submit(edit state: State, title_id: Str, brief: Brief) {
   require not state.titles.has(title_id)
+  claim if (old state).is_valid() { state.is_valid() }
 
   advance(edit state, title_id, Search(brief))
 }
 
 pub fn remove(edit state: State, title_id: Str) {
+  claim if (old state).is_valid() { state.is_valid() }
+
   state.titles.remove(title_id)
   _ = state.jobs.remove_range(:under(title_id))
 }
 
 pub fn finish(edit state: State, key: JobKey, worker: Str, output: Output, now: Moment) {
+  claim if (old state).is_valid() { state.is_valid() }
+
   var job = state.job(key)
   is_new = job.finish(worker, output, now)
   if not is_new { return }
@@ -31,6 +36,8 @@ pub fn finish(edit state: State, key: JobKey, worker: Str, output: Output, now: 
 }
 
 pub fn give_back(edit state: State, key: JobKey, worker: Str, reason: Str, now: Moment) {
+  claim if (old state).is_valid() { state.is_valid() }
+
   var job = state.job(key)
   job.give_back(worker, reason, now)
   save_after_setback(edit state, key, job)
@@ -38,6 +45,8 @@ pub fn give_back(edit state: State, key: JobKey, worker: Str, reason: Str, now: 
 
 // Ends a lease that has run out, or queues a job whose retry is due.
 pub fn wake(edit state: State, key: JobKey, now: Moment) {
+  claim if (old state).is_valid() { state.is_valid() }
+
   var job = state.job(key)
   job.wake(now)
   save_after_setback(edit state, key, job)
@@ -46,19 +55,39 @@ pub fn wake(edit state: State, key: JobKey, now: Moment) {
 // A trial that has failed for good takes its whole setting with it, since that can never be
 // compared.
 fn save_after_setback(edit state: State, key: JobKey, job: Job) {
+  proved require state.jobs.row(key) is some(was)
+    and was.status is :running(_) | :retrying(_)
+    and was.work == job.work
+    and was.setting == job.setting
+  proved require job.status is :queued | :retrying(_) | :failed
+  claim if (old state).is_valid() { state.is_valid() }
+
   state.jobs.put(key, job)
   if job.status is :failed and job.work is :trial(candidate, _) {
     var search = state.title_of(key)
-    for scene in 0..search.brief.scenes.size {
-      _ = state.jobs.update(
-        (key.0, orders.trial_number(search, candidate, scene)),
-        it => it.cancel(),
-      )
-    }
 
     // allow(slow-guard): the check looks at one setting's reports, which are 50 at most
     search.abandon(candidate)
+    first = orders.trial_number(search, candidate, 0)
+    cancel(edit state, key.0, first, first + search.brief.scenes.size)
+    prove if (old state).is_valid() { state.is_valid_with(key.0, search) }
     advance(edit state, key.0, search)
+  }
+}
+
+// Cancels a title's unfinished jobs, from the number `first` up to `end`.
+fn cancel(edit state: State, title_id: Str, first: Int, end: Int) {
+  claim every key: JobKey {
+    state.jobs.row(key)
+      == if key.0 == title_id and first <= key.1 < end {
+        (old state).jobs.row(key).map(job => job.canceled())
+      } else {
+        (old state).jobs.row(key)
+      }
+  }
+
+  for number in first..end {
+    _ = state.jobs.update((title_id, number), job => { job = job.canceled() })
   }
 }
 
@@ -66,19 +95,28 @@ fn save_after_setback(edit state: State, key: JobKey, job: Job) {
 // it.
 fn advance(edit state: State, title_id: Str, take search: Search) {
   require search.decision is none
-
-  already_ordered = search.candidates.size
-  search.advance()
-  for candidate in already_ordered..search.candidates.size {
-    for scene in 0..search.brief.scenes.size {
-      job = Job { setting: search.candidates[candidate].setting, work: :trial(candidate, scene) }
-      state.jobs.insert((title_id, orders.trial_number(search, candidate, scene)), job)
-    }
+  claim if (old state).is_valid_with(title_id, old search) {
+    state.is_valid_with(title_id, state.titles.row(title_id))
   }
 
-  for at, version in search.versions() {
-    job = Job { setting: version.setting, work: :full }
-    state.jobs.insert((title_id, orders.encode_number(search, at)), job)
+  claim state.titles.differs_only_at((old state).titles, title_id)
+  claim every key: JobKey {
+    key.0 == title_id or state.jobs.row(key) == (old state).jobs.row(key)
+  }
+
+  already_ordered = orders.job_count(search)
+  search.advance()
+  for number in already_ordered + 1..orders.job_count(search) + 1 {
+    invariant if (old state).is_valid_with(title_id, old search) {
+      every other: Int {
+        number <= other <= orders.job_count(search)
+          or orders.agrees(search, other, state.jobs.row((title_id, other)))
+      }
+    }
+
+    job = orders.new_job(search, number)
+    prove orders.agrees(search, number, job)
+    state.jobs.insert((title_id, number), job)
   }
 
   state.titles.put(title_id, search)

@@ -159,8 +159,12 @@ fn Job.count_failure(edit self, reason: Str, now: Moment) {
   @status = if @failures < max_attempts { :retrying(now + retry_delay) } else { :failed }
 }
 
-pub fn Job.cancel(edit self) {
-  if @status is :queued | :running(_) | :retrying(_) { @status = :canceled }
+pub fn Job.canceled(self) -> Job {
+  if @status is :queued | :running(_) | :retrying(_) {
+    Job { ..self, status: :canceled }
+  } else {
+    self
+  }
 }
 
 // Gives a failed full encode one more attempt, and returns false for any other job. A failed trial

@@ -10,6 +10,7 @@ const min_saving_percent = 10
 // fits it, up to the smallest that meets the target. Between those go as few more as keep the jumps
 // in quality within the brief's limit.
 pub fn pick(brief: Brief, tested: [Point]) -> List<Point> {
+  claim never panics
   claim is_rising(result)
   claim every version in result {
     tested.has(version) and every other in tested { not other.beats(version) }

@@ -9,9 +9,26 @@ pub fn trial_number(search: Search, candidate: Int, scene: Int) -> Int {
 
 pub fn encode_number(search: Search, version: Int) -> Int { search.trials_ordered() + version + 1 }
 
+pub fn job_count(search: Search) -> Int { search.trials_ordered() + search.versions().size }
+
+// Returns the job that has this number, as it's first queued.
+pub fn new_job(search: Search, number: Int) -> Job {
+  require 1 <= number <= job_count(search)
+
+  if search.versions().get(number - search.trials_ordered() - 1) is some(version) {
+    return Job { setting: version.setting, work: :full }
+  }
+
+  scenes = search.brief.scenes.size
+  (candidate, scene) = ((number - 1) / scenes, (number - 1) % scenes)
+  Job { setting: search.candidates[candidate].setting, work: :trial(candidate, scene) }
+}
+
 // Whether a title has just what its search calls for under this number, which may be no job.
 pub fn agrees(search: Search, number: Int, found: Job?) -> Bool {
-  is_ordered = 1 <= number <= search.trials_ordered() + search.versions().size
+  claim never panics
+
+  is_ordered = 1 <= number <= job_count(search)
   job = found else return not is_ordered
   is_ordered and match job.work {
     :trial(candidate, scene) => trial_agrees(search, candidate, scene, job)

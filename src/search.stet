@@ -45,15 +45,16 @@ pub type Search {
 
   claim every method { @continues(old self) }
   claim every method {
-    if (old self).is_sound() { @is_sound() }
+    if (old self).has_distinct_settings() { @has_distinct_settings() }
+  }
+  claim every method {
+    if (old self).follows_its_evidence() { @follows_its_evidence() }
   }
 
 pub Search is store.Row
 
-// These aren't claims on the type, since the store would test those each time that it read a title.
-pub spec fn Search.is_sound(self) -> Bool { @has_distinct_settings() and @follows_its_evidence() }
-
-spec fn Search.has_distinct_settings(self) -> Bool {
+// These two aren't claims on the type, since the store would test those whenever it loaded a title.
+pub spec fn Search.has_distinct_settings(self) -> Bool {
   every later, candidate in @candidates {
     every earlier in 0..later { @candidates[earlier].setting != candidate.setting }
   }
@@ -64,7 +65,7 @@ spec fn Search.follows_its_evidence(self) -> Bool {
 }
 
 pub fn Search.new(brief: Brief) -> Search {
-  claim result.is_sound()
+  claim result.has_distinct_settings() and result.follows_its_evidence()
 
   Search { brief }
 }
@@ -85,6 +86,7 @@ pub fn Search.continues(self, earlier: Search) -> Bool {
 
 // Returns the settings that may be compared.
 pub fn Search.tested(self) -> List<Point> {
+  claim never panics
   claim every point in result { @has_every_scene(point.setting) }
   claim every point in result {
     any candidate in @candidates {

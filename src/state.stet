@@ -62,6 +62,26 @@ pub fn State.next_job(self, wanted: Kind?) -> JobKey? {
   kinds.flat_map(kind => @jobs.all_with_key(it => it.queued, kind.name).limit(1).keys()).min()
 }
 
+// What holds of all the rows together. A new store starts this way, and every change keeps it so.
+pub spec fn State.is_valid(self) -> Bool {
+  every id: Text { @is_valid_with(id, @titles.row(id)) }
+}
+
+// Whether the jobs under this id suit `title`, which needn't be saved yet.
+pub spec fn State.is_valid_with(self, id: Text, title: Search?) -> Bool {
+  (title?.has_distinct_settings() else true) and every key: JobKey {
+    if key.0 == id {
+      if title is some(search) {
+        orders.agrees(search, key.1, @jobs.row(key))
+      } else {
+        @jobs.row(key) is none
+      }
+    }
+  }
+}
+
+pub proof fn new_state_is_valid() { claim State {}.is_valid() }
+
 pub State is saved_state.Stored {
   fn rules(before: State, after: State, edit tx: Tx) {
     // A new table won't compile until it's listed here.
@@ -75,10 +95,7 @@ pub State is saved_state.Stored {
     )
     proved require kept_only_operators
 
-    within_budget = jobs.all_changes(before.jobs, (key, _, now) => {
-      now?.work is not some(:trial(_, _)) or after.is_within_budget(key)
-    })
-
+    within_budget = after.is_within_budget(before)
     tx.guard_rule("trials stay within the budget", within_budget)
 
     honest_results = jobs.all_changes(
@@ -118,20 +135,17 @@ pub State is saved_state.Stored {
     kept_final_ladders = tx.keeps_rule("a ladder and its evidence never change", final_ladders)
     proved require kept_final_ladders
 
-    only_chosen = jobs.all_changes(before.jobs, ((title_id, _), _, now) => {
-      job = now else return true
-      job.work is not :full or after.is_chosen(title_id, job.setting)
-    })
-
+    only_chosen = after.encodes_only_chosen(before)
     tx.guard_rule("only the ladder's versions are encoded in full", only_chosen)
 
-    in_step = jobs.all_changes(before.jobs, (key, _, _) => after.is_in_step_at(key))
-      and titles.all_changes(before.titles, (id, was, now) => {
-        search = now else return jobs.count_under(id) == 0
-        after.is_in_step_since(id, was, search)
-      })
-
+    in_step = after.is_in_step(before)
     tx.guard_rule("a title has just the jobs that its search calls for", in_step)
+
+    // The three guard_rules depend on rows that a change doesn't read. Each claims to pass in a
+    // valid state, so this proves them too.
+    if not tx.skips_proof {
+      proved require if before.is_valid() { after.is_valid() }
+    }
   }
 }
 
@@ -150,14 +164,38 @@ fn respects_lease(was: Status?, next: Status?, caller: Str, now: Moment) -> Bool
 }
 
 // A job keeps its number for as long as its title lasts, so this counts every trial ever ordered.
-fn State.is_within_budget(self, key: JobKey) -> Bool {
-  budget = @titles.read(key.0, search => search.brief.trial_budget) else return false
-  1 <= key.1 <= budget
+fn State.is_within_budget(self, before: State) -> Bool {
+  claim if @is_valid() { result }
+
+  @jobs.all_changes(before.jobs, ((title_id, number), _, now) => {
+    if now?.work is not some(:trial(_, _)) { return true }
+    budget = @titles.read(title_id, search => search.brief.trial_budget) else return false
+    1 <= number <= budget
+  })
+}
+
+fn State.encodes_only_chosen(self, before: State) -> Bool {
+  claim if @is_valid() { result }
+
+  @jobs.all_changes(before.jobs, ((title_id, _), _, now) => {
+    job = now else return true
+    job.work is not :full or @is_chosen(title_id, job.setting)
+  })
 }
 
 fn State.is_chosen(self, title_id: Str, setting: Setting) -> Bool {
   decision = @titles.get(title_id)?.decision else return false
   decision.ladder.any(version => version.setting == setting)
+}
+
+fn State.is_in_step(self, before: State) -> Bool {
+  claim if @is_valid() { result }
+
+  @jobs.all_changes(before.jobs, (key, _, _) => @is_in_step_at(key))
+    and @titles.all_changes(before.titles, (id, was, now) => {
+      search = now else return @jobs.count_under(id) == 0
+      @is_in_step_since(id, was, search)
+    })
 }
 
 fn State.is_in_step_at(self, key: JobKey) -> Bool {
@@ -167,6 +205,8 @@ fn State.is_in_step_at(self, key: JobKey) -> Bool {
 
 // Looks only at the jobs for what has changed in a search, since a title may have thousands.
 fn State.is_in_step_since(self, id: Str, earlier: Search?, search: Search) -> Bool {
+  claim if @is_valid() { result }
+
   for at, candidate in search.candidates {
     if earlier is some(was) and at < was.candidates.size and was.candidates[at] == candidate {
       continue

@@ -17,6 +17,7 @@ pub data Point { setting: Setting, bytes: Size, quality: Quality }
 // `reports` has a place for each of the brief's scenes. Returns none unless they're all filled.
 pub fn measure(brief: Brief, setting: Setting, reports: [Report?]) -> Point? {
   require reports.size == brief.scenes.size
+  claim never panics
   claim (result is not none) == every report in reports { report is not none }
   claim if result is some(point) {
     point.setting == setting
