@@ -99,6 +99,7 @@ fn advance(edit state: State, title_id: Str, take search: Search) {
     state.is_valid_with(title_id, state.titles.row(title_id))
   }
 
+  claim state.titles.row(title_id) is some(saved) and not saved.is_stalled()
   claim state.titles.differs_only_at((old state).titles, title_id)
   claim every key: JobKey {
     key.0 == title_id or state.jobs.row(key) == (old state).jobs.row(key)

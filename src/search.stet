@@ -58,6 +58,9 @@ pub spec fn Search.has_distinct_settings(self) -> Bool {
   every later, candidate in @candidates {
     every earlier in 0..later { @candidates[earlier].setting != candidate.setting }
   }
+    and every later, version in @versions() {
+      every earlier in 0..later { @versions()[earlier].setting != version.setting }
+    }
 }
 
 spec fn Search.follows_its_evidence(self) -> Bool {
@@ -136,13 +139,17 @@ spec fn Search.differs_only_at(self, earlier: Search, candidate: Int) -> Bool {
   }
 }
 
+pub spec fn Search.is_stalled(self) -> Bool {
+  @decision is none and not any candidate in @candidates { candidate.is_waiting() }
+}
+
 // If a round is over, adds the next one's candidates, or else decides the ladder.
 pub fn Search.advance(edit self) {
   // A panic here would refuse a round's last result each time that it was sent.
   claim never panics
 
   // A search never stalls, and a decision is final.
-  claim @decision is not none or any candidate in @candidates { candidate.is_waiting() }
+  claim not @is_stalled()
   claim if old @decision is not none { identical(self, old self) }
 
   // It leaves the earlier candidates alone, and adds none that has a report.

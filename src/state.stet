@@ -1,11 +1,13 @@
 // The stored data, and the rules that every change to it has to follow.
+part validity
+
 import server/saved_state { Tx }
 import server/store
 import ./access
 import ./job { Job, Kind, Status }
 import ./orders
 import ./search { Search }
-import ./tradeoffs { Setting }
+import ./tradeoffs { Report, Setting }
 
 // A title's id, and the job's number within that title. Ids sort by age, so jobs do too.
 pub type JobKey = (Text, Int)
@@ -61,26 +63,6 @@ pub fn State.next_job(self, wanted: Kind?) -> JobKey? {
   kinds = Kind.all.filter(kind => wanted is none or wanted == kind)
   kinds.flat_map(kind => @jobs.all_with_key(it => it.queued, kind.name).limit(1).keys()).min()
 }
-
-// What holds of all the rows together. A new store starts this way, and every change keeps it so.
-pub spec fn State.is_valid(self) -> Bool {
-  every id: Text { @is_valid_with(id, @titles.row(id)) }
-}
-
-// Whether the jobs under this id suit `title`, which needn't be saved yet.
-pub spec fn State.is_valid_with(self, id: Text, title: Search?) -> Bool {
-  (title?.has_distinct_settings() else true) and every key: JobKey {
-    if key.0 == id {
-      if title is some(search) {
-        orders.agrees(search, key.1, @jobs.row(key))
-      } else {
-        @jobs.row(key) is none
-      }
-    }
-  }
-}
-
-pub proof fn new_state_is_valid() { claim State {}.is_valid() }
 
 pub State is saved_state.Stored {
   fn rules(before: State, after: State, edit tx: Tx) {

@@ -3,7 +3,6 @@ import ./brief { Brief }
 import ./coordinator
 import ./job { Lease }
 import ./samples { film }
-import ./tradeoffs { Report }
 
 // Returns the name of the rule that this change breaks, or "" if it breaks none.
 fn broken_rule(before: State, user: Str, change: fn(edit State)) -> Text {

@@ -1,0 +1,91 @@
+// What holds of all the stored rows together, and what that means to an operator.
+part of state
+
+// A new store starts this way, and `State.rules` proves that every change keeps it so.
+pub spec fn State.is_valid(self) -> Bool {
+  every id: Text {
+    @is_valid_with(id, @titles.row(id)) and @titles.row(id)?.is_stalled() != true
+  }
+}
+
+// Whether the jobs under this id suit `title`, which needn't be saved yet.
+pub spec fn State.is_valid_with(self, id: Text, title: Search?) -> Bool {
+  (title?.has_distinct_settings() else true) and every key: JobKey {
+    if key.0 == id {
+      if title is some(search) {
+        orders.agrees(search, key.1, @jobs.row(key))
+      } else {
+        @jobs.row(key) is none
+      }
+    }
+  }
+}
+
+pub proof fn new_state_is_valid() { claim State {}.is_valid() }
+
+// The claims below don't use `orders.agrees`, so they'd fail if a slip there let too much through.
+
+spec fn State.has_valid_title(self, id: Text, search: Search) -> Bool {
+  @is_valid() and @titles.row(id) == some(search)
+}
+
+pub proof fn a_result_is_in_the_evidence(state: State, key: JobKey, job: Job, report: Report) {
+  require state.is_valid() and state.jobs.row(key) == some(job)
+  require job.status is :done(_, :trial(accepted)) and accepted == report
+  claim state.titles.row(key.0) is some(search)
+    and job.work is :trial(at, scene)
+    and search.candidates[at].setting == job.setting
+    and search.candidates[at].reports[scene] == report
+
+  prove state.is_valid_with(key.0, state.titles.row(key.0))
+}
+
+// Each report in the evidence is a worker's result, and each awaited one can still come.
+pub proof fn a_report_has_its_job(state: State, id: Text, search: Search, at: Int, scene: Int) {
+  require state.has_valid_title(id, search)
+  require 0 <= at < search.candidates.size and 0 <= scene < search.brief.scenes.size
+  claim state.jobs.row((id, orders.trial_number(search, at, scene))) is some(job)
+    and job.work == :trial(at, scene)
+    and job.setting == search.candidates[at].setting
+    and match search.candidates[at].reports[scene] {
+      some(report) => job.status is :done(_, :trial(accepted)) and accepted == report
+      none =>
+        search.candidates[at].is_abandoned or job.status is :queued | :running(_) | :retrying(_)
+    }
+}
+
+pub proof fn an_undecided_title_has_work(state: State, id: Text, search: Search) {
+  require state.has_valid_title(id, search) and search.decision is none
+  claim any number: Int {
+    state.jobs.row((id, number)) is some(job) and job.status is :queued | :running(_) | :retrying(_)
+  }
+
+  if search.candidates.find_where(it => it.is_waiting()) is some(at)
+      and search.candidates[at].reports.find_where(it => it is none) is some(scene) {
+    a_report_has_its_job(state, id, search, at, scene)
+  }
+}
+
+pub proof fn a_version_has_its_job(state: State, id: Text, search: Search, at: Int) {
+  require state.has_valid_title(id, search) and 0 <= at < search.versions().size
+  claim state.jobs.row((id, orders.encode_number(search, at))) is some(job)
+    and job.work is :full
+    and search.decision is some(decision)
+    and job.setting == decision.ladder[at].setting
+}
+
+// No version is commissioned twice, and no scene is tried twice at one setting.
+pub proof fn no_work_is_ordered_twice(state: State, key: JobKey, other_key: JobKey) {
+  require state.is_valid() and key.0 == other_key.0 and key.1 != other_key.1
+  claim if state.jobs.row(key) is some(job)
+      and state.jobs.row(other_key) is some(other)
+      and job.setting == other.setting {
+    match (job.work, other.work) {
+      (:full, :full) => false
+      (:trial(_, scene), :trial(_, other_scene)) => scene != other_scene
+      else => true
+    }
+  }
+
+  prove state.is_valid_with(key.0, state.titles.row(key.0))
+}
