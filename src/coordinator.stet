@@ -31,6 +31,9 @@ pub fn finish(edit state: State, key: JobKey, worker: Str, output: Output, now: 
   if job.work is :trial(candidate, scene) and output is :trial(report) {
     var search = state.title_of(key)
     search.record(candidate, scene, report)
+    prove if (old state).is_valid() { (old state).is_valid_with(key.0, state.titles.row(key.0)) }
+    prove state.keeps_failures(old state)
+    prove if (old state).is_valid() { state.is_valid_with(key.0, search) }
     advance(edit state, key.0, search)
   }
 }
@@ -100,6 +103,7 @@ fn advance(edit state: State, title_id: Str, take search: Search) {
   }
 
   claim state.titles.row(title_id) is some(saved) and not saved.is_stalled()
+  claim state.keeps_failures(old state)
   claim state.titles.differs_only_at((old state).titles, title_id)
   claim every key: JobKey {
     key.0 == title_id or state.jobs.row(key) == (old state).jobs.row(key)
@@ -108,6 +112,7 @@ fn advance(edit state: State, title_id: Str, take search: Search) {
   already_ordered = orders.job_count(search)
   search.advance()
   for number in already_ordered + 1..orders.job_count(search) + 1 {
+    invariant state.keeps_failures(old state)
     invariant if (old state).is_valid_with(title_id, old search) {
       every other: Int {
         number <= other <= orders.job_count(search)

@@ -123,8 +123,12 @@ pub State is saved_state.Stored {
     in_step = after.is_in_step(before)
     tx.guard_rule("a title has just the jobs that its search calls for", in_step)
 
-    // The three guard_rules depend on rows that a change doesn't read. Each claims to pass in a
-    // valid state, so this proves them too.
+    fair_drops =
+      titles.all_changes(before.titles, (id, was, _) => after.abandons_only_failed(id, was))
+    tx.guard_rule("a setting is abandoned only if one of its trials has failed", fair_drops)
+
+    // The guard_rules depend on rows that a change doesn't read, so they're proved here: each
+    // claims to pass in any valid state.
     if not tx.skips_proof {
       proved require if before.is_valid() { after.is_valid() }
     }
@@ -142,6 +146,22 @@ fn respects_lease(was: Status?, next: Status?, caller: Str, now: Moment) -> Bool
     (some(:running(held)), _) => held.worker == caller or now >= held.expires_at
     (_, some(:running(taken))) => was is some(:queued) and taken.worker == caller
     else => true
+  }
+}
+
+fn State.abandons_only_failed(self, id: Str, earlier: Search?) -> Bool {
+  claim if @is_valid() { result }
+
+  @titles.read(id, search => every at, candidate in search.candidates {
+    not candidate.is_abandoned
+      or earlier?.candidates.get(at)?.is_abandoned == true
+      or @has_failed_trial(id, search, at)
+  }) else true
+}
+
+fn State.has_failed_trial(self, id: Str, search: Search, candidate: Int) -> Bool {
+  any scene in 0..search.brief.scenes.size {
+    @jobs.get((id, orders.trial_number(search, candidate, scene)))?.status is some(:failed)
   }
 }
 

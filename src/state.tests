@@ -183,7 +183,10 @@ test "a report is awaited just as long as its job can bring it" {
   var search = trialing().title_of(("film", 1))
   expect broken_rule(State {}, "olga", state => state.titles.put("film", search)) == in_step
   search.abandon(0)
-  expect broken_rule(trialing(), "olga", state => state.titles.put("film", search)) == in_step
+  expect broken_rule(trialing(), "olga", state => {
+    set_status(edit state, 1, :failed)
+    state.titles.put("film", search)
+  }) == in_step
 }
 
 test "a ladder isn't decided without a full encode of each version" {
@@ -195,4 +198,17 @@ test "a ladder isn't decided without a full encode of each version" {
     finish_trial(edit state, 2)
     state.jobs.remove(("film", 3))
   }) == in_step
+}
+
+test "a setting is abandoned only if one of its trials has failed" {
+  for (status, rule) in [
+    (Status.failed, ""),
+    (:canceled, "a setting is abandoned only if one of its trials has failed"),
+  ] {
+    expect broken_rule(trialing(), "ann", state => {
+      set_status(edit state, 1, status)
+      set_status(edit state, 2, :canceled)
+      expect state.titles.update("film", search => search.abandon(0))
+    }) == rule
+  }
 }

@@ -10,14 +10,27 @@ pub spec fn State.is_valid(self) -> Bool {
 
 // Whether the jobs under this id suit `title`, which needn't be saved yet.
 pub spec fn State.is_valid_with(self, id: Text, title: Search?) -> Bool {
-  (title?.has_distinct_settings() else true) and every key: JobKey {
-    if key.0 == id {
-      if title is some(search) {
-        orders.agrees(search, key.1, @jobs.row(key))
-      } else {
-        @jobs.row(key) is none
-      }
+  search = title else return every key: JobKey { key.0 != id or @jobs.row(key) is none }
+  search.has_distinct_settings()
+    and every key: JobKey { key.0 != id or orders.agrees(search, key.1, @jobs.row(key)) }
+    and every at, candidate in search.candidates {
+      not candidate.is_abandoned or @has_failure(id, at)
     }
+}
+
+pub spec fn State.has_failure(self, id: Text, candidate: Int) -> Bool {
+  any key: JobKey {
+    key.0 == id
+      and @jobs.row(key) is some(job)
+      and job.status is :failed
+      and job.work is :trial(at, _)
+      and at == candidate
+  }
+}
+
+pub spec fn State.keeps_failures(self, earlier: State) -> Bool {
+  every key: JobKey {
+    earlier.jobs.row(key)?.status is not some(:failed) or @jobs.row(key) == earlier.jobs.row(key)
   }
 }
 
