@@ -124,7 +124,19 @@ fn is_jump(brief: Brief, lower: Point, upper: Point) -> Bool {
 
 // Returns the best of some rising points that a connection can play.
 pub fn best_for(brief: Brief, points: [Point], connection: Kbps) -> Point? {
+  claim if is_rising(points) {
+    every point in points {
+      (result == point) == is_best_for(brief, points, connection, point)
+    }
+  }
+
   points.last_where(point => brief.fits(point.bytes, connection))
+}
+
+pub spec fn is_best_for(brief: Brief, points: [Point], connection: Kbps, point: Point) -> Bool {
+  brief.fits(point.bytes, connection) and not any other in points {
+    brief.fits(other.bytes, connection) and other.quality > point.quality
+  }
 }
 
 pub type Gap =

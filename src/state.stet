@@ -55,6 +55,16 @@ pub fn State.title_of(self, key: JobKey) -> Search {
 }
 
 pub fn State.jobs_of(self, title_id: Str, kind: Kind) -> List<(JobKey, Job)> {
+  claim every (key, job) in result {
+    key.0 == title_id and @jobs.row(key) == job and job.work.kind() == kind
+  }
+
+  claim every key: JobKey {
+    if key.0 == title_id and @jobs.row(key) is some(job) and job.work.kind() == kind {
+      result.has((key, job))
+    }
+  }
+
   @jobs.all_with_key(it => it.title_and_kind, (title_id, kind.name)).to_list()
 }
 

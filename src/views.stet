@@ -5,9 +5,10 @@ import json { Json }
 import ./brief { Brief, Kbps, Score }
 import ./job { Encode, Job, Kind }
 import ./ladder { Gap }
+import ./orders
 import ./search { Search, StopReason }
-import ./state { State }
-import ./tradeoffs { Point, Setting }
+import ./state { JobKey, State }
+import ./tradeoffs { Point, Setting, is_rising }
 
 type Stage = trialing | encoding | ready | failed
 
@@ -26,15 +27,28 @@ pub data TitleView is Json {
 }
 
 pub fn title(state: State, id: Str) -> TitleView {
+  claim succeeds == state.titles.has(id)
+  claim if succeeds and state.titles.row(id) is some(search) {
+    if search.decision is some(decision) {
+      result.ladder is some(shown)
+        and shows_versions(search.brief, decision.ladder, shown)
+        and result.gaps
+          == ladder.gaps(search.brief, decision.ladder).map(gap => GapView.of(search.brief, gap))
+    } else {
+      result.ladder is none and result.gaps is none
+    }
+  }
+
+  claim if succeeds and state.is_valid() { is_true_stage(state, id, result.status) }
+
   search = error.found(state.titles.get(id))
   brief = search.brief
-  jobs = full_jobs(state, id)
   TitleView {
     id,
-    status: stage(search, jobs),
+    status: stage(state, id, search),
     brief,
     trials: trials(search),
-    ladder: search.decision.map(it => versions(brief, it.ladder, jobs)),
+    ladder: search.decision.map(it => versions(brief, it.ladder, full_jobs(state, id))),
     gaps: search.decision.map(
       it => ladder.gaps(brief, it.ladder).map(gap => GapView.of(brief, gap))
     ),
@@ -44,7 +58,11 @@ pub fn title(state: State, id: Str) -> TitleView {
 pub data Summary is Json { id: Text, name: Text, status: Stage, trials: Trials }
 
 pub fn summary(state: State, id: Str, search: Search) -> Summary {
-  status = stage(search, full_jobs(state, id))
+  claim if state.is_valid() and state.titles.row(id) == search {
+    is_true_stage(state, id, result.status)
+  }
+
+  status = stage(state, id, search)
   Summary { id, name: search.brief.name, status, trials: trials(search) }
 }
 
@@ -52,10 +70,48 @@ fn full_jobs(state: State, id: Str) -> List<JobView> {
   state.jobs_of(id, :full).map(((key, job)) => JobView.of(key.1, job))
 }
 
-fn stage(search: Search, jobs: [JobView]) -> Stage {
+fn stage(state: State, id: Str, search: Search) -> Stage {
+  claim if state.is_valid() and state.titles.row(id) == search { is_true_stage(state, id, result) }
+
   if search.decision is none { return :trialing }
-  if jobs.is_empty() or jobs.any(job => job.status is :failed) { return :failed }
-  if jobs.all(job => job.status is :done) { :ready } else { :encoding }
+  jobs = state.jobs_of(id, :full)
+  prove if state.is_valid() and state.titles.row(id) == search { state.is_valid_with(id, search) }
+  prove if state.is_valid_with(id, search) {
+    every at, version in search.versions() {
+      state.jobs.row((id, orders.encode_number(search, at))) is some(job)
+        and job.work is :full
+        and job.setting == version.setting
+        and job.status is not :done(_, :trial(_))
+    }
+  }
+
+  if jobs.is_empty() or jobs.any(((_, job)) => job.status is :failed) { return :failed }
+  if jobs.all(((_, job)) => job.status is :done(_, _)) { :ready } else { :encoding }
+}
+
+spec fn is_true_stage(state: State, id: Str, shown: Stage) -> Bool {
+  search = state.titles.row(id) else return false
+  decision = search.decision else return shown is :trialing
+  has_failed = decision.ladder.is_empty() or any key: JobKey {
+    key.0 == id and state.jobs.row(key) is some(job) and job.work is :full and job.status is :failed
+  }
+
+  is_complete = every version in decision.ladder { is_encoded(state, id, version.setting) }
+  match shown {
+    :trialing => false
+    :failed => has_failed
+    :encoding => not has_failed and not is_complete
+    :ready => not has_failed and is_complete
+  }
+}
+
+spec fn is_encoded(state: State, id: Str, setting: Setting) -> Bool {
+  any key: JobKey {
+    key.0 == id
+      and state.jobs.row(key) is some(job)
+      and job.setting == setting
+      and job.status is :done(_, :full(_))
+  }
 }
 
 fn trials(search: Search) -> Trials {
@@ -68,6 +124,8 @@ fn trials(search: Search) -> Trials {
 }
 
 fn versions(brief: Brief, points: [Point], jobs: [JobView]) -> List<Version> {
+  claim shows_versions(brief, points, result)
+
   points.map(point => Version {
     point: Flat(PointView.of(brief, point)),
     best_for_kbps: brief.connections_kbps.filter(it => ladder.best_for(brief, points, it) == point),
@@ -75,15 +133,38 @@ fn versions(brief: Brief, points: [Point], jobs: [JobView]) -> List<Version> {
   })
 }
 
+spec fn shows_versions(brief: Brief, points: [Point], shown: [Version]) -> Bool {
+  shown.size == points.size and every at, point in points {
+    shown[at].point.value.shows(brief, point)
+      and shown[at].job.setting == point.setting
+      and (not is_rising(points) or every connection: Kbps {
+        shown[at].best_for_kbps.has(connection)
+          == (brief.connections_kbps.has(connection)
+            and ladder.is_best_for(brief, points, connection, point))
+      })
+  }
+}
+
 pub data PointView { setting: Setting, sample_bytes: Int, measured_kbps: Int, quality: Score }
 
 pub fn PointView.of(brief: Brief, point: Point) -> PointView {
+  claim result.shows(brief, point)
+
   PointView {
     setting: point.setting,
     sample_bytes: point.bytes,
     measured_kbps: brief.kbps_of(point.bytes),
     quality: point.quality,
   }
+}
+
+pub spec fn PointView.shows(self, brief: Brief, point: Point) -> Bool {
+  @setting == point.setting
+    and @sample_bytes == point.bytes
+    and @quality == point.quality
+    and every connection: Kbps {
+      (@measured_kbps <= connection) == brief.fits(point.bytes, connection)
+    }
 }
 
 type GapView = unserved_connection(Unserved) | quality_jump(Jump) | below_target(Shortfall)
