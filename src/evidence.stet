@@ -26,11 +26,58 @@ data Finding {
 pub data Evidence is Json { frontier: List<PointView>, settings: List<Finding> }
 
 pub fn Evidence.of(search: Search) -> Evidence {
+  claim result.settings.size == search.candidates.size
+  claim every at, candidate in search.candidates {
+    is_true_finding(search, search.tested(), candidate, result.settings[at])
+  }
+
   best = frontier(search.tested())
   Evidence {
     frontier: best.map(point => PointView.of(search.brief, point)),
     settings: search.candidates.map(candidate => finding(search, best, candidate)),
   }
+}
+
+// It spells out what beats a setting, so that it doesn't share a slip in `Point.beats`.
+spec fn is_true_finding(
+  search: Search,
+  tested: [Point],
+  candidate: Candidate,
+  shown: Finding,
+) -> Bool {
+  if shown.setting != candidate.setting or shown.scenes != candidate.reports { return false }
+  if candidate.reports.size != search.brief.scenes.size { return false }
+  point = measure(search.brief, candidate.setting, candidate.reports) else {
+    return shown.quality is none
+      and shown.beaten_by is none
+      and if candidate.is_abandoned {
+        shown.verdict is :abandoned
+      } else {
+        shown.verdict is :waiting
+      }
+  }
+
+  is_beaten = any other in tested { is_ahead(other, point) }
+  shown.sample_bytes == point.bytes
+    and shown.quality == point.quality
+    and match shown.verdict {
+      :waiting | :abandoned => false
+      :chosen => search.versions().has(point)
+      :beaten => is_beaten and not search.versions().has(point)
+      :unbeaten => not is_beaten and not search.versions().has(point)
+    }
+    and match shown.beaten_by {
+      some(named) => any other in tested {
+        is_ahead(other, point) and named.shows(search.brief, other)
+      }
+      none => not is_beaten
+    }
+}
+
+spec fn is_ahead(point: Point, other: Point) -> Bool {
+  point.bytes <= other.bytes
+    and point.quality >= other.quality
+    and (point.bytes, point.quality) != (other.bytes, other.quality)
 }
 
 fn finding(search: Search, best: [Point], candidate: Candidate) -> Finding {
