@@ -1,8 +1,9 @@
 // These tests run the real server on a simulated network, disk and clock.
+import json
 import tasks
 import server/access_test { Customer }
 import server/request_search
-import server/scenarios { Reply, TestClient, anonymous, as_user, kill, start, wait }
+import server/scenarios { Reply, TestClient, anonymous, as_user, kill, power_loss, start, wait }
 
 with scenarios
 
@@ -389,4 +390,208 @@ fn use_every_route(_name: Str) -> Customer {
 test "no sequence of requests breaks a rule or causes a panic" (seed: request_search.Seed) {
   set_time_limit(5m)
   request_search.run(with_server, seed, use_every_route)
+}
+
+// A plain model of a title with two settings of two scenes each. It shares no code with the server.
+
+// Time passes in ticks, so that no deadline falls near a request. A retry comes within one, and a
+// lease runs out, and is retried, during its third.
+const tick = 130s
+
+// Each setting's two scenes last 2 s and 6 s, so 1,000 bytes of them are 1 kbps.
+table Sent       | bytes: Int | quality: Int {
+  small_and_poor | 250_000    | 40
+  small_and_good | 250_000    | 80
+  large_and_poor | 2_500_000  | 40
+  large_and_good | 2_500_000  | 90
+  too_large      | 2_500_001  | 94
+}
+
+type Phase = queued | running | retrying | done | failed | canceled
+
+data ModelJob {
+  kbps: Int,
+  phase: Phase = :queued,
+  lease: Text = "",
+  idle_ticks: Int = 0,
+  failures: Int = 0,
+  sent: Sent? = none,
+}
+
+data ModelPoint { kbps: Int, bytes: Int, score: Int }
+data Model { jobs: List<ModelJob>, claims: List<Reply> = [], is_decided: Bool = false }
+
+fn Model.best_for(self, connection: Int) -> ModelPoint? {
+  var tested = List<ModelPoint>()
+  for at in [0, 2] {
+    (some(short), some(long)) = (@jobs[at].sent, @jobs[at + 1].sent) else continue
+    tested.push(ModelPoint {
+      kbps: @jobs[at].kbps,
+      bytes: short.bytes + long.bytes,
+      score: short.quality + 3 * long.quality,
+    })
+  }
+
+  tested.filter(it => it.bytes <= connection * 1_000).sorted_by(it => (-it.score, it.bytes)).first()
+}
+
+fn Model.decide_if_due(edit self) {
+  if @is_decided or @jobs.any(job => job.phase is :queued | :running | :retrying) { return }
+  @is_decided = true
+  var versions = [500, 5_000].filter_map(connection => @best_for(connection))
+  versions.dedup()
+  @jobs += versions.map(version => ModelJob { kbps: version.kbps })
+}
+
+fn Model.count_failure(edit self, at: Int) {
+  @jobs[at].failures += 1
+  @jobs[at].phase = if @jobs[at].failures < 3 { :retrying } else { :failed }
+  if at >= 4 or @jobs[at].phase is not :failed { return }
+  edit other_scene = @jobs[[1, 0, 3, 2][at]]
+  if other_scene.phase is not :done { other_scene.phase = :canceled }
+}
+
+type Message = result(Sent) | progress | failure
+type Age = Int where 0 <= it <= 2
+
+type Action =
+  | claim_job
+  | send(Message, Age)  // about the latest claim, or one before it
+  | claim_and_send(Message)
+  | pass_time
+  | lose_power
+
+fn Model.act(edit self, action: Action) {
+  match action {
+    :claim_job => _ = @claim_next()
+    :send(message, age) => if @claims.size > age { @send(message, @claims[@claims.size - 1 - age]) }
+    :claim_and_send(message) => if @claim_next() is some(claimed) { @send(message, claimed) }
+    :pass_time => @pass_time()
+    :lose_power => {
+      power_loss()
+      start([])
+    }
+  }
+
+  @decide_if_due()
+}
+
+fn Model.claim_next(edit self) -> Reply? {
+  claimed = claim_job("ann")
+  at = @jobs.find_where(job => job.phase is :queued) else {
+    expect claimed.status() == 204
+    return none
+  }
+
+  expect claimed.int_at("job") == at + 1 and claimed.int_at("setting.kbps") == @jobs[at].kbps
+  if at < 4 { expect claimed.int_at("scene.start_ms") == at % 2 * 60_000 }
+  @jobs[at] = ModelJob {
+    ..@jobs[at],
+    phase: :running,
+    lease: claimed.text_at("lease"),
+    idle_ticks: 0,
+  }
+
+  @claims.push(claimed)
+  claimed
+}
+
+fn Model.send(edit self, message: Message, claimed: Reply) {
+  at = claimed.int_at("job") - 1
+  (what, body) = match message {
+    :result(sent) if at < 4 =>
+      ("result", json.object().put("bytes", sent.bytes).put("quality", sent.quality).finish())
+    :result(sent) =>
+      ("result", json.object().put("bytes", sent.bytes).put("location", sent.name).finish())
+    :progress => ("progress", `{"percent":40}`)
+    :failure => ("failure", crash)
+  }
+
+  expect send("bo", claimed, what, body).text_at("error") == "lease_lost"
+  reply = send("ann", claimed, what, body)
+  is_latest = @jobs[at].lease == claimed.text_at("lease")
+  match (@jobs[at].phase, message) {
+    (:running, _) if is_latest => {
+      expect reply.status() == if message is :progress { 200 } else { 204 }
+      match message {
+        :result(sent) => @jobs[at] = ModelJob { ..@jobs[at], phase: :done, sent }
+        :progress => @jobs[at].idle_ticks = 0
+        :failure => @count_failure(at)
+      }
+    }
+    (:done, :result(sent)) if is_latest and @jobs[at].sent == sent => expect reply.status() == 204
+    (:done, :result(_)) if is_latest => expect reply.text_at("error") == "already_reported"
+    else => expect reply.text_at("error") == "lease_lost"
+  }
+}
+
+fn Model.pass_time(edit self) {
+  wait(tick)
+  for at in 0..@jobs.size {
+    @jobs[at].idle_ticks += 1
+    if @jobs[at].phase is :running and @jobs[at].idle_ticks == 3 { @count_failure(at) }
+    if @jobs[at].phase is :retrying { @jobs[at].phase = :queued }
+  }
+}
+
+fn Model.status(self) -> Str {
+  if not @is_decided { return "trialing" }
+  if @jobs.size == 4 or @jobs[4..].any(job => job.phase is :failed) { return "failed" }
+  if @jobs[4..].all(job => job.phase is :done) { "ready" } else { "encoding" }
+}
+
+fn Model.compare(self, title: Str) {
+  shown = operator().get(title)
+  listed = operator().get("{title}/jobs")
+  evidence = operator().get("{title}/evidence")
+  expect shown.text_at("status") == @status() and listed.int_at("jobs.size") == @jobs.size
+  for at, job in @jobs {
+    expect listed.text_at("jobs.{at}.status") == job.phase.name
+    if at < 4 {
+      report = job.sent.map(sent => "\{\"bytes\":{sent.bytes},\"quality\":{sent.quality}.00}")
+      expect evidence.json_at("settings.{at / 2}.scenes.{at % 2}") == (report else "null")
+    } else {
+      connections = [500, 5_000].filter(connection => @best_for(connection)?.kbps == job.kbps)
+      expect shown.json_at("ladder.{at - 4}.best_for_kbps") == json.encode(connections)
+      expect shown.int_at("ladder.{at - 4}.job.number") == at + 1
+    }
+  }
+}
+
+// Runs the actions, and then has a worker do all that's left.
+fn run_with_model(actions: [Action]) {
+  with_server(() => {
+    title = submit(5)
+    var model = Model { jobs: [475, 475, 4_750, 4_750].map(kbps => ModelJob { kbps }) }
+    finishing = List.filled(3, Action.pass_time)
+      + List.filled_by(6, at => Action.claim_and_send(:result(Sent.all[at % 4])))
+    for action in actions + finishing {
+      model.act(action)
+      model.compare(title)
+    }
+
+    expect model.status() == "ready" or model.status() == "failed"
+  })
+}
+
+type Actions = List<Action> where it.size <= 30
+
+test "the server agrees with a plain model, and the title can always be finished" (
+  actions: Actions,
+) {
+  set_time_limit(120s)
+  run_with_model(actions)
+}
+
+// Generated actions seldom use up a job's attempts.
+test "the server agrees with a plain model, whichever job fails for good" {
+  set_time_limit(120s)
+  done_first = List.filled_by(each(0..6), at => Action.claim_and_send(:result(Sent.all[at % 4])))
+  attempt: List<Action> = if each(true, false) {
+    [:claim_and_send(:failure), :pass_time]
+  } else {
+    [:claim_job, :pass_time, :lose_power, :pass_time, :pass_time]
+  }
+
+  run_with_model(done_first + attempt + attempt + attempt + [:send(:result(:small_and_good), 0)])
 }
