@@ -10,6 +10,8 @@ import ./state { database }
 import ./views { JobView, Summary, TitleView }
 
 pub fn add_routes(edit router: http.Router<Text>) {
+  claim before http.Router.adds(_, route, _) { route.entry is :staff }
+
   // allow(mass-assignment): all of a Brief is the operator's to set
   router.write("POST /titles", submit)
   router.read("GET /titles", list)
