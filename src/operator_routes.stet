@@ -25,6 +25,8 @@ pub fn add_routes(edit router: http.Router<Text>) {
 fn submit(operator: Staff<Text>, request: Request, brief: Brief) -> Response {
   database.write(request, operator, (state, tx) => {
     id = tx.new_id()
+
+    // allow(slow-guard): the check that the id is new is one lookup
     coordinator.submit(edit state, id, brief)
     Created(views.title(state, id)).respond()
   })
