@@ -73,6 +73,10 @@ fn save_after_setback(edit state: State, key: JobKey, job: Job) {
     search.abandon(candidate)
     first = orders.trial_number(search, candidate, 0)
     cancel(edit state, key.0, first, first + search.brief.scenes.size)
+
+    // The failed job is what justifies abandoning its setting, and no earlier failure is undone.
+    prove state.has_failure(key.0, candidate) and state.keeps_failures(old state)
+    prove if (old state).is_valid() { (old state).is_valid_with(key.0, state.titles.row(key.0)) }
     prove if (old state).is_valid() { state.is_valid_with(key.0, search) }
     advance(edit state, key.0, search)
   }
