@@ -12,8 +12,10 @@
 3. A title never gets more trials than its budget.
 4. When the trials stop, I'm told of every quality gap that is left.
 5. Each connection speed gets the best tested version that fits it, or one that meets the target.
-6. Only the ladder's versions are encoded in full, once each, and the ladder never changes afterward.
+6. All the ladder's versions, and no others, are encoded in full, once each, and the ladder never changes afterward.
 7. A result counts only if it's from the worker who holds the job, and once accepted it's never lost or replaced.
+8. Only the worker who holds a job can report its progress or give it back.
+9. A title never waits for a report that no job can bring, and a setting is abandoned only if one of its trials has failed.
 
 ## Other rules
 - A reported score is rounded to two places, and a setting's mean is rounded down to two.

@@ -57,10 +57,36 @@ These hold of the search and the ladder, for every title and whatever is reporte
 - A search never calls for more trials than its budget, and blames the budget only if that can't pay for one more setting.
 - Every connection that no version fits, every jump that's too wide and a best version under the target are named as gaps.
 - Each connection gets a version as good as any tested setting that fits it, or one that meets the target. No version is too large for every connection, or larger than another version that meets the target.
-- A job takes a result only from the worker who holds it, before the lease ends, and a second result changes nothing.
+- No setting is ordered twice, and planning a round or picking the ladder can't panic.
 
-## What's checked at run time, or only tested
+These hold for every route and for the timer that ends leases. The store also checks each change against them before it saves it:
+- Only an operator adds or removes a title. Its brief, with its budget, never changes, and nor does a decided ladder or its evidence.
+- A title never has more trial jobs than its budget, and no job is removed unless its title is.
+- A result comes only from the job's holder, before the lease ends, and is never replaced or dropped while its title stays. A trial's result is in the evidence, under its setting and scene, and the evidence has no other reports.
+- Until a lease ends, only its holder can renew it or give the job back. Otherwise the job is withdrawn only with its title, or because another trial of its setting has failed for good.
+- Each awaited report has a job that's queued, running or about to be retried.
+- Each version of a decided ladder has exactly one full encode, and there are no others.
 
-The store checks every change, and saves none that would queue a trial past the budget, alter a decided ladder or its evidence, commission a version twice or from outside the ladder, take a result from anyone but the job's holder, or replace one.
+It's also proved that an undecided title always has an unfinished job, that a job accepts its holder's progress, failure or result of the right kind, and that the operators' routes ask for an operator.
 
-The rest is only tested: how well the trials are chosen, passing a job's result to the right setting and scene, leases and retries, who may call each route, the JSON that's sent, and that accepted results survive crashes, disk faults and workers acting at once. test/run.py takes the largest title through the built server.
+These hold of what operators are shown:
+- A title is `ready` exactly when its ladder has versions and every one has been encoded. It's `failed` exactly when its ladder is empty or a full encode has failed.
+- The `ladder` is the decided one, and the `gaps` have an entry for each of its gaps. A speed is in a version's `best_for_kbps` exactly when that version fits it and no better version does.
+- A setting is `chosen` exactly when it's in the ladder. Any other that has all its reports is `beaten` exactly when a tested setting is as small and as good, and ahead in one of the two. `beaten_by` names such a setting.
+
+### Where the proofs stop
+- They take the word of Stet's store and HTTP library.
+- Those that compare jobs with their title hold of a store that started empty and was changed by this code. Rows that an earlier build saved are checked only when a change touches them.
+- The ladder's rules are proved of each operation of the search, which alone can set a ladder. The store doesn't check them again, and the claim on `best_for_kbps` relies on them for the ladder's order.
+- The claims share the code's test of whether a version fits a connection.
+- They show that an undecided title has a job to do, and not that a worker does it.
+
+## What's only tested
+
+- How well the trials are chosen.
+- That a queued job is handed out, oldest first and with the right scene, and that the timer fires when a lease ends or a retry is due.
+- That a route passes on what was sent, to the job that the lease is for, and that a token names the right caller.
+- The rest of what's shown, such as a gap's details, the `frontier`, the counts of trials and a job's progress, and the JSON itself.
+- That accepted results survive crashes, disk faults and workers acting at once.
+
+One test compares the server with a plain model through generated claims, results, failures, silences and power cuts, and then finishes the title. test/run.py takes the largest title through the built server.
