@@ -26,6 +26,11 @@ test "settings of nearly one size don't bridge a jump, or hide it" {
   expect gaps(film(), pick(film(), tested)).has(:jump(tested[0], tested[3]))
 }
 
+test "of two settings of nearly one size, the one that closes the jump is picked" {
+  tested = [point(500, 60), point(1_400, 69), point(1_500, 71), point(2_000, 78)]
+  expect pick(film(), tested) == [tested[0], tested[1], tested[3]]
+}
+
 test "two of nearly one size are both picked if a connection can only play the smaller" {
   expect pick(film(), [point(500, 90), point(501, 95)]) == [point(500, 90), point(501, 95)]
 }
