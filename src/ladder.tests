@@ -1,3 +1,4 @@
+import ./brief { Quality }
 import ./samples { Notch, film, grid_points, point }
 
 // The film's connections are 500, 2,000 and 6,000 kbps. Its target is 95, and it allows jumps
@@ -60,4 +61,44 @@ test "each version is some connection's best, or bridges a jump" (notches: List<
     if film().connections_kbps.any(it => best_for(film(), ladder, it) == version) { continue }
     expect ladder[at + 1].quality - ladder[at - 1].quality > 10
   }
+}
+
+// How much larger, in percent, and how much better a tradeoff is than the one before.
+type Growth = Int where 1 <= it <= 25
+type Gain = Int where 1 <= it <= 8
+type Steps = List<(Growth, Gain)> where it.size <= 9
+
+fn has_jump(ladder: [Point]) -> Bool {
+  any at in 1..ladder.size { ladder[at].quality - ladder[at - 1].quality > 10 }
+}
+
+// Tries every choice of bridges, and returns the fewest versions that leave no jump.
+fn fewest_without_a_jump(tradeoffs: [Point]) -> Int? {
+  needed =
+    [500, 2_000, 6_000].filter_map(kbps => tradeoffs.last_where(it => it.bytes <= kbps * 1_000))
+
+  var ladders: List<List<Point>> = [[]]
+  for tradeoff in tradeoffs {
+    with_it = ladders.map(ladder => ladder + [tradeoff])
+    ladders = if needed.has(tradeoff) { with_it } else { ladders + with_it }
+  }
+
+  allowed = ladders.filter(ladder => every at in 1..ladder.size {
+    needed.has(ladder[at - 1]) or ladder[at - 1].bytes * 10 <= ladder[at].bytes * 9
+  })
+
+  allowed.filter(ladder => not has_jump(ladder)).map(ladder => ladder.size).min()
+}
+
+test "no other choice of bridges closes the jumps, or does it with fewer versions" (steps: Steps) {
+  var tradeoffs: List<Point> = [point(500, 20)]
+  var kbps = 500, quality = 20
+  for (growth, gain) in steps {
+    kbps += kbps * growth / 100
+    quality += gain
+    tradeoffs.push(point(kbps, Quality.units(quality * 100)))
+  }
+
+  ladder = pick(film(), tradeoffs)
+  expect fewest_without_a_jump(tradeoffs) == if has_jump(ladder) { none } else { some(ladder.size) }
 }
