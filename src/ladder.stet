@@ -8,7 +8,7 @@ const min_saving_percent = 10
 
 // Returns the versions that a title deserves, smallest first. Each connection gets the best that
 // fits it, up to the smallest that meets the target. Between those go as few more as keep the jumps
-// in quality within the brief's limit.
+// in quality within the brief's limit, or as near to it as the tested settings allow.
 pub fn pick(brief: Brief, tested: [Point]) -> List<Point> {
   claim never panics
   claim is_rising(result)
@@ -30,7 +30,7 @@ pub fn pick(brief: Brief, tested: [Point]) -> List<Point> {
   claim every version in result { is_playable(brief, version) }
   claim every i in 1..result.size { result[i - 1].quality < brief.target_quality }
 
-  thin_out(brief, spaced(brief, worthwhile(brief, frontier(tested))))
+  thin_out(brief, worthwhile(brief, frontier(tested)))
 }
 
 pub spec fn loses_nothing(brief: Brief, ladder: [Point], others: [Point]) -> Bool {
@@ -64,58 +64,73 @@ fn worthwhile(brief: Brief, best: [Point]) -> List<Point> {
   best
 }
 
-// Drops each choice that's barely smaller than a better one. Several picture sizes at one rate
-// would otherwise pass for steps in quality, and hide the gap below them.
-fn spaced(brief: Brief, choices: [Point]) -> List<Point> {
-  proved require is_rising(choices)
-  claim is_rising(result) and every kept in result { choices.has(kept) }
-  claim loses_nothing(brief, result, choices)
-
-  var apart = List<Point>()
-  for at, choice in reverse choices {
-    invariant is_rising(apart) and every kept in apart { choices[at..].has(kept) }
-
-    is_redundant = apart.first() is some(next)
-      and not is_clearly_smaller(choice, next)
-      and reaches_same_connections(brief, choice, next)
-    if not is_redundant { apart.insert(0, choice) }
-  }
-
-  apart
-}
-
-pub fn is_clearly_smaller(lower: Point, upper: Point) -> Bool {
-  lower.bytes * 100 <= upper.bytes * (100 - min_saving_percent)
-}
-
-fn reaches_same_connections(brief: Brief, lower: Point, upper: Point) -> Bool {
-  brief.connections_kbps.all(it => brief.fits(upper.bytes, it) or not brief.fits(lower.bytes, it))
-}
-
+// Keeps each connection's version, and the bridges on the best climb between them.
 fn thin_out(brief: Brief, choices: [Point]) -> List<Point> {
   proved require is_rising(choices)
   claim is_rising(result) and every version in result { choices.has(version) }
   claim loses_nothing(brief, result, choices)
 
-  var ladder = List<Point>()
-  for at, choice in choices {
-    // A connection has its version once the choices have outgrown it.
-    invariant every connection in brief.connections_kbps {
-      (at < choices.size and brief.fits(choices[at].bytes, connection))
-        or every i in 0..at { serves_as_well(brief, ladder, connection, choices[i]) }
-    }
+  climbs = best_climbs(brief, choices)
+  var ladder = List<Point>(), next_down: Int? = none
+  for at, choice in reverse choices {
+    invariant is_rising(ladder) and every version in ladder { choices[at..].has(version) }
 
-    if choices.get(at + 1) is some(next) and can_skip(brief, ladder, choice, next) { continue }
-    ladder.push(choice)
+    if is_needed(brief, choices, at) or next_down == at {
+      ladder.insert(0, choice)
+      next_down = climbs[at].came_from
+    }
   }
 
   ladder
 }
 
-// Whether the ladder so far can go straight on to `next`, and leave out the choice just below it.
-fn can_skip(brief: Brief, ladder: [Point], choice: Point, next: Point) -> Bool {
-  is_needed_as_bridge = ladder.last() is some(last) and is_jump(brief, last, next)
-  not is_needed_as_bridge and reaches_same_connections(brief, choice, next)
+// Whether this is the best of the choices for some connection.
+fn is_needed(brief: Brief, choices: [Point], at: Int) -> Bool {
+  require 0 <= at < choices.size
+
+  next = choices.get(at + 1) else return true
+  brief.connections_kbps.any(
+    it => brief.fits(choices[at].bytes, it) and not brief.fits(next.bytes, it)
+  )
+}
+
+// A way up the ladder to one of the choices.
+data Climb {
+  // what its jumps go over the limit by, each squared so that wide ones weigh most
+  excess: F64 = 0.0,
+  steps: Size = 0,
+  came_from: Int? = none,
+}
+
+// Returns the climb to each choice that has the least excess, and then the fewest steps. A bridge
+// can't be judged by itself: of two that are nearly one size, either may be the one that's wanted.
+fn best_climbs(brief: Brief, choices: [Point]) -> List<Climb> {
+  claim result.size == choices.size
+
+  var climbs = List<Climb>(), last_needed: Int? = none
+  for at, choice in choices {
+    invariant climbs.size == at and every climb in climbs { climb.steps <= at }
+
+    var ways = List<Climb>()
+    if last_needed is some(first) {
+      for from in reverse first..at {
+        // Several picture sizes at one rate mustn't pass for steps in quality.
+        if from > first and not is_clearly_smaller(choices[from], choice) { continue }
+        over = max((choice.quality - choices[from].quality - brief.max_quality_jump).units, 0)
+        excess = climbs[from].excess + F64(over * over)
+        ways.push(Climb { excess, steps: climbs[from].steps + 1, came_from: from })
+      }
+    }
+
+    climbs.push(ways.min_by(way => (way.excess, way.steps)) else Climb {})
+    if is_needed(brief, choices, at) { last_needed = at }
+  }
+
+  climbs
+}
+
+pub fn is_clearly_smaller(lower: Point, upper: Point) -> Bool {
+  lower.bytes * 100 <= upper.bytes * (100 - min_saving_percent)
 }
 
 fn is_jump(brief: Brief, lower: Point, upper: Point) -> Bool {
