@@ -8,7 +8,7 @@ const min_saving_percent = 10
 
 // Returns the versions that a title deserves, smallest first. Each connection gets the best that
 // fits it, up to the smallest that meets the target. Between those go as few more as keep the jumps
-// in quality within the brief's limit, or as near to it as the tested settings allow.
+// in quality within the brief's limit, wherever the tested settings allow it.
 pub fn pick(brief: Brief, tested: [Point]) -> List<Point> {
   claim never panics
   claim is_rising(result)
@@ -95,34 +95,35 @@ fn is_needed(brief: Brief, choices: [Point], at: Int) -> Bool {
 }
 
 // A way up the ladder to one of the choices.
-data Climb {
-  // what its jumps go over the limit by, each squared so that wide ones weigh most
-  excess: F64 = 0.0,
-  steps: Size = 0,
-  came_from: Int? = none,
-}
+data Climb { jumps: Size = 0, steps: Size = 0, came_from: Int? = none }
 
-// Returns the climb to each choice that has the least excess, and then the fewest steps. A bridge
+// Returns the climb to each choice that has the fewest jumps, and then the fewest steps. A bridge
 // can't be judged by itself: of two that are nearly one size, either may be the one that's wanted.
 fn best_climbs(brief: Brief, choices: [Point]) -> List<Climb> {
   claim result.size == choices.size
 
   var climbs = List<Climb>(), last_needed: Int? = none
   for at, choice in choices {
-    invariant climbs.size == at and every climb in climbs { climb.steps <= at }
+    invariant climbs.size == at and every climb in climbs { climb.jumps <= climb.steps <= at }
 
     var ways = List<Climb>()
     if last_needed is some(first) {
       for from in reverse first..at {
         // Several picture sizes at one rate mustn't pass for steps in quality.
         if from > first and not is_clearly_smaller(choices[from], choice) { continue }
-        over = max((choice.quality - choices[from].quality - brief.max_quality_jump).units, 0)
-        excess = climbs[from].excess + F64(over * over)
-        ways.push(Climb { excess, steps: climbs[from].steps + 1, came_from: from })
+
+        // A jump starts from the nearest choice, so that it shows where trials are missing.
+        is_wide = is_jump(brief, choices[from], choice)
+        if is_wide and not ways.is_empty() { break }
+        ways.push(Climb {
+          jumps: climbs[from].jumps + if is_wide { 1 } else { 0 },
+          steps: climbs[from].steps + 1,
+          came_from: from,
+        })
       }
     }
 
-    climbs.push(ways.min_by(way => (way.excess, way.steps)) else Climb {})
+    climbs.push(ways.min_by(way => (way.jumps, way.steps)) else Climb {})
     if is_needed(brief, choices, at) { last_needed = at }
   }
 

@@ -68,6 +68,18 @@ type Growth = Int where 1 <= it <= 25
 type Gain = Int where 1 <= it <= 8
 type Steps = List<(Growth, Gain)> where it.size <= 9
 
+fn close_points(steps: Steps) -> List<Point> {
+  var points: List<Point> = [point(500, 20)]
+  var kbps = 500, quality = 20
+  for (growth, gain) in steps {
+    kbps += kbps * growth / 100
+    quality += gain
+    points.push(point(kbps, Quality.units(quality * 100)))
+  }
+
+  points
+}
+
 fn has_jump(ladder: [Point]) -> Bool {
   any at in 1..ladder.size { ladder[at].quality - ladder[at - 1].quality > 10 }
 }
@@ -91,14 +103,15 @@ fn fewest_without_a_jump(tradeoffs: [Point]) -> Int? {
 }
 
 test "no other choice of bridges closes the jumps, or does it with fewer versions" (steps: Steps) {
-  var tradeoffs: List<Point> = [point(500, 20)]
-  var kbps = 500, quality = 20
-  for (growth, gain) in steps {
-    kbps += kbps * growth / 100
-    quality += gain
-    tradeoffs.push(point(kbps, Quality.units(quality * 100)))
-  }
-
+  tradeoffs = close_points(steps)
   ladder = pick(film(), tradeoffs)
   expect fewest_without_a_jump(tradeoffs) == if has_jump(ladder) { none } else { some(ladder.size) }
+}
+
+test "among close settings too, a jump has none inside it that saves a tenth" (steps: Steps) {
+  tradeoffs = close_points(steps)
+  for gap in gaps(film(), pick(film(), tradeoffs)) {
+    :jump(lower, upper) = gap else continue
+    expect not tradeoffs.any(it => lower.bytes < it.bytes <= upper.bytes * 9 / 10)
+  }
 }
