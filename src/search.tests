@@ -53,6 +53,16 @@ test "with enough budget, each connection is within 2 points of an exhaustive se
   }
 }
 
+test "jumps are closed even if the encoder never spends more than 1,500 kbps" {
+  brief = Brief { ..film(), pictures: [large], connections_kbps: [500, 6_000] }
+  search = finished(brief, (setting, scene) => {
+    spent = Setting { ..setting, kbps: min(setting.kbps, 1_500) }
+    Footage.football.encode(spent, brief.scenes[scene])
+  })
+
+  expect ladder.gaps(brief, search.versions()).all(gap => gap is :below_target(_))
+}
+
 test "a budget is spent on whole settings, and the gaps that it leaves are named" {
   brief = Brief { ..film(), trial_budget: 5 }
   search = searched(brief, :football)
