@@ -96,6 +96,42 @@ test "a round's last report is awaited before anything more is planned" {
   expect search.candidates.size > 3
 }
 
+type Percent = Int where 50 <= it <= 200
+type Floor = Int where 1 <= it <= 600
+type Ceiling = Int where 600 <= it <= 6_000
+
+// How an encoder misses its rate at one picture size: by a share, and within limits in kbps.
+data Habit { percent: Percent, floor: Floor, ceiling: Ceiling }
+
+// `habits` has one for each of the film's picture sizes.
+data Encoder { footage: Footage, habits: [Habit; 3] }
+
+fn Encoder.encode(self, setting: Setting, scene: Int) -> Report {
+  habit = @habits[film().pictures.find(setting.picture) else panic("it's one of the film's")]
+  kbps = (setting.kbps * habit.percent / 100).clamp(habit.floor, habit.ceiling)
+  @footage.encode(Setting { ..setting, kbps }, film().scenes[scene])
+}
+
+fn Encoder.point(self, setting: Setting) -> Point {
+  reports = [0, 1].map(scene => some(@encode(setting, scene)))
+  measure(film(), setting, reports) else panic("every scene has reported")
+}
+
+test "however an encoder misses its rate, no jump is left that a lower rate would narrow" (
+  encoder: Encoder,
+) {
+  search = finished(film(), (setting, scene) => encoder.encode(setting, scene))
+  expect search.decision?.stop_reason == :nothing_left_to_try
+  gaps = ladder.gaps(film(), search.versions())
+  for kbps in 10..=6_000 by 10 {
+    expect not gaps.any(gap => {
+      :jump(lower, upper) = gap else return false
+      other = encoder.point(Setting { ..upper.setting, kbps })
+      other.bytes * 4 <= upper.bytes * 3 and other.quality > lower.quality
+    })
+  }
+}
+
 // Returns a candidate's bytes and its weighted score with no rounding, if every scene has reported.
 fn exact_totals(brief: Brief, candidate: Candidate) -> (Int, Int)? {
   reports = candidate.reports.filter_map(report => report)
