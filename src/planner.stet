@@ -54,21 +54,21 @@ fn opening_leads(brief: Brief) -> List<Lead> {
 fn later_leads(brief: Brief, tested: [Point]) -> List<Lead> {
   best = frontier(tested)
   versions = ladder.pick(brief, tested)
-  var leads = ladder.gaps(brief, versions).map(gap => to_close(brief, best, gap))
+  var leads = ladder.gaps(brief, versions).map(gap => to_close(brief, tested, best, gap))
   leads += brief.connections_kbps.flat_map(connection => to_fill(brief, best, connection))
   leads += versions.flat_map(version => other_pictures(brief, version.setting))
   if versions.last() is some(top) and top.quality >= brief.target_quality {
-    leads.push(to_save_bytes(best, top))
+    leads.push(to_save_bytes(best, top) + just_below(brief, tested, top))
   }
 
   leads
 }
 
-fn to_close(brief: Brief, best: [Point], gap: ladder.Gap) -> Lead {
+fn to_close(brief: Brief, tested: [Point], best: [Point], gap: ladder.Gap) -> Lead {
   match gap {
     :unserved(connection) => best.first_items(1).map(it => aimed_at(brief, it, connection))
       + brief.pictures.map(picture => Setting { picture, kbps: rate_for(connection) })
-    :jump(lower, upper) => between(lower.setting, upper.setting)
+    :jump(lower, upper) => between(lower.setting, upper.setting) + just_below(brief, tested, upper)
     :below_target(top) => brief.connections_kbps.last_items(1).map(it => aimed_at(brief, top, it))
   }
 }
@@ -112,12 +112,31 @@ fn to_save_bytes(best: [Point], top: Point) -> Lead {
 // Quality follows the logarithm of the rate, so the middle is the geometric mean. The rates on each
 // side of it are for when the middle has failed, or didn't help.
 fn between(lower: Setting, upper: Setting) -> Lead {
+  if lower.kbps >= upper.kbps { return [] }
+
   middle = midway(lower.kbps, upper.kbps)
   [
     Setting { ..upper, kbps: middle },
     Setting { ..lower, kbps: middle },
     Setting { ..upper, kbps: midway(middle, upper.kbps) },
     Setting { ..lower, kbps: midway(lower.kbps, middle) },
+  ]
+}
+
+// Closes in on the rate at which a point's picture size comes out clearly smaller. It goes by what
+// was delivered, since a whole range of rates may give one size.
+fn just_below(brief: Brief, tested: [Point], point: Point) -> Lead {
+  alike = tested.filter(it => it.setting.picture == point.setting.picture)
+  too_large = alike.filter(it => not ladder.is_clearly_smaller(it, point))
+  high = too_large.map(it => it.setting.kbps).min() else point.setting.kbps
+
+  // An encoder that's no smaller at a quarter of the rate is taken to be at its floor.
+  spent = brief.kbps_of(point.bytes).clamp(1, point.setting.kbps)
+  low = alike.map(it => it.setting.kbps).filter(kbps => kbps < high).max() else spent.ceil_div(4)
+  middle = midway(low, high)
+  [
+    Setting { ..point.setting, kbps: middle },
+    Setting { ..point.setting, kbps: midway(middle, high) },
   ]
 }
 

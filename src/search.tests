@@ -63,6 +63,17 @@ test "jumps are closed even if the encoder never spends more than 1,500 kbps" {
   expect ladder.gaps(brief, search.versions()).all(gap => gap is :below_target(_))
 }
 
+test "a smaller version that meets the target is found even if the encoder never spends much" {
+  brief = Brief { ..film(), pictures: [large], target_quality: 40 }
+  search = finished(brief, (setting, scene) => {
+    spent = Setting { ..setting, kbps: min(setting.kbps, 200) }
+    Footage.cartoon.encode(spent, brief.scenes[scene])
+  })
+
+  // 100 kbps is enough for 40.
+  expect search.versions() is [only] and only.quality >= 40 and only.setting.kbps <= 115
+}
+
 test "a budget is spent on whole settings, and the gaps that it leaves are named" {
   brief = Brief { ..film(), trial_budget: 5 }
   search = searched(brief, :football)
