@@ -74,6 +74,26 @@ test "a smaller version that meets the target is found even if the encoder never
   expect search.versions() is [only] and only.quality >= 40 and only.setting.kbps <= 115
 }
 
+test "a slow connection is served even if every encode has a fixed overhead" {
+  overhead_kbps = each(90..=130)
+  brief = Brief { ..film(), pictures: [small], connections_kbps: [150, 3_000] }
+  search = finished(brief, (setting, scene) => {
+    spent = Setting { ..setting, kbps: setting.kbps + overhead_kbps }
+    Footage.football.encode(spent, brief.scenes[scene])
+  })
+
+  expect ladder.best_for(brief, search.versions(), 150) is not none
+}
+
+test "a slow connection is served even if its first setting was abandoned" {
+  brief = Brief { ..film(), pictures: [small] }
+  search = finished(brief, (setting, scene) => {
+    if setting.kbps == 475 { none } else { Footage.football.encode(setting, brief.scenes[scene]) }
+  })
+
+  expect ladder.best_for(brief, search.versions(), 500) is not none
+}
+
 test "a budget is spent on whole settings, and the gaps that it leaves are named" {
   brief = Brief { ..film(), trial_budget: 5 }
   search = searched(brief, :football)
