@@ -155,6 +155,12 @@ pub spec fn is_best_for(brief: Brief, points: [Point], connection: Kbps, point: 
   }
 }
 
+pub spec fn serves_everyone(brief: Brief, ladder: [Point]) -> Bool {
+  every connection in brief.connections_kbps {
+    any version in ladder { brief.fits(version.bytes, connection) }
+  }
+}
+
 pub type Gap =
   | unserved(Kbps)       // No version fits this connection.
   | jump(Point, Point)   // These neighbors are further apart in quality than the brief allows.

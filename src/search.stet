@@ -167,6 +167,13 @@ pub fn Search.advance(edit self) {
     (@candidates.size + 1) * @brief.scenes.size > @brief.trial_budget
   }
 
+  // With budget to spare, it gives up on a connection only after asking for the least that it can.
+  claim if old @decision is none and @decision?.stop_reason == :nothing_left_to_try {
+    ladder.serves_everyone(@brief, @versions()) or any candidate in @candidates {
+      candidate.setting == Setting { picture: @brief.pictures[0], kbps: 1 }
+    }
+  }
+
   if @decision is not none or @candidates.any(candidate => candidate.is_waiting()) { return }
 
   tested = @tested()
