@@ -21,6 +21,7 @@
 - A reported score is rounded to two places, and a setting's mean is rounded down to two.
 - A version fits a connection if its sample scenes' measured rate is at most that speed. Nothing is set aside for audio or for peaks, so operators give the speeds that the video may use.
 - A trial asks for at most 95% of the fastest connection's speed, rounded up. An encoder that overshoots is asked for less, but one that undershoots isn't asked for more.
+- While a connection has no version and nothing else is left to try for it, the smallest picture size is ordered at half the rate each round, down to 1 kbps.
 - A version that only bridges a jump has to be at least a tenth smaller than the next. Within that, bridges are chosen to close the jumps with the fewest versions, and a jump that's left has no such setting inside it. Of two settings that tie, the one ordered first is chosen.
 - A setting is ordered for all the scenes or for none, so a remainder of the budget can go unused.
 - Workers get the oldest title's jobs first. An operator's token works on the workers' routes too.

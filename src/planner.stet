@@ -22,15 +22,37 @@ pub fn next_round(brief: Brief, ordered: [Setting], tested: [Point]) -> List<Set
   // No setting is paid for twice.
   claim every at, setting in result { not ordered.has(setting) and not result[..at].has(setting) }
 
-  leads = if ordered.is_empty() { opening_leads(brief) } else { later_leads(brief, tested) }
+  // It doesn't give up on a connection while it could still ask for less.
+  claim if result.is_empty() {
+    ladder.serves_everyone(brief, ladder.pick(brief, tested)) or has_the_least(brief, ordered)
+  }
+
+  leads = if ordered.is_empty() {
+    opening_leads(brief)
+  } else {
+    later_leads(brief, ordered, tested)
+  }
+
   var round = List<Setting>()
-  for lead in leads {
+  for at, lead in leads {
+    invariant if round.is_empty() { not has_new(leads[..at], ordered) }
+
     if lead.first_where(it => is_new(it, ordered) and is_new(it, round)) is some(setting) {
       round.push(setting)
     }
   }
 
   round
+}
+
+spec fn has_the_least(brief: Brief, ordered: [Setting]) -> Bool {
+  ordered.has(Setting { picture: brief.pictures[0], kbps: 1 })
+}
+
+spec fn has_new(leads: [Lead], ordered: [Setting]) -> Bool {
+  any lead in leads {
+    any setting in lead { is_new(setting, ordered) }
+  }
 }
 
 fn is_new(setting: Setting, others: [Setting]) -> Bool {
@@ -42,6 +64,8 @@ fn is_new(setting: Setting, others: [Setting]) -> Bool {
 
 // The slowest connection comes first and the fastest next, so that a small budget covers both ends.
 fn opening_leads(brief: Brief) -> List<Lead> {
+  claim result.size > 0 and result[0].size > 0
+
   connections = brief.connections_kbps[..1] + brief.connections_kbps[1..].reversed()
   connections.map(connection => {
     kbps = rate_for(connection)
@@ -51,10 +75,13 @@ fn opening_leads(brief: Brief) -> List<Lead> {
   })
 }
 
-fn later_leads(brief: Brief, tested: [Point]) -> List<Lead> {
+fn later_leads(brief: Brief, ordered: [Setting], tested: [Point]) -> List<Lead> {
+  claim ladder.serves_everyone(brief, ladder.pick(brief, tested))
+    or any lead in result { lead.has(less_than_before(brief, ordered)) }
+
   best = frontier(tested)
   versions = ladder.pick(brief, tested)
-  var leads = ladder.gaps(brief, versions).map(gap => to_close(brief, tested, best, gap))
+  var leads = ladder.gaps(brief, versions).map(gap => to_close(brief, ordered, tested, best, gap))
   leads += brief.connections_kbps.flat_map(connection => to_fill(brief, best, connection))
   leads += versions.flat_map(version => other_pictures(brief, version.setting))
   if versions.last() is some(top) and top.quality >= brief.target_quality {
@@ -64,13 +91,39 @@ fn later_leads(brief: Brief, tested: [Point]) -> List<Lead> {
   leads
 }
 
-fn to_close(brief: Brief, tested: [Point], best: [Point], gap: ladder.Gap) -> Lead {
+fn to_close(
+  brief: Brief,
+  ordered: [Setting],
+  tested: [Point],
+  best: [Point],
+  gap: ladder.Gap,
+) -> Lead {
+  claim if gap is :unserved(_) { result.has(less_than_before(brief, ordered)) }
+
   match gap {
     :unserved(connection) => best.first_items(1).map(it => aimed_at(brief, it, connection))
       + brief.pictures.map(picture => Setting { picture, kbps: rate_for(connection) })
+      + [less_than_before(brief, ordered)]
     :jump(lower, upper) => between(lower.setting, upper.setting) + just_below(brief, tested, upper)
     :below_target(top) => brief.connections_kbps.last_items(1).map(it => aimed_at(brief, top, it))
   }
+}
+
+// Returns the smallest picture size at half the lowest rate that it has been ordered at.
+fn less_than_before(brief: Brief, ordered: [Setting]) -> Setting {
+  claim is_new(result, ordered) or has_the_least(brief, ordered)
+
+  picture = brief.pictures[0]
+  var lowest = brief.connections_kbps[0]
+  for at, setting in ordered {
+    invariant every earlier in ordered[..at] {
+      earlier.picture != picture or lowest <= earlier.kbps
+    }
+
+    if setting.picture == picture { lowest = min(lowest, setting.kbps) }
+  }
+
+  Setting { picture, kbps: lowest.ceil_div(2) }
 }
 
 // Tries the tradeoffs on each side of a connection's speed again, at a rate that just fits it.
