@@ -94,6 +94,15 @@ test "a slow connection is served even if its first setting was abandoned" {
   expect ladder.best_for(brief, search.versions(), 500) is not none
 }
 
+test "the target is met even if the fastest connection's setting was abandoned" {
+  brief = Brief { ..film(), pictures: [large], connections_kbps: [300, 6_000] }
+  search = finished(brief, (setting, scene) => {
+    if setting.kbps > 5_000 { none } else { Footage.cartoon.encode(setting, brief.scenes[scene]) }
+  })
+
+  expect ladder.gaps(brief, search.versions()).is_empty()
+}
+
 test "a budget is spent on whole settings, and the gaps that it leaves are named" {
   brief = Brief { ..film(), trial_budget: 5 }
   search = searched(brief, :football)
