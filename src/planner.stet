@@ -106,8 +106,19 @@ fn to_close(
       + [less_than_before(brief, ordered)]
     :jump(lower, upper) => between(lower.setting, upper.setting) + just_below(brief, tested, upper)
     :below_target(top) => brief.connections_kbps.last_items(1).map(it => aimed_at(brief, top, it))
+      + below_abandoned(ordered, tested, top)
   }
 }
+
+// Tries a tenth less than each abandoned setting that might have bettered the best version.
+fn below_abandoned(ordered: [Setting], tested: [Point], top: Point) -> Lead {
+  measured = Set.of(tested.map(point => point.setting))
+  ordered
+    .filter(it => it.kbps > tenth_less(top.setting.kbps) and not measured.has(it))
+    .map(it => Setting { ..it, kbps: tenth_less(it.kbps) })
+}
+
+fn tenth_less(kbps: Kbps) -> Kbps { (kbps * 9).ceil_div(10) }
 
 // Returns the smallest picture size at half the lowest rate that it has been ordered at.
 fn less_than_before(brief: Brief, ordered: [Setting]) -> Setting {

@@ -103,6 +103,21 @@ test "the target is met even if the fastest connection's setting was abandoned" 
   expect ladder.gaps(brief, search.versions()).is_empty()
 }
 
+test "whichever one setting is abandoned, the search still closes the gaps" {
+  footage = each(Footage.all)
+  brief = Brief { ..film(), pictures: film().pictures[each(0..3)..] }
+  unhindered = searched(brief, footage)
+  lost = unhindered.candidates[each(0..unhindered.candidates.size)].setting
+  search = finished(brief, (setting, scene) => {
+    if setting == lost { none } else { footage.encode(setting, brief.scenes[scene]) }
+  })
+
+  expect ladder.gaps(brief, search.versions()).all(gap => gap is :below_target(_))
+  expect search.versions().last() is some(top)
+    and unhindered.versions().last() is some(best)
+    and top.quality + 2 >= min(best.quality, 95)
+}
+
 test "a budget is spent on whole settings, and the gaps that it leaves are named" {
   brief = Brief { ..film(), trial_budget: 5 }
   search = searched(brief, :football)
