@@ -35,7 +35,7 @@ pub fn agrees(search: Search, number: Int, found: Job?) -> Bool {
       and number == trial_number(search, candidate, scene)
     :full => search.versions().get(number - search.trials_ordered() - 1) is some(version)
       and job.setting == version.setting
-      and job.status is not :done(_, :trial(_))
+      and job.status is not :done(_, :trial(_)) | :canceled
   }
 }
 

@@ -39,7 +39,7 @@ test "no trial is ordered past the budget" {
   ) == "trials stay within the budget"
 }
 
-fn start_trial(edit state: State, number: Int) {
+fn start_job(edit state: State, number: Int) {
   expect state.jobs.update(("film", number), job => {
     _ = job.start("{number}", "ann", Moment.epoch())
   })
@@ -60,7 +60,7 @@ fn finish_trial(edit state: State, number: Int) {
 test "a result comes from the job's holder, and is final" {
   rule = "a result comes from the job's holder, and is final"
   var before = trialing()
-  start_trial(edit before, 1)
+  start_job(edit before, 1)
   expect broken_rule(before, "ann", state => finish_trial(edit state, 1)) == ""
   expect broken_rule(before, "bo", state => finish_trial(edit state, 1)) == rule
 
@@ -72,10 +72,10 @@ test "a result comes from the job's holder, and is final" {
 test "only its holder can renew a lease or give it back" {
   rule = "only its holder can renew a lease or give it back"
   var before = trialing()
-  expect broken_rule(before, "ann", state => start_trial(edit state, 1)) == ""
-  expect broken_rule(before, "bo", state => start_trial(edit state, 1)) == rule
+  expect broken_rule(before, "ann", state => start_job(edit state, 1)) == ""
+  expect broken_rule(before, "bo", state => start_job(edit state, 1)) == rule
 
-  start_trial(edit before, 1)
+  start_job(edit before, 1)
   renewed = Lease { id: "1", worker: "ann", expires_at: Moment.epoch() + 1h }
   for status in [Status.running(renewed), :retrying(Moment.epoch())] {
     expect broken_rule(before, "ann", state => set_status(edit state, 1, status)) == ""
@@ -94,7 +94,7 @@ test "only its holder can renew a lease or give it back" {
 fn encoding() -> State {
   var state = trialing()
   for number in 1..=2 {
-    start_trial(edit state, number)
+    start_job(edit state, number)
     finish_trial(edit state, number)
   }
 
@@ -112,7 +112,7 @@ test "a title's budget can't be raised" {
 
 test "a report can't be dropped or replaced, and an abandoned setting stays so" {
   var reported = trialing(), abandoned = trialing()
-  start_trial(edit reported, 1)
+  start_job(edit reported, 1)
   finish_trial(edit reported, 1)
   expect abandoned.titles.update("film", search => search.abandon(0))
 
@@ -158,7 +158,7 @@ fn record(edit state: State, scene: Int, recorded: Report) {
 
 test "a trial's result and the evidence agree" {
   var before = trialing()
-  start_trial(edit before, 1)
+  start_job(edit before, 1)
   :running(lease) = before.job(("film", 1)).status else panic("it has started")
   done = Status.done(lease, :trial(report))
   expect broken_rule(before, "ann", state => set_status(edit state, 1, done)) == in_step
@@ -189,9 +189,15 @@ test "a report is awaited just as long as its job can bring it" {
   }) == in_step
 }
 
+test "a full encode can't be canceled" {
+  var before = encoding()
+  if each(false, true) { start_job(edit before, 3) }
+  expect broken_rule(before, "bo", state => set_status(edit state, 3, :canceled)) == in_step
+}
+
 test "a ladder isn't decided without a full encode of each version" {
   var before = trialing()
-  for number in 1..=2 { start_trial(edit before, number) }
+  for number in 1..=2 { start_job(edit before, number) }
   finish_trial(edit before, 1)
   expect broken_rule(before, "ann", state => finish_trial(edit state, 2)) == ""
   expect broken_rule(before, "ann", state => {

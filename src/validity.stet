@@ -83,6 +83,7 @@ pub proof fn a_version_has_its_job(state: State, id: Text, search: Search, at: I
   require state.has_valid_title(id, search) and 0 <= at < search.versions().size
   claim state.jobs.row((id, orders.encode_number(search, at))) is some(job)
     and job.work is :full
+    and job.status is not :canceled
     and search.decision is some(decision)
     and job.setting == decision.ladder[at].setting
 }
