@@ -57,6 +57,7 @@ These hold of the search and the ladder, for every title and whatever is reporte
 - A search never calls for more trials than its budget, and blames the budget only if that can't pay for one more setting.
 - Every connection that no version fits, every jump that's too wide and a best version under the target are named as gaps.
 - Each connection gets a version as good as any tested setting that fits it, or one that meets the target. No version is too large for every connection, or larger than another version that meets the target.
+- With budget to spare, a search leaves a connection without a version only after ordering the smallest picture size at 1 kbps.
 - No setting is ordered twice, and planning a round or picking the ladder can't panic.
 
 These hold for every route and for the timer that ends leases. The store also checks each change against them before it saves it:
@@ -65,7 +66,7 @@ These hold for every route and for the timer that ends leases. The store also ch
 - A result comes only from the job's holder, before the lease ends, and is never replaced or dropped while its title stays. A trial's result is in the evidence, under its setting and scene, and the evidence has no other reports.
 - Until a lease ends, only its holder can renew it or give the job back. Otherwise the job is withdrawn only with its title, or because another trial of its setting has failed for good.
 - Each awaited report has a job that's queued, running or about to be retried.
-- Each version of a decided ladder has exactly one full encode, and there are no others.
+- Each version of a decided ladder has exactly one full encode, which is never canceled, and there are no others.
 
 It's also proved that an undecided title always has an unfinished job, that a job accepts its holder's progress, failure or result of the right kind, and that the operators' routes ask for an operator.
 
@@ -77,13 +78,14 @@ These hold of what operators are shown:
 ### Where the proofs stop
 - They take the word of Stet's store and HTTP library.
 - Those that compare jobs with their title hold of a store that started empty and was changed by this code. Rows that an earlier build saved are checked only when a change touches them.
-- The ladder's rules are proved of each operation of the search, which alone can set a ladder. The store doesn't check them again, and the claim on `best_for_kbps` relies on them for the ladder's order.
+- The ladder's rules are proved of each operation of the search, which alone can set a ladder. The store doesn't check them again, so a ladder that an earlier build decided stays as it was. The claim on `best_for_kbps` relies on them for the ladder's order.
 - The claims share the code's test of whether a version fits a connection.
 - They show that an undecided title has a job to do, and not that a worker does it.
 
 ## What's only tested
 
-- How well the trials are chosen.
+- How well the trials are chosen, including with encoders that miss their rates and with settings that fail. `nothing_left_to_try` means that the search has run out of guesses, and not that no setting would narrow a gap.
+- That the ladder closes its jumps whenever the tested settings allow, with the fewest versions.
 - That a queued job is handed out, oldest first and with the right scene, and that the timer fires when a lease ends or a retry is due.
 - That a route passes on what was sent, to the job that the lease is for, and that a token names the right caller.
 - The rest of what's shown, such as a gap's details, the `frontier`, the counts of trials and a job's progress, and the JSON itself.
