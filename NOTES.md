@@ -1,14 +1,9 @@
 # Notes
 
 ## Open questions
-- **What does a budget count?** Here, trial jobs ordered: one sample scene at one setting. A job that is handed out again, after a failure or a lost lease, isn't charged again.
-- **What is a quality gap?** Here, a connection speed that no version fits, a jump in quality between neighboring versions that is wider than the title allows, or a best version that is under the title's target.
-- **What makes a version larger, or worse?** Here, the bytes that its sample scenes took, and not the data rate that was asked for; and the mean of its scenes' scores, weighted by their lengths, and not its worst scene.
-- **Are workers trusted?** Here, one that has a token is believed. Nothing checks its numbers but their ranges. One that keeps renewing a lease holds up its title until the title or its token is removed.
 - **Should one broken worker be able to fail a title?** Here, it can. A worker that gives back all that it claims may take all three of a job's attempts within about two minutes, and a failed trial can't be retried. The alternative is to hand a retry to another worker, or to pause one that keeps failing.
 - **Should a lease run out while the server is down?** Here, it does, so five minutes of downtime throws away every running full encode, and costs each an attempt. The alternative is to extend leases at a restart, or to take a late result if nobody else has the job.
 - **May a version be ordered at more than its connection's speed?** Here, yes. If easy sample scenes take 400 kbps at a setting of 4,750, that setting serves a 500 kbps connection and no gap is named, though the whole film may use all 4,750. Nor is a full encode's size checked. The alternative is to require that the rate that's asked for fits too.
-- **How little may a version add?** Here, any gain in quality will do, even 0.01, if the version is a connection's best or narrows a jump. The alternative is a least gain for each full encode.
 
 ## Rules that must always hold
 1. No version in my ladder is both larger and worse than another setting that was tested.
@@ -22,6 +17,11 @@
 9. A title never waits for a report that no job can bring, and a setting is abandoned only if one of its trials has failed.
 
 ## Other rules
+- A budget counts trials ordered. A job that is handed out again, after a failure or a lost lease, isn't charged again.
+- A quality gap is a connection speed that no version fits, a jump in quality between neighboring versions that is wider than the title allows, or a best version that is under the title's target.
+- Settings are compared by the bytes that their sample scenes took, and not the data rate that was asked for; and by the mean of their scenes' scores, weighted by length, and not the worst scene.
+- Any gain in quality, even 0.01, earns a version its place if it's a connection's best or narrows a jump.
+- A worker that has a token is believed. Nothing checks its numbers but their ranges. One that keeps renewing a lease holds up its title until the title or its token is removed.
 - A reported score is rounded to two places, and a setting's mean is rounded down to two.
 - A version fits a connection if its sample scenes' measured rate is at most that speed. Nothing is set aside for audio or for peaks, so operators give the speeds that the video may use.
 - A trial asks for at most 95% of the fastest connection's speed, rounded up. An encoder that overshoots is asked for less, but one that undershoots isn't asked for more.
