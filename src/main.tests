@@ -3,7 +3,9 @@ import json
 import tasks
 import server/access_test { Customer }
 import server/request_search
-import server/scenarios { Reply, TestClient, anonymous, as_user, kill, power_loss, start, wait }
+import server/scenarios {
+  Reply, TestClient, anonymous, as_user, kill, power_loss, send_sigterm, start, wait,
+}
 
 with scenarios
 
@@ -372,6 +374,72 @@ test "workers can't use the operators' routes, and strangers can't use any" {
     for path in ["/leases", "{lease}/result", "{lease}/progress", "{lease}/failure"] {
       expect anonymous().post(path, score).status() == 401
     }
+  })
+}
+
+// Submits a title with one scene of 8 s and one picture size, and returns its path.
+fn submit_short(speeds: [Int] = [500], budget: Int = 1) -> Text {
+  brief = `{"name":"Trailer","source":"films/trailer.mov",`
+    + `"scenes":[{"start_ms":0,"duration_ms":8000}],"pictures":[{"width":640,"height":360}],`
+    + "\"connections_kbps\":{json.encode(speeds)},\"trial_budget\":{budget}}"
+  "/titles/{operator().post("/titles", brief).text_at("id")}"
+}
+
+const good_score = `{"bytes":470000,"quality":96}`
+
+fn status_of(title: Str) -> Text { operator().get(title).text_at("status") }
+
+// Returns the status of a title's latest job, and its count of failures.
+fn last_job(title: Str) -> (Text, Int) {
+  listed = operator().get("{title}/jobs")
+  last = "jobs.{listed.int_at("jobs.size") - 1}"
+  (listed.text_at("{last}.status"), listed.int_at("{last}.failures"))
+}
+
+type Stop = sigterm | kill | power_loss
+
+fn restart(stop: Stop, downtime: Duration = 0s) {
+  match stop {
+    :sigterm => send_sigterm()
+    :kill => kill()
+    :power_loss => power_loss()
+  }
+
+  wait(downtime)
+  start([])
+}
+
+test "a full encode outlasts a long stop of the service" {
+  with_server(() => {
+    title = submit_short()
+    expect send("ann", claim_job("ann"), "result", good_score).status() == 204
+    full = claim_job("ann")
+    expect send("ann", full, "progress", `{"percent":99}`).status() == 200
+    restart(each(Stop.all), downtime: each(310s, 20m))
+
+    expect last_job(title) == ("running", 0)
+    expect operator().get(title).int_at("ladder.0.job.percent_done") == 99
+    expect claim_job("bo").status() == 204
+    expect send("bo", full, "result", encoded).text_at("error") == "lease_lost"
+    wait(4m)
+    expect send("ann", full, "result", encoded).status() == 204
+    expect status_of(title) == "ready"
+  })
+}
+
+test "a lease ends five minutes after a start, and another start doesn't bring it back" {
+  with_server(() => {
+    title = submit_short()
+    job = claim_job("ann")
+    restart(:sigterm, downtime: 20m)
+    wait(299s)
+    expect last_job(title) == ("running", 0)
+    wait(2s)
+    expect last_job(title) == ("retrying", 1)
+
+    restart(each(Stop.all))
+    expect last_job(title) == ("retrying", 1)
+    expect send("ann", job, "result", good_score).text_at("error") == "lease_lost"
   })
 }
 
