@@ -4,7 +4,7 @@ import tasks
 import server/access_test { Customer }
 import server/request_search
 import server/scenarios {
-  Reply, TestClient, anonymous, as_user, kill, power_loss, send_sigterm, start, wait,
+  Reply, TestClient, anonymous, as_user, kill, move_clock, power_loss, send_sigterm, start, wait,
 }
 
 with scenarios
@@ -443,6 +443,43 @@ test "a lease ends five minutes after a start, and another start doesn't bring i
   })
 }
 
+test "a lease that's due to end while the service is stopping is kept" {
+  with_server(() => {
+    title = submit_short()
+    job = claim_job("ann")
+    wait(297s)
+
+    // A slow request keeps the server running after it has closed its port to Ann.
+    slow = client("bo").with_slow_body(7s)
+    _ = tasks.all(
+      () => slow.post("/leases/none/result", score),
+      () => {
+        wait(1s)
+        restart(:sigterm)
+      },
+    )
+
+    expect last_job(title) == ("running", 0)
+    expect send("ann", job, "result", good_score).status() == 204
+  })
+}
+
+test "a worker who's told that its lease is lost never gets it back by a crash" {
+  with_server(() => {
+    title = submit_short()
+    job = claim_job("ann")
+    (what, body) = each(("result", score), ("progress", `{"percent":1}`), ("failure", crash))
+
+    // The timer takes a moment to notice this, so the worker is the first to find the lease over.
+    move_clock(5m)
+    expect send("ann", job, what, body).text_at("error") == "lease_lost"
+    restart(each(Stop.kill, :power_loss))
+
+    expect last_job(title) == ("retrying", 1)
+    expect send("ann", job, what, body).text_at("error") == "lease_lost"
+  })
+}
+
 // Passes through every kind of write, so that the search can replay them in other orders.
 fn use_every_route(_name: Str) -> Customer {
   title = decided_title()
@@ -521,13 +558,14 @@ fn Model.count_failure(edit self, at: Int) {
 
 type Message = result(Sent) | progress | failure
 type Age = Int where 0 <= it <= 2
+type Downtime = Int where 0 <= it <= 10  // in ticks
 
 type Action =
   | claim_job
   | send(Message, Age)  // about the latest claim, or one before it
   | claim_and_send(Message)
   | pass_time
-  | lose_power
+  | restart(Stop, Downtime)
 
 fn Model.act(edit self, action: Action) {
   match action {
@@ -535,10 +573,7 @@ fn Model.act(edit self, action: Action) {
     :send(message, age) => if @claims.size > age { @send(message, @claims[@claims.size - 1 - age]) }
     :claim_and_send(message) => if @claim_next() is some(claimed) { @send(message, claimed) }
     :pass_time => @pass_time()
-    :lose_power => {
-      power_loss()
-      start([])
-    }
+    :restart(stop, downtime) => @restart(stop, downtime)
   }
 
   @decide_if_due()
@@ -602,6 +637,15 @@ fn Model.pass_time(edit self) {
   }
 }
 
+// A running job loses nothing, and has its whole time again. No other job starts running.
+fn Model.restart(edit self, stop: Stop, downtime: Downtime) {
+  restart(stop, tick * downtime)
+  for edit job in @jobs {
+    job.idle_ticks = 0
+    if job.phase is :retrying and downtime > 0 { job.phase = :queued }
+  }
+}
+
 fn Model.status(self) -> Str {
   if not @is_decided { return "trialing" }
   if @jobs.size == 4 or @jobs[4..].any(job => job.phase is :failed) { return "failed" }
@@ -615,6 +659,7 @@ fn Model.compare(self, title: Str) {
   expect shown.text_at("status") == @status() and listed.int_at("jobs.size") == @jobs.size
   for at, job in @jobs {
     expect listed.text_at("jobs.{at}.status") == job.phase.name
+    expect listed.int_at("jobs.{at}.failures") == job.failures
     if at < 4 {
       report = job.sent.map(sent => "\{\"bytes\":{sent.bytes},\"quality\":{sent.quality}.00}")
       expect evidence.json_at("settings.{at / 2}.scenes.{at % 2}") == (report else "null")
@@ -658,7 +703,7 @@ test "the server agrees with a plain model, whichever job fails for good" {
   attempt: List<Action> = if each(true, false) {
     [:claim_and_send(:failure), :pass_time]
   } else {
-    [:claim_job, :pass_time, :lose_power, :pass_time, :pass_time]
+    [:claim_job, :pass_time, :restart(:power_loss, 0), :pass_time, :pass_time, :pass_time]
   }
 
   run_with_model(done_first + attempt + attempt + attempt + [:send(:result(:small_and_good), 0)])
