@@ -47,7 +47,7 @@ The two lists come in pages. Pass a reply's `next` as `?from=`, and a size of up
 | `POST /leases/:id/result` | Report a trial's `bytes` and `quality`, or a full encode's `bytes` and `location`. It's safe to repeat |
 | `POST /leases/:id/failure` | Give the job back, with a `reason` |
 
-A worker that gets 409 `lease_lost` should drop the job. `GET /healthz` needs no token.
+A worker that gets 409 `lease_lost` should drop the job. One that can't reach the service should carry on, since every running job gets five more minutes when the service starts. `GET /healthz` needs no token.
 
 ## What's proved
 

@@ -46,6 +46,14 @@ pub fn give_back(edit state: State, key: JobKey, worker: Str, reason: Str, now: 
   save_after_setback(edit state, key, job)
 }
 
+pub fn resume(edit state: State, key: JobKey, now: Moment) {
+  claim if (old state).is_valid() { state.is_valid() }
+
+  var job = state.job(key)
+  job.resume(now)
+  state.jobs.put(key, job)
+}
+
 // Ends a lease that has run out, or queues a job whose retry is due.
 pub fn wake(edit state: State, key: JobKey, now: Moment) {
   claim if (old state).is_valid() { state.is_valid() }

@@ -3,7 +3,7 @@ import json { Json }
 import ./brief { Location }
 import ./tradeoffs { ByteCount, Report, Setting }
 
-const lease_time = 5m
+pub const lease_time = 5m
 const max_attempts = 3
 
 // Without a pause, a short outage at the workers would use up every job's attempts.
@@ -114,6 +114,17 @@ pub fn Job.renew(edit self, worker: Str, percent_done: Percent, now: Moment) -> 
   lease = Lease { ..@lease_of(worker, now), expires_at: now + lease_time, percent_done }
   @status = :running(lease)
   lease.expires_at
+}
+
+// Gives the holder its whole time again after a stop of the service, however long that was.
+pub fn Job.resume(edit self, now: Moment) {
+  claim if old @status is :running(held) {
+    self == Job { ..old self, status: :running(Lease { ..held, expires_at: now + 5m }) }
+  } else {
+    self == old self
+  }
+
+  if edit @status is :running(lease) { lease.expires_at = now + lease_time }
 }
 
 pub fn Job.give_back(edit self, worker: Str, reason: Str, now: Moment) {

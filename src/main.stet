@@ -8,6 +8,7 @@ import server/config
 import server/http
 import server/saved_state
 import ./access { Callers }
+import ./deadlines
 import ./operator_routes
 import ./state { database }
 import ./worker_routes
@@ -15,10 +16,13 @@ import ./worker_routes
 fn add_routes(edit router: http.Router<Text>) {
   operator_routes.add_routes(edit router)
   worker_routes.add_routes(edit router)
+  router.background(() => deadlines.run_timer())
   router.health("/healthz", () => true)
 }
 
 fn main() {
+  claim before http.serve { deadlines.resume_leases returned _ }
+
   system.private_file_modes()  // so that this machine's other users can't read what it saves
   host = settings.host("HOST") else "127.0.0.1"
   port = settings.port("PORT") else 8080
@@ -28,6 +32,7 @@ fn main() {
   // Check the settings first, since opening the data may upgrade it, and that can't be undone.
   http_config.validate(host)
   with saved_state.Store = database.open() {
+    deadlines.resume_leases()
     cores.each(config.core_count(port), _ => {
       http.serve(
         host,

@@ -4,7 +4,8 @@ import tasks
 import server/access_test { Customer }
 import server/request_search
 import server/scenarios {
-  Reply, TestClient, anonymous, as_user, kill, move_clock, power_loss, send_sigterm, start, wait,
+  Reply, TestClient, anonymous, as_user, checkpoint, kill, move_clock, power_loss, send_sigterm,
+  set_disk_fault, start, wait,
 }
 
 with scenarios
@@ -178,10 +179,10 @@ test "a silent worker loses its job, even across a restart, and its late result 
   with_server(() => {
     _ = submit(2)
     (silent, busy) = (claim_job("ann"), claim_job("bo"))
-    wait(4m)
-    expect send("bo", busy, "progress", `{"percent":40}`).is_time_near("expires_at", 5m)
     kill()
     start([])
+    wait(4m)
+    expect send("bo", busy, "progress", `{"percent":40}`).is_time_near("expires_at", 5m)
     wait(3m)
 
     // The same worker claims it again, and still can't use the old lease.
@@ -440,6 +441,24 @@ test "a lease ends five minutes after a start, and another start doesn't bring i
     restart(each(Stop.all))
     expect last_job(title) == ("retrying", 1)
     expect send("ann", job, "result", good_score).text_at("error") == "lease_lost"
+  })
+}
+
+test "a start that can't save its leases doesn't serve, and costs them nothing" {
+  with_server(() => {
+    title = submit_short()
+    expect claim_job("ann").status() == 201
+    kill()
+    wait(20m)
+    set_disk_fault(each(:full, :error))
+    since = checkpoint()
+    start([])
+    expect since.exit_codes() == [1]
+
+    set_disk_fault(:ok)
+    wait(20m)
+    start([])
+    expect last_job(title) == ("running", 0)
   })
 }
 

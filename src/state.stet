@@ -4,7 +4,7 @@ part validity
 import server/saved_state { Tx }
 import server/store
 import ./access
-import ./job { Job, Kind, Status }
+import ./job { Job, Kind, Lease, Status, lease_time }
 import ./orders
 import ./search { Search }
 import ./tradeoffs { Report, Setting }
@@ -66,6 +66,10 @@ pub fn State.jobs_of(self, title_id: Str, kind: Kind) -> List<(JobKey, Job)> {
   }
 
   @jobs.all_with_key(it => it.title_and_kind, (title_id, kind.name)).to_list()
+}
+
+pub fn State.running_jobs(self) -> List<JobKey> {
+  @jobs.all_by(it => it.wakes_at.index).keys().filter(key => @job(key).status is :running(_))
 }
 
 // Returns the first queued job of the oldest title that has one, of any kind unless one is given.
@@ -149,10 +153,11 @@ pub State is saved_state.Stored {
 fn respects_lease(was: Status?, next: Status?, caller: Str, now: Moment) -> Bool {
   match (was, next) {
     (_, none | some(:canceled)) => true  // Its title is removed, or its setting is abandoned.
-    (some(:running(held)), some(:running(renewed))) => held.worker == caller
-      and now < held.expires_at
-      and renewed.worker == held.worker
-      and renewed.id == held.id
+    (some(:running(held)), some(:running(renewed))) => {
+      is_by_holder = held.worker == caller and now < held.expires_at
+      is_by_start = caller == "" and renewed == Lease { ..held, expires_at: now + lease_time }
+      (is_by_holder or is_by_start) and renewed.worker == held.worker and renewed.id == held.id
+    }
     (some(:running(held)), _) => held.worker == caller or now >= held.expires_at
     (_, some(:running(taken))) => was is some(:queued) and taken.worker == caller
     else => true

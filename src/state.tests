@@ -1,7 +1,6 @@
 // Each test breaks a rule on purpose, so that it's noticed if the rule is weakened or removed.
 import ./brief { Brief }
 import ./coordinator
-import ./job { Lease }
 import ./samples { film }
 
 // Returns the name of the rule that this change breaks, or "" if it breaks none.
@@ -88,6 +87,26 @@ test "only its holder can renew a lease or give it back" {
 
   set_status(edit before, 1, :running(Lease { ..renewed, expires_at: Moment.epoch() }))
   expect broken_rule(before, "ann", state => set_status(edit state, 1, :running(renewed))) == rule
+}
+
+test "a start can give a running job five minutes, and can't change or revive a lease" {
+  rule = "only its holder can renew a lease or give it back"
+  var before = trialing()
+  overdue = Lease { id: "1", worker: "ann", expires_at: Moment.epoch() - 1h, percent_done: 99 }
+  resumed = Lease { ..overdue, expires_at: Moment.epoch() + 5m }
+  set_status(edit before, 1, :running(overdue))
+  expect broken_rule(before, "", state => set_status(edit state, 1, :running(resumed))) == ""
+  expect broken_rule(before, "bo", state => set_status(edit state, 1, :running(resumed))) == rule
+  for changed in [
+    Lease { ..resumed, id: "2" },
+    Lease { ..resumed, worker: "bo" },
+    Lease { ..resumed, percent_done: 0 },
+  ] {
+    expect broken_rule(before, "", state => set_status(edit state, 1, :running(changed))) == rule
+  }
+
+  set_status(edit before, 1, each(Status.retrying(Moment.epoch()), :queued))
+  expect broken_rule(before, "", state => set_status(edit state, 1, :running(resumed))) == rule
 }
 
 // Its job 3 is the full encode of its only version.

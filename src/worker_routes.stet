@@ -2,11 +2,11 @@
 import error
 import json { Json }
 import server/http { Created, Reply, Request, Response, SignedIn }
-import server/jobs
 import server/saved_state { Tx }
 import server/verbs { Verbs }
 import ./brief { Location, Scene, Score }
 import ./coordinator
+import ./deadlines
 import ./job { Encode, Kind, Output, Percent, Refusal }
 import ./state { JobKey, State, database }
 import ./tradeoffs { ByteCount, Report, Setting }
@@ -16,12 +16,7 @@ pub fn add_routes(edit router: http.Router<Text>) {
   router.write("POST /leases/:id/result", report_result)
   router.write("POST /leases/:id/progress", report_progress)
   router.write("POST /leases/:id/failure", report_failure)
-  router.background(
-    () => jobs.when_due(database, state => state.jobs.times(it => it.wakes_at), wake)
-  )
 }
-
-fn wake(edit state: State, edit tx: Tx, key: JobKey) { coordinator.wake(edit state, key, tx.now) }
 
 data Wanted is http.Query { kind: Kind? }
 
@@ -125,7 +120,10 @@ fn write_leased(
   database.write(request, worker, (state, tx) => {
     (key, _) = state.jobs.find(it => it.lease, lease_id) else fail refused(:lease_lost)
     change(edit state, tx, key) catch refusal { fail refused(refusal) }
-  })
+  }) catch e {
+    if e.code == "lease_lost" { deadlines.end_if_overdue(lease_id) }
+    fail e
+  }
 }
 
 fn refused(refusal: Refusal) -> error.Error {
