@@ -80,7 +80,9 @@ test "a new title has its first round ordered, and survives a crash" {
   })
 }
 
-fn claim_job(worker: Str) -> Reply { client(worker).post("/leases", "") }
+fn claim_job(worker: Str, kind: Str? = none) -> Reply {
+  client(worker).post(if kind is some(name) { "/leases?kind={name}" } else { "/leases" }, "")
+}
 
 // Sends something about a claimed job, such as its "result".
 fn send(worker: Str, claimed: Reply, what: Str, body: Str) -> Reply {
@@ -496,6 +498,70 @@ test "a worker who's told that its lease is lost never gets it back by a crash" 
 
     expect last_job(title) == ("retrying", 1)
     expect send("ann", job, what, body).text_at("error") == "lease_lost"
+  })
+}
+
+fn title_of(claimed: Reply) -> Text { "/titles/{claimed.text_at("title")}" }
+
+fn claim_and_give_back(worker: Str) {
+  expect send(worker, claim_job(worker), "failure", crash).status() == 204
+}
+
+test "a job that a broken worker gave back waits for one who's busy" {
+  with_server(() => {
+    (_, title) = (submit_short(), submit_short())
+    busy = claim_job("bo")
+    claim_and_give_back("ann")
+    for minutes in 1..=12 {
+      wait(1m)
+      expect send("bo", busy, "progress", `{"percent":40}`).status() == 200
+      if minutes is 2 | 4 | 12 { expect claim_job("ann").status() == 204 }
+    }
+
+    expect status_of(title) == "trialing" and last_job(title) == ("queued", 1)
+    expect send("bo", busy, "result", good_score).status() == 204
+    expect title_of(claim_job("bo", "trial")) == title
+  })
+}
+
+test "a trial doesn't wait for a worker who only takes full encodes" {
+  with_server(() => {
+    title = submit_short()
+    for _ in 0..3 {
+      expect claim_job("bo", "full").status() == 204
+      claim_and_give_back("ann")
+      wait(61s)
+    }
+
+    expect status_of(title) == "failed" and last_job(title) == ("failed", 3)
+  })
+}
+
+test "a job is passed over for the next, until the other worker has been gone for ten minutes" {
+  with_server(() => {
+    expect claim_job("bo").status() == 204
+    older = submit_short()
+    claim_and_give_back("ann")
+    wait(9m)
+    expect claim_job("ann").status() == 204
+
+    newer = submit_short()
+    expect title_of(claim_job("ann")) == newer
+    wait(2m)
+    expect title_of(claim_job("ann")) == older
+  })
+}
+
+test "a job that every worker has failed goes to any of them" {
+  with_server(() => {
+    title = submit_short()
+    for worker in workers {
+      claim_and_give_back(worker)
+      wait(61s)
+    }
+
+    expect send("ann", claim_job("ann"), "result", good_score).status() == 204
+    expect status_of(title) == "encoding"
   })
 }
 
