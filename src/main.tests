@@ -15,7 +15,7 @@ fn token(name: Str) -> Text { "{name}-0123456789abcdef" }
 fn with_server(scene: fn()) {
   tokens = [
     "OPERATOR_TOKENS=olga:{token("olga")}",
-    "WORKER_TOKENS=ann:{token("ann")},bo:{token("bo")}",
+    "WORKER_TOKENS=ann:{token("ann")},bo:{token("bo")},cy:{token("cy")}",
   ]
 
   scenarios.run(main, settings: tokens, scene)
@@ -585,7 +585,7 @@ test "no sequence of requests breaks a rule or causes a panic" (seed: request_se
 // A plain model of a title with two settings of two scenes each. It shares no code with the server.
 
 // Time passes in ticks, so that no deadline falls near a request. A retry comes within one, and a
-// lease runs out, and is retried, during its third.
+// lease runs out, and is retried, during its third. Ten minutes end during the fifth.
 const tick = 130s
 
 // Each setting's two scenes last 2 s and 6 s, so 1,000 bytes of them are 1 kbps.
@@ -599,17 +599,44 @@ table Sent       | bytes: Int | quality: Int {
 
 type Phase = queued | running | retrying | done | failed | canceled
 
+type Worker = ann | bo | cy
+type Wanted = trial | full
+data Claim { worker: Worker, kind: Wanted? = none }
+
+fn Claim.allows(self, kind: Wanted) -> Bool { @kind is none or @kind == kind }
+
+const by_ann = Claim { worker: :ann }
+
 data ModelJob {
   kbps: Int,
   phase: Phase = :queued,
   lease: Text = "",
+  claimed_by: Claim = by_ann,
   idle_ticks: Int = 0,
-  failures: Int = 0,
+  failures: List<Worker> = [],
   sent: Sent? = none,
 }
 
 data ModelPoint { kbps: Int, bytes: Int, score: Int }
-data Model { jobs: List<ModelJob>, claims: List<Reply> = [], is_decided: Bool = false }
+
+data Model {
+  jobs: List<ModelJob>,
+  claims: List<(Worker, Reply)> = [],
+  is_decided: Bool = false,
+  ticks: Int = 0,
+  sightings: List<(Claim, Int)> = [],  // each tick at which a claim was sent, or its lease was held
+}
+
+fn Model.should_wait_for_another(self, at: Int, worker: Worker) -> Bool {
+  failures = @jobs[at].failures
+  failures.has(worker) and any (other, ticks) in @sightings {
+    other.allows(kind_at(at)) and @ticks - ticks < 5 and not failures.has(other.worker)
+  }
+}
+
+fn kind_at(at: Int) -> Wanted {
+  if at < 4 { :trial } else { :full }
+}
 
 fn Model.best_for(self, connection: Int) -> ModelPoint? {
   var tested = List<ModelPoint>()
@@ -634,8 +661,8 @@ fn Model.decide_if_due(edit self) {
 }
 
 fn Model.count_failure(edit self, at: Int) {
-  @jobs[at].failures += 1
-  @jobs[at].phase = if @jobs[at].failures < 3 { :retrying } else { :failed }
+  @jobs[at].failures.push(@jobs[at].claimed_by.worker)
+  @jobs[at].phase = if @jobs[at].failures.size < 3 { :retrying } else { :failed }
   if at >= 4 or @jobs[at].phase is not :failed { return }
   edit other_scene = @jobs[[1, 0, 3, 2][at]]
   if other_scene.phase is not :done { other_scene.phase = :canceled }
@@ -646,17 +673,25 @@ type Age = Int where 0 <= it <= 2
 type Downtime = Int where 0 <= it <= 10  // in ticks
 
 type Action =
-  | claim_job
+  | claim_job(Claim)
   | send(Message, Age)  // about the latest claim, or one before it
-  | claim_and_send(Message)
+  | claim_and_send(Claim, Message)
   | pass_time
   | restart(Stop, Downtime)
 
 fn Model.act(edit self, action: Action) {
+  for job in @jobs {
+    if job.phase is :running { @sightings.push((job.claimed_by, @ticks)) }
+  }
+
   match action {
-    :claim_job => _ = @claim_next()
-    :send(message, age) => if @claims.size > age { @send(message, @claims[@claims.size - 1 - age]) }
-    :claim_and_send(message) => if @claim_next() is some(claimed) { @send(message, claimed) }
+    :claim_job(by) => _ = @claim_next(by)
+    :send(message, age) => if @claims.get(@claims.size - 1 - age) is some((worker, claimed)) {
+      @send(worker, message, claimed)
+    }
+    :claim_and_send(by, message) => if @claim_next(by) is some(claimed) {
+      @send(by.worker, message, claimed)
+    }
     :pass_time => @pass_time()
     :restart(stop, downtime) => @restart(stop, downtime)
   }
@@ -664,9 +699,16 @@ fn Model.act(edit self, action: Action) {
   @decide_if_due()
 }
 
-fn Model.claim_next(edit self) -> Reply? {
-  claimed = claim_job("ann")
-  at = @jobs.find_where(job => job.phase is :queued) else {
+fn Model.may_hand_out(self, at: Int, by: Claim) -> Bool {
+  @jobs[at].phase is :queued
+    and by.allows(kind_at(at))
+    and not @should_wait_for_another(at, by.worker)
+}
+
+fn Model.claim_next(edit self, by: Claim) -> Reply? {
+  claimed = claim_job(by.worker.name, by.kind?.name)
+  @sightings.push((by, @ticks))
+  at = List.filled_by(@jobs.size, at => @may_hand_out(at, by)).find(true) else {
     expect claimed.status() == 204
     return none
   }
@@ -677,14 +719,15 @@ fn Model.claim_next(edit self) -> Reply? {
     ..@jobs[at],
     phase: :running,
     lease: claimed.text_at("lease"),
+    claimed_by: by,
     idle_ticks: 0,
   }
 
-  @claims.push(claimed)
+  @claims.push((by.worker, claimed))
   claimed
 }
 
-fn Model.send(edit self, message: Message, claimed: Reply) {
+fn Model.send(edit self, worker: Worker, message: Message, claimed: Reply) {
   at = claimed.int_at("job") - 1
   (what, body) = match message {
     :result(sent) if at < 4 =>
@@ -695,8 +738,9 @@ fn Model.send(edit self, message: Message, claimed: Reply) {
     :failure => ("failure", crash)
   }
 
-  expect send("bo", claimed, what, body).text_at("error") == "lease_lost"
-  reply = send("ann", claimed, what, body)
+  other = if worker is :bo { "ann" } else { "bo" }
+  expect send(other, claimed, what, body).text_at("error") == "lease_lost"
+  reply = send(worker.name, claimed, what, body)
   is_latest = @jobs[at].lease == claimed.text_at("lease")
   match (@jobs[at].phase, message) {
     (:running, _) if is_latest => {
@@ -715,6 +759,7 @@ fn Model.send(edit self, message: Message, claimed: Reply) {
 
 fn Model.pass_time(edit self) {
   wait(tick)
+  @ticks += 1
   for at in 0..@jobs.size {
     @jobs[at].idle_ticks += 1
     if @jobs[at].phase is :running and @jobs[at].idle_ticks == 3 { @count_failure(at) }
@@ -725,6 +770,7 @@ fn Model.pass_time(edit self) {
 // A running job loses nothing, and has its whole time again. No other job starts running.
 fn Model.restart(edit self, stop: Stop, downtime: Downtime) {
   restart(stop, tick * downtime)
+  @sightings.clear()
   for edit job in @jobs {
     job.idle_ticks = 0
     if job.phase is :retrying and downtime > 0 { job.phase = :queued }
@@ -744,7 +790,7 @@ fn Model.compare(self, title: Str) {
   expect shown.text_at("status") == @status() and listed.int_at("jobs.size") == @jobs.size
   for at, job in @jobs {
     expect listed.text_at("jobs.{at}.status") == job.phase.name
-    expect listed.int_at("jobs.{at}.failures") == job.failures
+    expect listed.int_at("jobs.{at}.failures") == job.failures.size
     if at < 4 {
       report = job.sent.map(sent => "\{\"bytes\":{sent.bytes},\"quality\":{sent.quality}.00}")
       expect evidence.json_at("settings.{at / 2}.scenes.{at % 2}") == (report else "null")
@@ -756,13 +802,16 @@ fn Model.compare(self, title: Str) {
   }
 }
 
-// Runs the actions, and then has a worker do all that's left.
+fn results_from_ann(count: Int) -> List<Action> {
+  List.filled_by(count, at => Action.claim_and_send(by_ann, :result(Sent.all[at % 4])))
+}
+
+// Runs the actions, and then has Ann do all that's left, once the others are gone.
 fn run_with_model(actions: [Action]) {
   with_server(() => {
     title = submit(5)
     var model = Model { jobs: [475, 475, 4_750, 4_750].map(kbps => ModelJob { kbps }) }
-    finishing = List.filled(3, Action.pass_time)
-      + List.filled_by(6, at => Action.claim_and_send(:result(Sent.all[at % 4])))
+    finishing = List.filled(7, Action.pass_time) + results_from_ann(6)
     for action in actions + finishing {
       model.act(action)
       model.compare(title)
@@ -784,12 +833,36 @@ test "the server agrees with a plain model, and the title can always be finished
 // Generated actions seldom use up a job's attempts.
 test "the server agrees with a plain model, whichever job fails for good" {
   set_time_limit(120s)
-  done_first = List.filled_by(each(0..6), at => Action.claim_and_send(:result(Sent.all[at % 4])))
+  done_first = results_from_ann(each(0..6))
   attempt: List<Action> = if each(true, false) {
-    [:claim_and_send(:failure), :pass_time]
+    [:claim_and_send(by_ann, :failure), :pass_time]
   } else {
-    [:claim_job, :pass_time, :restart(:power_loss, 0), :pass_time, :pass_time, :pass_time]
+    [:claim_job(by_ann), :pass_time, :restart(:power_loss, 0), :pass_time, :pass_time, :pass_time]
   }
 
   run_with_model(done_first + attempt + attempt + attempt + [:send(:result(:small_and_good), 0)])
+}
+
+type FewActions = List<Action> where it.size <= 8
+
+// Generated actions seldom have a worker ask for a job that it has failed.
+test "whatever the others do, a worker gets a job that it failed just when the plain model says" (
+  are_trials_done: Bool,
+  is_silent: Bool,
+  others: FewActions,
+) {
+  set_time_limit(120s)
+  var actions = results_from_ann(if are_trials_done { 4 } else { 0 })
+  actions += if is_silent {
+    [Action.claim_job(by_ann), :pass_time, :pass_time]
+  } else {
+    [Action.claim_and_send(by_ann, :failure)]
+  }
+
+  actions += others
+  for _ in 0..8 {
+    actions += [Action.pass_time, :claim_and_send(by_ann, :failure)]
+  }
+
+  run_with_model(actions)
 }
