@@ -1,7 +1,6 @@
 # Notes
 
 ## Open questions
-- **Should one broken worker be able to fail a title?** Here, it can. A worker that gives back all that it claims may take all three of a job's attempts within about two minutes, and a failed trial can't be retried. The alternative is to hand a retry to another worker, or to pause one that keeps failing.
 - **May a version be ordered at more than its connection's speed?** Here, yes. If easy sample scenes take 400 kbps at a setting of 4,750, that setting serves a 500 kbps connection and no gap is named, though the whole film may use all 4,750. Nor is a full encode's size checked. The alternative is to require that the rate that's asked for fits too.
 
 ## Rules that must always hold
@@ -15,6 +14,7 @@
 8. Only the worker who holds a job can report its progress or give it back.
 9. A title never waits for a report that no job can bring, and a setting is abandoned only if one of its trials has failed.
 10. A stop of the service never costs a running job its lease or an attempt, and never revives a lost lease.
+11. No worker is handed a job that it has failed, while one that hasn't is on hand for it.
 
 ## Other rules
 - A budget counts trials ordered. A job that is handed out again, after a failure or a lost lease, isn't charged again.
@@ -30,6 +30,8 @@
 - A setting is ordered for all the scenes or for none, so a remainder of the budget can go unused.
 - Workers get the oldest title's jobs first. An operator's token works on the workers' routes too.
 - A job that fails, or whose lease runs out, is queued again after a minute, and gets three attempts.
+- A worker has *failed* a job if it gave it back or let its lease run out, and an operator's retry doesn't undo that. Failures that an earlier build saved don't count.
+- A worker is *on hand* for a kind of job if, in the last ten minutes, it sent a claim that allowed that kind, even one that got 204, or held a lease from such a claim. A claim that names no kind allows both, and so does one that an earlier build answered. Of what came before a restart, only the leases still held count.
 - At a start, each job that was running keeps its worker, lease, progress and failures, and its lease ends five minutes later. If that can't be saved, the service exits. A lease is lost for good once its job is no longer `running` or its worker has been told `lease_lost`.
 - When a trial uses up its attempts, its setting is abandoned and that setting's other trials are canceled. The budget isn't refunded. If the target is still unmet and that setting might have helped, it's ordered again at a tenth less.
 - A title is `failed` if its ladder is empty or one of its full encodes has failed. Its other full encodes go on.

@@ -47,6 +47,8 @@ The two lists come in pages. Pass a reply's `next` as `?from=`, and a size of up
 | `POST /leases/:id/result` | Report a trial's `bytes` and `quality`, or a full encode's `bytes` and `location`. It's safe to repeat |
 | `POST /leases/:id/failure` | Give the job back, with a `reason` |
 
+A job gets three attempts. A claim passes over a job that this worker gave back or let run out, as long as a worker that hasn't failed it is on hand for its kind, by a claim or a lease in the last ten minutes. So a lone worker still gets its retries. Workers that share a token are one worker, and three broken ones can still fail a job.
+
 A worker that gets 409 `lease_lost` should drop the job. One that can't reach the service should carry on, since every running job gets five more minutes when the service starts. `GET /healthz` needs no token.
 
 ## What's proved

@@ -52,6 +52,7 @@ pub fn resume(edit state: State, key: JobKey, now: Moment) {
   var job = state.job(key)
   job.resume(now)
   state.jobs.put(key, job)
+  if job.status is :running(lease) { state.see_worker(lease.worker, lease.wanted, now) }
 }
 
 // Ends a lease that has run out, or queues a job whose retry is due.
@@ -115,7 +116,7 @@ fn advance(edit state: State, title_id: Str, take search: Search) {
   }
 
   claim state.titles.row(title_id) is some(saved) and not saved.is_stalled()
-  claim state.keeps_failures(old state)
+  claim state.only_queues_jobs(old state)
   claim state.titles.differs_only_at((old state).titles, title_id)
   claim every key: JobKey {
     key.0 == title_id or state.jobs.row(key) == (old state).jobs.row(key)
@@ -124,7 +125,7 @@ fn advance(edit state: State, title_id: Str, take search: Search) {
   already_ordered = orders.job_count(search)
   search.advance()
   for number in already_ordered + 1..orders.job_count(search) + 1 {
-    invariant state.keeps_failures(old state)
+    invariant state.only_queues_jobs(old state)
     invariant if (old state).is_valid_with(title_id, old search) {
       every other: Int {
         number <= other <= orders.job_count(search)

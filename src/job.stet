@@ -26,7 +26,13 @@ pub type Percent = Int where 0 <= it <= 100
 
 // One worker's hold on a job. Each claim has a new id, so a late result can't pass for a current
 // one.
-pub data Lease { id: Text, worker: Text, expires_at: Moment, percent_done: Percent = 0 }
+pub data Lease {
+  id: Text,
+  worker: Text,
+  expires_at: Moment,
+  percent_done: Percent = 0,
+  wanted: Kind? = none,  // the kind that its claim named
+}
 
 pub data Encode is Json { bytes: ByteCount, location: Location }
 
@@ -46,14 +52,15 @@ pub data Job {
   status: Status = :queued,
   failures: Int = 0,
   last_failure: Text? = none,
+  failed_by: List<Text> = [],  // the workers who gave it back or let its lease run out
 }
 
 pub type Refusal = lease_lost | already_reported | wrong_kind
 
-pub fn Job.start(edit self, lease_id: Str, worker: Str, now: Moment) -> Lease {
+pub fn Job.start(edit self, lease_id: Str, worker: Str, wanted: Kind?, now: Moment) -> Lease {
   require @status is :queued
 
-  lease = Lease { id: lease_id, worker, expires_at: now + lease_time }
+  lease = Lease { id: lease_id, worker, expires_at: now + lease_time, wanted }
   @status = :running(lease)
   lease
 }
@@ -132,7 +139,7 @@ pub fn Job.give_back(edit self, worker: Str, reason: Str, now: Moment) {
   claim if succeeds { @has_lost_one_attempt(old self, now) } else { self == old self }
 
   _ = @lease_of(worker, now)
-  @count_failure("{worker}: {reason}", now)
+  @count_failure(worker, reason, now)
 }
 
 // Returns when `wake` has to be called, if the job is waiting on the clock.
@@ -153,7 +160,7 @@ pub fn Job.wake(edit self, now: Moment) {
   }
 
   if @status is :running(lease) {
-    @count_failure("{lease.worker}: the lease ran out", now)
+    @count_failure(lease.worker, "the lease ran out", now)
   } else {
     @status = :queued
   }
@@ -164,13 +171,14 @@ spec fn Job.has_lost_one_attempt(self, earlier: Job, now: Moment) -> Bool {
     and if @failures < 3 { @status is :retrying(at) and at == now + 1m } else { @status is :failed }
 }
 
-fn Job.count_failure(edit self, reason: Str, now: Moment) {
+fn Job.count_failure(edit self, worker: Str, reason: Str, now: Moment) {
   @failures += 1
-  @last_failure = reason
+  @last_failure = "{worker}: {reason}"
+  @failed_by.push_unique(worker)
   @status = if @failures < max_attempts { :retrying(now + retry_delay) } else { :failed }
 }
 
-pub fn Job.canceled(self) -> Job {
+pub fn Job.canceled(take self) -> Job {
   if @status is :queued | :running(_) | :retrying(_) {
     Job { ..self, status: :canceled }
   } else {

@@ -5,7 +5,7 @@ const scored = Output.trial(Report { bytes: 1_000, quality: 80 })
 
 fn held_by_ann() -> Job {
   var job = Job { setting: Setting { picture: small, kbps: 400 }, work: :trial(0, 0) }
-  _ = job.start("lease", "ann", start)
+  _ = job.start("lease", "ann", none, start)
   job
 }
 

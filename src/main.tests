@@ -187,7 +187,10 @@ test "a silent worker loses its job, even across a restart, and its late result 
     expect send("bo", busy, "progress", `{"percent":40}`).is_time_near("expires_at", 5m)
     wait(3m)
 
-    // The same worker claims it again, and still can't use the old lease.
+    // Once Bo has failed it too, the same worker claims it again, and still can't use the old
+    // lease.
+    claim_and_give_back("bo")
+    wait(61s)
     again = claim_job("ann")
     expect again.int_at("job") == silent.int_at("job")
     for (what, body) in [("result", score), ("progress", `{"percent":1}`), ("failure", crash)] {
@@ -200,11 +203,11 @@ test "a silent worker loses its job, even across a restart, and its late result 
   })
 }
 
-// Uses up the attempts of the job at the front of the queue.
-fn fail_next_job(is_silent: Bool = false) {
-  for _ in 0..3 {
-    job = claim_job("ann")
-    if is_silent { wait(5m) } else { expect send("ann", job, "failure", crash).status() == 204 }
+// Uses up the attempts of the job at the front of the queue. If Bo is on hand, he has to take one.
+fn fail_next_job(is_silent: Bool = false, second_worker: Str = "ann") {
+  for worker in ["ann", second_worker, "ann"] {
+    job = claim_job(worker)
+    if is_silent { wait(5m) } else { expect send(worker, job, "failure", crash).status() == 204 }
     wait(65s)
   }
 }
@@ -228,7 +231,7 @@ test "a worker who holds another scene of a dropped setting is told to stop" {
   with_server(() => {
     _ = submit(2)
     held = claim_job("bo")
-    fail_next_job()
+    fail_next_job(second_worker: "bo")
     expect send("bo", held, "result", score).text_at("error") == "lease_lost"
     expect claim_job("bo").status() == 204
   })
@@ -333,7 +336,7 @@ test "an operator can retry a full encode that has failed, and no other job" {
   with_server(() => {
     title = decided_title()
     expect send("bo", claim_job("bo"), "result", encoded).status() == 204
-    fail_next_job()
+    fail_next_job(second_worker: "bo")
     expect operator().get(title).text_at("status") == "failed"
     expect operator().get(title).text_at("ladder.1.job.last_failure") == "ann: the encoder crashed"
 
@@ -344,7 +347,7 @@ test "an operator can retry a full encode that has failed, and no other job" {
     expect operator().get(title).text_at("status") == "ready"
 
     hopeless = submit(2)
-    fail_next_job()
+    fail_next_job(second_worker: "bo")
     expect operator().post("{hopeless}/jobs/1/retry", "").status() == 409
   })
 }
@@ -552,6 +555,68 @@ test "a job is passed over for the next, until the other worker has been gone fo
   })
 }
 
+type Ending = result | failure | silence | removal
+
+test "a worker is on hand for all that its claim allowed, until ten minutes after its lease ends" {
+  with_server(() => {
+    // Bo holds a full encode, by a claim that allows trials too or by one that doesn't.
+    held_title = submit_short()
+    expect send("ann", claim_job("ann"), "result", good_score).status() == 204
+    takes_trials = each(true, false)
+    held = claim_job("bo", if takes_trials { none } else { "full" })
+    title = submit_short()
+    claim_and_give_back("ann")
+    if each(false, true) { restart(:kill, downtime: 20m) }
+    wait(4m)
+
+    match each(Ending.all) {
+      :result => expect send("bo", held, "result", encoded).status() == 204
+      :failure => expect send("bo", held, "failure", crash).status() == 204
+      :silence => wait(1m)
+      :removal => expect operator().delete(held_title).status() == 204
+    }
+
+    if takes_trials {
+      wait(599s)
+      expect claim_job("ann", "trial").status() == 204
+      wait(2s)
+    }
+
+    expect title_of(claim_job("ann", "trial")) == title
+  })
+}
+
+test "a restart remembers who has failed a job, and who holds a lease" {
+  with_server(() => {
+    (_, title) = (submit_short(), submit_short())
+    claim_and_give_back("ann")
+    expect title_of(claim_job("bo")) == title
+    wait(61s)
+    for _ in 0..2 {
+      restart(each(Stop.all))
+      expect claim_job("ann").status() == 204
+    }
+  })
+}
+
+test "workers who ask at once each get only the job that the other failed" {
+  with_server(() => {
+    titles = [submit_short(), submit_short()]
+    for worker in workers { claim_and_give_back(worker) }
+    wait(61s)
+    claims = simulate(only: [], () => tasks.map_index(2, i => claim_job(workers[i])))
+    expect claims.map(claimed => title_of(claimed)) == titles.reversed()
+  })
+}
+
+test "a claim that finds no job is answered even when the disk is full" {
+  with_server(() => {
+    _ = submit_short()  // The store's files aren't made until its first change.
+    set_disk_fault(:full, optional: true)
+    expect claim_job("ann", "full").status() == 204
+  })
+}
+
 test "a job that every worker has failed goes to any of them" {
   with_server(() => {
     title = submit_short()
@@ -571,7 +636,7 @@ fn use_every_route(_name: Str) -> Customer {
   job = claim_job("bo")
   expect send("bo", job, "progress", `{"percent":40}`).status() == 200
   expect send("bo", job, "result", encoded).status() == 204
-  fail_next_job()
+  fail_next_job(second_worker: "bo")
   expect operator().post("{title}/jobs/6/retry", "").status() == 200
   expect send("bo", claim_job("bo"), "result", encoded).status() == 204
   Customer { people: [operator(), client("ann"), client("bo")] }

@@ -1,6 +1,7 @@
 // The stored data, and the rules that every change to it has to follow.
-part validity
+part queue, validity
 
+import json
 import server/saved_state { Tx }
 import server/store
 import ./access
@@ -15,6 +16,10 @@ pub type JobKey = (Text, Int)
 pub type State {
   pub titles: store.Table<Text, Search> = store.Table(),
   pub jobs: store.Table<JobKey, Job, store.InMemory, JobIndexes> = store.Table(),
+
+  // When each worker was last seen, by the kind of job that it would take and then by its name. It
+  // isn't saved, so that a claim that finds no job costs no write.
+  last_seen: store.Table<(Text, Text), Moment, store.Unsaved> = store.Table(),
 }
 
 pub State is store.Tables
@@ -24,6 +29,7 @@ pub const database = saved_state.Database<State>.new()
 pub data JobIndexes {
   pub title_and_kind: store.Index<(Text, Text)>,
   pub queued: store.Index<Text>,  // by kind
+  pub queued_by_group: store.Index<(Text, Text)>,
   pub lease: store.Index<Text>,
   pub wakes_at: store.Due,
   pub version: store.Index<(Text, Int, Int, Int)>,  // so that none is commissioned twice
@@ -40,7 +46,10 @@ pub JobIndexes is store.Indexes<JobKey, Job> {
     }
 
     match job.status {
-      :queued => @queued.add(kind)
+      :queued => {
+        @queued.add(kind)
+        @queued_by_group.add(group_of(job))
+      }
       :running(lease) | :done(lease, _) => @lease.add_unique(lease.id)
       :retrying(_) | :failed | :canceled => {}
     }
@@ -72,16 +81,14 @@ pub fn State.running_jobs(self) -> List<JobKey> {
   @jobs.all_by(it => it.wakes_at.index).keys().filter(key => @job(key).status is :running(_))
 }
 
-// Returns the first queued job of the oldest title that has one, of any kind unless one is given.
-pub fn State.next_job(self, wanted: Kind?) -> JobKey? {
-  kinds = Kind.all.filter(kind => wanted is none or wanted == kind)
-  kinds.flat_map(kind => @jobs.all_with_key(it => it.queued, kind.name).limit(1).keys()).min()
-}
-
 pub State is saved_state.Stored {
+  fn add_to_change(before: State, edit after: State, edit tx: Tx) {
+    after.see_holders(before, tx.now)
+  }
+
   fn rules(before: State, after: State, edit tx: Tx) {
     // A new table won't compile until it's listed here.
-    State { titles, jobs } = after
+    State { titles, jobs, last_seen: _ } = after
 
     same_titles =
       titles.all_changes(before.titles, (_, was, now) => was is not none and now is not none)

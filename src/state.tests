@@ -1,6 +1,7 @@
 // Each test breaks a rule on purpose, so that it's noticed if the rule is weakened or removed.
 import ./brief { Brief }
 import ./coordinator
+import ./job { Work }
 import ./samples { film }
 
 // Returns the name of the rule that this change breaks, or "" if it breaks none.
@@ -40,7 +41,7 @@ test "no trial is ordered past the budget" {
 
 fn start_job(edit state: State, number: Int) {
   expect state.jobs.update(("film", number), job => {
-    _ = job.start("{number}", "ann", Moment.epoch())
+    _ = job.start("{number}", "ann", none, Moment.epoch())
   })
 }
 
@@ -236,4 +237,44 @@ test "a setting is abandoned only if one of its trials has failed" {
       expect state.titles.update("film", search => search.abandon(0))
     }) == rule
   }
+}
+
+type Worker = ann | bo | cy
+
+fn queued_job(work: Work, failed_by: [Worker]) -> Job {
+  setting = Setting { picture: film().pictures[0], kbps: 475 }
+  Job { setting, work, failed_by: Set.of(failed_by.map(worker => Text(worker.name))).keys() }
+}
+
+test "a claim gets the job that a plain search of the whole queue finds" (
+  queue: List<(Kind, List<Worker>)>,
+  on_hand: List<(Kind, Worker)>,
+  wanted: Kind?,
+) {
+  var state = State {}
+  for (kind, worker) in on_hand { state.see_worker(worker.name, kind, Moment.epoch()) }
+  for at, (kind, failed_by) in queue {
+    work: Work = if kind is :full { :full } else { :trial(0, 0) }
+    state.jobs.put(("film", at), queued_job(work, failed_by))
+  }
+
+  first = queue.find_where(((kind, failed_by)) => {
+    has_fresh_worker = on_hand.any(((takes, other)) => takes == kind and not failed_by.has(other))
+    (wanted else kind) == kind and not (failed_by.has(:ann) and has_fresh_worker)
+  })
+
+  expect state.next_job("ann", wanted, Moment.epoch())?.1 == first
+}
+
+test "thousands of jobs that the same workers have failed are passed over as one" {
+  var state = State {}
+  state.see_worker("cy", none, Moment.epoch())
+  failures: List<List<Worker>> = [[:ann], [:ann, :bo], [:bo, :ann]]
+  for at in 0..5_000 {
+    state.jobs.put(("film", at), queued_job(:trial(0, 0), failures[at % 3]))
+  }
+
+  state.jobs.put(("later", 1), queued_job(:trial(0, 0), []))
+  expect state.first_of_each_group(:trial).size == 3
+  expect state.next_job("ann", none, Moment.epoch()) == ("later", 1)
 }

@@ -34,6 +34,13 @@ pub spec fn State.keeps_failures(self, earlier: State) -> Bool {
   }
 }
 
+pub spec fn State.only_queues_jobs(self, earlier: State) -> Bool {
+  every key: JobKey {
+    @jobs.row(key) == earlier.jobs.row(key)
+      or (earlier.jobs.row(key) is none and @jobs.row(key)?.status is some(:queued))
+  }
+}
+
 pub proof fn new_state_is_valid() { claim State {}.is_valid() }
 
 // The claims below don't use `orders.agrees`, so they'd fail if a slip there let too much through.

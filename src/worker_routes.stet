@@ -33,9 +33,10 @@ data Assignment is Json {
 
 fn claim_job(worker: SignedIn<Text>, request: Request, wanted: Wanted) -> Response {
   database.write(request, worker, (state, tx) => {
-    key = state.next_job(wanted.kind) else return http.empty(204)
+    state.see_worker(tx.user_id, wanted.kind, tx.now)
+    key = state.next_job(tx.user_id, wanted.kind, tx.now) else return http.empty(204)
     var job = state.job(key)
-    lease = job.start(tx.new_id(), tx.user_id, tx.now)
+    lease = job.start(tx.new_id(), tx.user_id, wanted.kind, tx.now)
     state.jobs.put(key, job)
 
     brief = state.title_of(key).brief
