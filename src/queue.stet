@@ -31,6 +31,14 @@ fn State.see_holders(edit self, before: State, now: Moment) {
 
 // Whether this worker has failed the job, while one who hasn't is on hand for it.
 fn State.passes_over(self, job: Job, worker: Str, now: Moment) -> Bool {
+  claim result
+    == (job.failed_by.has(worker) and any key: (Text, Text) {
+      key.0 == job.work.kind().name
+        and not job.failed_by.has(key.1)
+        and @last_seen.row(key) is some(seen)
+        and now <= seen + 10m
+    })
+
   job.failed_by.has(worker)
     and @last_seen.all()
       .under(job.work.kind().name)
@@ -41,10 +49,18 @@ fn State.passes_over(self, job: Job, worker: Str, now: Moment) -> Bool {
 // Returns the first queued job that the worker may have, oldest title first, of any kind unless one
 // is given.
 pub fn State.next_job(self, worker: Str, wanted: Kind?, now: Moment) -> JobKey? {
+  claim if result is some(key) {
+    @jobs.row(key) is some(job) and not @passes_over(job, worker, now)
+  }
+
   kinds_allowed(wanted).filter_map(kind => @next_of_kind(worker, kind, now)).min()
 }
 
 fn State.next_of_kind(self, worker: Str, kind: Kind, now: Moment) -> JobKey? {
+  claim if result is some(key) {
+    @jobs.row(key) is some(job) and not @passes_over(job, worker, now)
+  }
+
   first = try @jobs.all_with_key(it => it.queued, kind.name).limit(1).keys().first()
   if not @passes_over(@job(first), worker, now) { return first }
   @first_of_each_group(kind).filter(key => not @passes_over(@job(key), worker, now)).min()

@@ -123,6 +123,27 @@ pub State is saved_state.Stored {
       tx.keeps_rule("only its holder can renew a lease or give it back", fair_leases)
     proved require kept_fair_leases
 
+    known_failures = jobs.all_changes(before.jobs, (_, was, now) => {
+      if was is some(earlier) and now is some(job) {
+        remembers_failures(earlier, job)
+      } else {
+        true
+      }
+    })
+
+    kept_known_failures = tx.keeps_rule("a job remembers who has failed it", known_failures)
+    proved require kept_known_failures
+
+    fair_retries = jobs.all_changes(before.jobs, (_, was, now) => {
+      job = was else return true
+      :running(lease) = (now else return true).status else return true
+      job.status is :running(_) or not before.passes_over(job, lease.worker, tx.now)
+    })
+
+    kept_fair_retries =
+      tx.keeps_rule("a job that a worker has failed waits for one who hasn't", fair_retries)
+    proved require kept_fair_retries
+
     lasting_evidence = titles.all_changes(before.titles, (_, was, now) => {
       if was is some(earlier) and now is some(search) { search.continues(earlier) } else { true }
     })
@@ -167,6 +188,13 @@ fn respects_lease(was: Status?, next: Status?, caller: Str, now: Moment) -> Bool
     }
     (some(:running(held)), _) => held.worker == caller or now >= held.expires_at
     (_, some(:running(taken))) => was is some(:queued) and taken.worker == caller
+    else => true
+  }
+}
+
+fn remembers_failures(was: Job, next: Job) -> Bool {
+  was.failed_by.all(worker => next.failed_by.has(worker)) and match (was.status, next.status) {
+    (:running(held), :queued | :retrying(_) | :failed) => next.failed_by.has(held.worker)
     else => true
   }
 }

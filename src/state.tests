@@ -46,7 +46,10 @@ fn start_job(edit state: State, number: Int) {
 }
 
 fn set_status(edit state: State, number: Int, status: Status) {
-  expect state.jobs.update(("film", number), job => { job.status = status })
+  expect state.jobs.update(("film", number), job => {
+    if status is :retrying(_) { job.failed_by.push_unique("ann") }
+    job.status = status
+  })
 }
 
 const report = Report { bytes: 1_000, quality: 80 }
@@ -108,6 +111,39 @@ test "a start can give a running job five minutes, and can't change or revive a 
 
   set_status(edit before, 1, each(Status.retrying(Moment.epoch()), :queued))
   expect broken_rule(before, "", state => set_status(edit state, 1, :running(resumed))) == rule
+}
+
+fn set_failed_by(edit state: State, workers: List<Text>) {
+  expect state.jobs.update(("film", 1), job => { job.failed_by = workers })
+}
+
+test "a job remembers who has failed it" {
+  rule = "a job remembers who has failed it"
+  var before = trialing()
+  set_failed_by(edit before, ["bo"])
+  start_job(edit before, 1)
+  for (workers, broken) in [("bo ann", ""), ("bo", rule), ("ann", rule)] {
+    expect broken_rule(before, "ann", state => {
+      set_status(edit state, 1, :retrying(Moment.epoch()))
+      set_failed_by(edit state, workers.words().map(name => Text(name)))
+    }) == broken
+  }
+}
+
+test "a job that a worker has failed waits for one who hasn't" {
+  rule = "a job that a worker has failed waits for one who hasn't"
+  for (other, kind, ago, broken) in [
+    ("bo", Kind.trial, 10m, rule),
+    ("bo", Kind.trial, 10m + 1ms, ""),
+    ("bo", Kind.full, 0s, ""),
+    ("cy", Kind.trial, 0s, ""),
+  ] {
+    var before = trialing()
+    set_failed_by(edit before, ["ann", "cy"])
+    before.see_worker(other, kind, Moment.epoch() - ago)
+    expect broken_rule(before, "ann", state => start_job(edit state, 1)) == broken
+    expect broken_rule(before, "ann", state => start_job(edit state, 2)) == ""
+  }
 }
 
 // Its job 3 is the full encode of its only version.

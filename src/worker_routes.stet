@@ -33,8 +33,9 @@ data Assignment is Json {
 
 fn claim_job(worker: SignedIn<Text>, request: Request, wanted: Wanted) -> Response {
   database.write(request, worker, (state, tx) => {
+    next = state.next_job(tx.user_id, wanted.kind, tx.now)
     state.see_worker(tx.user_id, wanted.kind, tx.now)
-    key = state.next_job(tx.user_id, wanted.kind, tx.now) else return http.empty(204)
+    key = next else return http.empty(204)
     var job = state.job(key)
     lease = job.start(tx.new_id(), tx.user_id, wanted.kind, tx.now)
     state.jobs.put(key, job)
