@@ -630,6 +630,70 @@ test "a job that every worker has failed goes to any of them" {
   })
 }
 
+// Submits a short title, and reports each of its trials: the rate ordered, its bytes and quality.
+fn title_after_trials(speeds: [Int], trials: [(Int, Int, Int)]) -> Reply {
+  title = submit_short(speeds, budget: trials.size)
+  for _ in trials {
+    job = claim_job("ann", "trial")
+    kbps = job.int_at("setting.kbps")
+    (_, bytes, quality) = trials.first_where(it => it.0 == kbps) else panic("its rate is listed")
+    result = json.object().put("bytes", bytes).put("quality", quality).finish()
+    expect send("ann", job, "result", result).status() == 204
+  }
+
+  operator().get(title)
+}
+
+// Returns each version's ordered rate, and the speeds that it's best for.
+fn ladder_of(shown: Reply) -> List<(Int, Text)> {
+  List.filled_by(shown.int_at("ladder.size"), at => {
+    (shown.int_at("ladder.{at}.setting.kbps"), shown.json_at("ladder.{at}.best_for_kbps"))
+  })
+}
+
+test "a version that was ordered at more than its connection's speed is named" {
+  with_server(() => {
+    easy = title_after_trials([500, 5_000], [(475, 450_000, 90), (4_750, 400_000, 96)])
+    expect ladder_of(easy) == [(4_750, "[500,5000]")] and easy.text_at("status") == "encoding"
+    expect easy.json_at("gaps")
+      == `[{"kind":"may_not_fit","connection_kbps":500,"ordered_kbps":4750}]`
+
+    exact = title_after_trials([475, 500], [(452, 440_000, 90), (475, 460_000, 96)])
+    expect ladder_of(exact) == [(475, "[475,500]")] and exact.json_at("gaps") == "[]"
+  })
+}
+
+test "a version that may not fit is named after the other gaps" {
+  with_server(() => {
+    shown = title_after_trials(
+      [300, 500, 600, 5_000],
+      [(285, 310_000, 60), (475, 510_000, 55), (570, 560_000, 70), (4_750, 550_000, 80)],
+    )
+
+    expect ladder_of(shown) == [(285, "[500]"), (4_750, "[600,5000]")]
+    expect shown.int_at("gaps.size") == 4
+    expect shown.json_at("gaps.0") == `{"kind":"unserved_connection","connection_kbps":300}`
+    expect shown.text_at("gaps.1.kind") == "quality_jump"
+      and shown.json_at("gaps.1.jump") == "20.00"
+    expect shown.text_at("gaps.2.kind") == "below_target"
+      and shown.json_at("gaps.2.short_by") == "15.00"
+    expect shown.json_at("gaps.3")
+      == `{"kind":"may_not_fit","connection_kbps":600,"ordered_kbps":4750}`
+  })
+}
+
+test "the connections that a version may not fit are named slowest first" {
+  with_server(() => {
+    shown = title_after_trials(
+      [500, 600, 5_000],
+      [(475, 450_000, 90), (570, 460_000, 91), (4_750, 400_000, 96)],
+    )
+
+    expect shown.int_at("gaps.size") == 2
+    expect [0, 1].map(at => shown.int_at("gaps.{at}.connection_kbps")) == [500, 600]
+  })
+}
+
 // Passes through every kind of write, so that the search can replay them in other orders.
 fn use_every_route(_name: Str) -> Customer {
   title = decided_title()
