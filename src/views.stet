@@ -39,6 +39,10 @@ pub fn title(state: State, id: Str) -> TitleView {
     }
   }
 
+  claim if succeeds and result.ladder is some(shown) {
+    result.gaps is some(named) and names_every_risk(shown, named)
+  }
+
   claim if succeeds and state.is_valid() { is_true_stage(state, id, result.status) }
 
   search = error.found(state.titles.get(id))
@@ -52,6 +56,18 @@ pub fn title(state: State, id: Str) -> TitleView {
     gaps: search.decision.map(
       it => ladder.gaps(brief, it.ladder).map(gap => GapView.of(brief, gap))
     ),
+  }
+}
+
+// It reads only what the operator is shown, so it holds however the versions were matched to
+// speeds.
+spec fn names_every_risk(shown: [Version], named: [GapView]) -> Bool {
+  every version in shown {
+    ordered_kbps = version.point.value.setting.kbps
+    every connection_kbps in version.best_for_kbps {
+      connection_kbps >= ordered_kbps
+        or named.has(:may_not_fit(Risk { connection_kbps, ordered_kbps }))
+    }
   }
 }
 
@@ -167,12 +183,18 @@ pub spec fn PointView.shows(self, brief: Brief, point: Point) -> Bool {
     }
 }
 
-type GapView = unserved_connection(Unserved) | quality_jump(Jump) | below_target(Shortfall)
+type GapView =
+  | unserved_connection(Unserved)
+  | quality_jump(Jump)
+  | below_target(Shortfall)
+  | may_not_fit(Risk)
+
 GapView is Json { tag = :member("kind") }
 
 data Unserved { connection_kbps: Kbps }
 data Jump { lower: PointView, upper: PointView, jump: Score }
 data Shortfall { best: PointView, short_by: Score }
+data Risk { connection_kbps: Kbps, ordered_kbps: Kbps }
 
 fn GapView.of(brief: Brief, gap: Gap) -> GapView {
   match gap {
