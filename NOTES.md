@@ -1,7 +1,7 @@
 # Notes
 
 ## Open questions
-- **May a version be ordered at more than its connection's speed?** Here, yes. If easy sample scenes take 400 kbps at a setting of 4,750, that setting serves a 500 kbps connection and no gap is named, though the whole film may use all 4,750. Nor is a full encode's size checked. The alternative is to require that the rate that's asked for fits too.
+None.
 
 ## Rules that must always hold
 1. No version in my ladder is both larger and worse than another setting that was tested.
@@ -15,10 +15,11 @@
 9. A title never waits for a report that no job can bring, and a setting is abandoned only if one of its trials has failed.
 10. A stop of the service never costs a running job its lease or an attempt, and never revives a lost lease.
 11. No worker is handed a job that it has failed, while one that hasn't is on hand for it.
+12. I'm told of every connection whose version was ordered at more than its speed.
 
 ## Other rules
 - A budget counts trials ordered. A job that is handed out again, after a failure or a lost lease, isn't charged again.
-- A quality gap is a connection speed that no version fits, a jump in quality between neighboring versions that is wider than the title allows, or a best version that is under the title's target.
+- A quality gap is a connection speed that no version fits, a jump in quality between neighboring versions that is wider than the title allows, a best version that is under the title's target, or a connection whose version was ordered at more than its speed. Those of the last kind follow the others, slowest connection first.
 - Settings are compared by the bytes that their sample scenes took, and not the data rate that was asked for; and by the mean of their scenes' scores, weighted by length, and not the worst scene.
 - Any gain in quality, even 0.01, earns a version its place if it's a connection's best or narrows a jump.
 - A worker that has a token is believed. Nothing checks its numbers but their ranges. One that keeps renewing a lease holds up its title until the title or its token is removed.

@@ -32,11 +32,13 @@ A title lists up to 50 `scenes`, 20 `pictures` and 20 `connections_kbps`, each i
 |-|-|
 | `POST /titles` | Submit a title |
 | `GET /titles` | List the titles, newest first |
-| `GET /titles/:id` | Get its `status` (`trialing`, `encoding`, `ready` or `failed`) and `trials`. Once those stop, it also has its `ladder`, with each full encode's progress, and its `gaps`: `unserved_connection`, `quality_jump` or `below_target` |
+| `GET /titles/:id` | Get its `status` (`trialing`, `encoding`, `ready` or `failed`) and `trials`. Once those stop, it also has its `ladder`, with each full encode's progress, and its `gaps`: `unserved_connection`, `quality_jump`, `below_target` or `may_not_fit` |
 | `GET /titles/:id/evidence` | Get the `frontier` of best tradeoffs, and each setting's reports and verdict: `waiting`, `abandoned`, `beaten` (and by what), `unbeaten` or `chosen` |
 | `GET /titles/:id/jobs` | List its jobs, with their workers and failures |
 | `POST /titles/:id/jobs/:number/retry` | Give a failed full encode one more attempt |
 | `DELETE /titles/:id` | Remove it, and withdraw its jobs |
+
+A `may_not_fit` gap says that a version's samples fit `connection_kbps`, but that it was ordered at a higher `ordered_kbps`, which the rest of the film may use. It's only a warning, and changes no trial, ladder or status. A full encode's size isn't checked.
 
 The two lists come in pages. Pass a reply's `next` as `?from=`, and a size of up to 200 as `?limit=`.
 

@@ -34,6 +34,7 @@ pub fn title(state: State, id: Str) -> TitleView {
         and shows_versions(search.brief, decision.ladder, shown)
         and result.gaps
           == ladder.gaps(search.brief, decision.ladder).map(gap => GapView.of(search.brief, gap))
+            + risks(search.brief, decision.ladder)
     } else {
       result.ladder is none and result.gaps is none
     }
@@ -53,9 +54,9 @@ pub fn title(state: State, id: Str) -> TitleView {
     brief,
     trials: trials(search),
     ladder: search.decision.map(it => versions(brief, it.ladder, full_jobs(state, id))),
-    gaps: search.decision.map(
-      it => ladder.gaps(brief, it.ladder).map(gap => GapView.of(brief, gap))
-    ),
+    gaps: search.decision.map(it => {
+      ladder.gaps(brief, it.ladder).map(gap => GapView.of(brief, gap)) + risks(brief, it.ladder)
+    }),
   }
 }
 
@@ -141,6 +142,7 @@ fn trials(search: Search) -> Trials {
 
 fn versions(brief: Brief, points: [Point], jobs: [JobView]) -> List<Version> {
   claim shows_versions(brief, points, result)
+  claim names_every_risk(result, risks(brief, points))
 
   points.map(point => Version {
     point: Flat(PointView.of(brief, point)),
@@ -209,6 +211,24 @@ fn GapView.of(brief: Brief, gap: Gap) -> GapView {
       short_by: brief.target_quality - top.quality,
     })
   }
+}
+
+// Names each connection whose version was ordered at more than its speed, slowest first. These are
+// only warnings, so they aren't among `ladder.gaps`, which the planner tries to close.
+fn risks(brief: Brief, points: [Point]) -> List<GapView> {
+  claim never panics
+  claim every connection_kbps in brief.connections_kbps {
+    if ladder.best_for(brief, points, connection_kbps) is some(best)
+        and connection_kbps < best.setting.kbps {
+      result.has(:may_not_fit(Risk { connection_kbps, ordered_kbps: best.setting.kbps }))
+    }
+  }
+
+  brief.connections_kbps.filter_map(connection_kbps => {
+    ordered_kbps = (try ladder.best_for(brief, points, connection_kbps)).setting.kbps
+    if connection_kbps >= ordered_kbps { return none }
+    GapView.may_not_fit(Risk { connection_kbps, ordered_kbps })
+  })
 }
 
 type JobStatus = queued | running | retrying | done | failed | canceled
