@@ -1,5 +1,5 @@
 #!/usr/bin/env python3
-"""Takes the largest title through the built server, with eight workers at once and a kill."""
+"""Takes the largest title through the built server, with eight workers at once and two kills."""
 import http.client
 import json
 import math
@@ -96,15 +96,32 @@ def check_ladder(brief, title, evidence):
     tested = {json.dumps(finding["setting"]): totals(finding) for finding in evidence["settings"]}
     assert len(tested) * len(brief["scenes"]) == brief["trial_budget"]
     assert title["trials"]["stop_reason"] == "budget_spent"
-    assert title["ladder"] and title["gaps"][-1]["kind"] == "below_target"
+    risks = [
+        {"kind": "may_not_fit", "connection_kbps": speed, "ordered_kbps": version["setting"]["kbps"]}
+        for version in title["ladder"]
+        for speed in version["best_for_kbps"]
+        if speed < version["setting"]["kbps"]
+    ]
+    assert title["ladder"] and title["gaps"][-1 - len(risks)]["kind"] == "below_target"
+    assert title["gaps"][len(title["gaps"]) - len(risks) :] == risks
     for version in title["ladder"]:
         size, score = tested[json.dumps(version["setting"])]
         assert not any(size > other[0] and score < other[1] for other in tested.values())
 
 
 def run(brief):
+    # Two whole first rounds are running at the first kill, which takes two changes to resume.
     with server():
-        path = "/titles/" + Client("olga").call("POST", "/titles", brief)["id"]
+        path, other = ["/titles/" + Client("olga").call("POST", "/titles", brief)["id"] for _ in "ab"]
+        worker = Client(WORKERS[0])
+        held = list(iter(lambda: worker.call("POST", "/leases"), None))
+        assert len(held) == 2000
+
+    with server():
+        worker = Client(WORKERS[0])
+        for job in held:
+            worker.call("POST", f"/leases/{job['lease']}/result", encode(job))
+        Client("olga").call("DELETE", other)
         work_until_idle("trial")
         decided = Client("olga").call("GET", path)
 
