@@ -30,11 +30,13 @@ pub fn run_timer() {
 
 fn wake(edit state: State, edit tx: Tx, key: JobKey) { coordinator.wake(edit state, key, tx.now) }
 
-// Saves the end of a lease that has run out, if the timer hasn't yet. Call it before telling a
-// worker that its lease is lost, or a crash would bring that lease back.
-pub fn end_if_overdue(lease_id: Str) {
+// Saves the end of this worker's lease if it has run out, and the timer hasn't yet. Call it before
+// telling a worker that its lease is lost, or a crash would bring that lease back.
+pub fn end_if_overdue(lease_id: Str, worker: Str) {
   database.change(rules.no_caller(), (state, tx) => {
     (key, job) = state.jobs.find(it => it.lease, lease_id) else return
-    if job.wakes_at() is some(due) and due <= tx.now { coordinator.wake(edit state, key, tx.now) }
+    if job.status is :running(lease) and lease.worker == worker and lease.expires_at <= tx.now {
+      coordinator.wake(edit state, key, tx.now)
+    }
   })
 }

@@ -474,9 +474,10 @@ test "a lease that's due to end while the service is stopping is kept" {
     wait(297s)
 
     // A slow request keeps the server running after it has closed its port to Ann.
+    path = "/leases/{job.text_at("lease")}/result"
     slow = client("bo").with_slow_body(7s)
     _ = tasks.all(
-      () => slow.post("/leases/none/result", score),
+      () => slow.post(path, score),
       () => {
         wait(1s)
         restart(:sigterm)

@@ -123,7 +123,7 @@ fn write_leased(
     (key, _) = state.jobs.find(it => it.lease, lease_id) else fail refused(:lease_lost)
     change(edit state, tx, key) catch refusal { fail refused(refusal) }
   }) catch e {
-    if e.code == "lease_lost" { deadlines.end_if_overdue(lease_id) }
+    if e.code == "lease_lost" { deadlines.end_if_overdue(lease_id, worker.id) }
     fail e
   }
 }
