@@ -64,19 +64,22 @@ These hold of the search and the ladder, for every title and whatever is reporte
 - With budget to spare, a search leaves a connection without a version only after ordering the smallest picture size at 1 kbps.
 - No setting is ordered twice, and planning a round or picking the ladder can't panic.
 
-These hold for every route and for the timer that ends leases. The store also checks each change against them before it saves it:
+These hold for every route, for the timer that ends leases and for the service's start. The store also checks each change against them before it saves it:
 - Only an operator adds or removes a title. Its brief, with its budget, never changes, and nor does a decided ladder or its evidence.
 - A title never has more trial jobs than its budget, and no job is removed unless its title is.
 - A result comes only from the job's holder, before the lease ends, and is never replaced or dropped while its title stays. A trial's result is in the evidence, under its setting and scene, and the evidence has no other reports.
-- Until a lease ends, only its holder can renew it or give the job back. Otherwise the job is withdrawn only with its title, or because another trial of its setting has failed for good.
+- Until a lease ends, only its holder can renew it or give the job back. Otherwise the job is withdrawn only with its title, or because another trial of its setting has failed for good. The exception is for a start: a change that no caller makes may set a running job's lease to end five minutes later, and alter nothing else in it.
+- A job that isn't running gets a lease only from the queue, and only for the caller, so a start can't revive one.
+- A job remembers each worker that gave it back or let its lease run out. It isn't handed to one of them while a worker that hasn't failed it is recorded as on hand for its kind. Keeping that record is only tested.
 - Each awaited report has a job that's queued, running or about to be retried.
 - Each version of a decided ladder has exactly one full encode, which is never canceled, and there are no others.
 
-It's also proved that an undecided title always has an unfinished job, that a job accepts its holder's progress, failure or result of the right kind, and that the operators' routes ask for an operator.
+It's also proved that an undecided title always has an unfinished job, that a job accepts its holder's progress, failure or result of the right kind, and that the operators' routes ask for an operator. Resuming a job changes only when its lease ends, and nothing is served until a start has resumed its jobs. Finding those jobs is only tested.
 
 These hold of what operators are shown:
 - A title is `ready` exactly when its ladder has versions and every one has been encoded. It's `failed` exactly when its ladder is empty or a full encode has failed.
 - The `ladder` is the decided one, and the `gaps` have an entry for each of its gaps. A speed is in a version's `best_for_kbps` exactly when that version fits it and no better version does.
+- Each speed in a version's `best_for_kbps` that's under its setting's `kbps` has a `may_not_fit` gap with both numbers.
 - A setting is `chosen` exactly when it's in the ladder. Any other that has all its reports is `beaten` exactly when a tested setting is as small and as good, and ahead in one of the two. `beaten_by` names such a setting.
 
 ### Where the proofs stop
@@ -90,9 +93,10 @@ These hold of what operators are shown:
 
 - How well the trials are chosen, including with encoders that miss their rates and with settings that fail. `nothing_left_to_try` means that the search has run out of guesses, and not that no setting would narrow a gap.
 - That the ladder closes its jumps whenever the tested settings allow, with the fewest versions.
-- That a queued job is handed out, oldest first and with the right scene, and that the timer fires when a lease ends or a retry is due.
+- That a queued job is handed out, oldest first and with the right scene, unless it has to be passed over, and that the timer fires when a lease ends or a retry is due.
+- That no lease runs out while the server is shutting down, and that a worker who was told `lease_lost` doesn't get that lease back by a crash.
 - That a route passes on what was sent, to the job that the lease is for, and that a token names the right caller.
-- The rest of what's shown, such as a gap's details, the `frontier`, the counts of trials and a job's progress, and the JSON itself.
+- The rest of what's shown, such as the other gaps' details, the order of the `may_not_fit` gaps and that none is needless, the `frontier`, the counts of trials and a job's progress, and the JSON itself.
 - That accepted results survive crashes, disk faults and workers acting at once.
 
-One test compares the server with a plain model through generated claims, results, failures, silences and power cuts, and then finishes the title. test/run.py takes the largest title through the built server.
+Tests compare the server with a plain model through three workers' generated claims, results, failures and silences, and through stops, kills and power cuts, and then finish the title. test/run.py takes the largest title through the built server. slow/broken_worker.py, which is run by hand, times a claim that has 20,000 jobs to pass over.
