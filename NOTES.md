@@ -1,7 +1,7 @@
 # Notes
 
 ## Open questions
-None.
+- Should a revision for slower connections try rates above them? It can inherit a version that was ordered at 4,750 kbps and fits its only speed of 500, and later rounds would then try that version's neighbors. For now the limit of 95% of the fastest speed, below, holds for revisions too, so those are skipped.
 
 ## Rules that must always hold
 1. No version in my ladder is both larger and worse than another setting that was tested.
@@ -9,13 +9,16 @@ None.
 3. A title never gets more trials than its budget.
 4. When the trials stop, I'm told of every quality gap that is left.
 5. Each connection speed gets the best tested version that fits it, or one that meets the target.
-6. All the ladder's versions, and no others, are encoded in full, once each, and the ladder never changes afterward.
+6. Once a title awaits no approval, each of its ladder's versions has one full encode, made or reused. No other setting is encoded in full, and a decided ladder never changes.
 7. A result counts only if it's from the worker who holds the job, and once accepted it's never lost or replaced.
 8. Only the worker who holds a job can report its progress or give it back.
 9. A title never waits for a report that no job can bring, and a setting is abandoned only if one of its trials has failed.
 10. A stop of the service never costs a running job its lease or an attempt, and never revives a lost lease.
 11. No worker is handed a job that it has failed, while one that hasn't is on hand for it.
 12. I'm told of every connection whose version was ordered at more than its speed.
+13. A revision never orders a trial or a full encode that it inherited, and shows each exactly as it was reported.
+14. No full encode is ordered for a title that awaits my approval.
+15. Revising, approving or removing one title never changes another.
 
 ## Other rules
 - A budget counts trials ordered. A job that is handed out again, after a failure or a lost lease, isn't charged again.
@@ -27,7 +30,7 @@ None.
 - A version fits a connection if its sample scenes' measured rate is at most that speed. Nothing is set aside for audio or for peaks, so operators give the speeds that the video may use.
 - A trial asks for at most 95% of the fastest connection's speed, rounded up. An encoder that overshoots is asked for less, but one that undershoots isn't asked for more.
 - While a connection has no version and nothing else is left to try for it, the smallest picture size is ordered at half the rate each round, down to 1 kbps.
-- A version that only bridges a jump has to be at least a tenth smaller than the next. Within that, bridges are chosen to close the jumps with the fewest versions, and a jump that's left has no such setting inside it. Of two settings that tie, the one ordered first is chosen.
+- A version that only bridges a jump has to be at least a tenth smaller than the next. Within that, bridges are chosen to close the jumps with the fewest versions, and a jump that's left has no such setting inside it. Of two settings that tie, the one ordered first is chosen. Inherited settings come before a revision's own, in the original's order.
 - A setting is ordered for all the scenes or for none, so a remainder of the budget can go unused.
 - Workers get the oldest title's jobs first. An operator's token works on the workers' routes too.
 - A job that fails, or whose lease runs out, is queued again after a minute, and gets three attempts.
@@ -37,4 +40,8 @@ None.
 - When a trial uses up its attempts, its setting is abandoned and that setting's other trials are canceled. The budget isn't refunded. If the target is still unmet and that setting might have helped, it's ordered again at a tenth less.
 - A title is `failed` if its ladder is empty or one of its full encodes has failed. Its other full encodes go on.
 - A full encode's size is recorded, but doesn't change the ladder.
-- A title can't be edited. For a larger budget, submit it again.
+- A title can't be edited. For a larger budget, revise it.
+- A revision's first round leaves out only the very settings that it inherited, so it may try a rate that's close to one of them. Its budget is applied to what's left, and may be too small for one setting.
+- An inherited setting's `round` is 0, and a revision's own rounds count from 1.
+- A revision copies `needs_approval`, and not the approval. It keeps its `revision_of` when the original is removed.
+- A request to revise that deserves both 400 and 409 gets 400. A null in its body gets 400, as in a brief.
