@@ -47,6 +47,7 @@ pub data Brief {
   trial_budget: Budget,            // A trial is one scene at one setting.
   target_quality: Quality = 95,    // Quality above this isn't worth more bytes.
   max_quality_jump: Quality = 10,  // between neighboring versions
+  needs_approval: Bool = false,    // before any full encode is ordered
 } where scenes.size <= trial_budget, "trial_budget must allow a trial of every scene"
 
 pub Brief is Json

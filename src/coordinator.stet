@@ -13,8 +13,31 @@ pub fn submit(edit state: State, title_id: Str, brief: Brief) {
   advance(edit state, title_id, Search(brief))
 }
 
+// Orders a title's full encodes, unless that's been done. Returns false if it has no versions.
+pub fn approve(edit state: State, title_id: Str, take search: Search) -> Bool {
+  proved require state.titles.row(title_id) == search
+  claim if (old state).is_valid() { state.is_valid() }
+  claim state.changes_only(title_id, old state)
+  claim result == not (old search).versions().is_empty()
+  claim if result and (old search).awaits_approval() {
+    state.titles.row(title_id) is some(saved) and not saved.awaits_approval()
+  } else {
+    identical(state, old state)
+  }
+
+  if search.versions().is_empty() { return false }
+  if search.awaits_approval() {
+    already_ordered = orders.job_count(search)
+    search.approve()
+    save_with_jobs(edit state, title_id, search, already_ordered)
+  }
+
+  true
+}
+
 pub fn remove(edit state: State, title_id: Str) {
   claim if (old state).is_valid() { state.is_valid() }
+  claim state.changes_only(title_id, old state)
 
   state.titles.remove(title_id)
   _ = state.jobs.remove_range(:under(title_id))
@@ -117,25 +140,29 @@ fn advance(edit state: State, title_id: Str, take search: Search) {
 
   claim state.titles.row(title_id) is some(saved) and not saved.is_stalled()
   claim state.only_queues_jobs(old state)
-  claim state.titles.differs_only_at((old state).titles, title_id)
-  claim every key: JobKey {
-    key.0 == title_id or state.jobs.row(key) == (old state).jobs.row(key)
-  }
+  claim state.changes_only(title_id, old state)
 
   already_ordered = orders.job_count(search)
   search.advance()
-  for number in already_ordered + 1..orders.job_count(search) + 1 {
-    invariant state.only_queues_jobs(old state)
-    invariant if (old state).is_valid_with(title_id, old search) {
-      every other: Int {
-        number <= other <= orders.job_count(search)
-          or orders.agrees(search, other, state.jobs.row((title_id, other)))
-      }
-    }
+  save_with_jobs(edit state, title_id, search, already_ordered)
+}
 
-    job = orders.new_job(search, number)
-    prove orders.agrees(search, number, job)
-    state.jobs.insert((title_id, number), job)
+// Saves a search, and queues the jobs that it calls for beyond those already ordered.
+fn save_with_jobs(edit state: State, title_id: Str, search: Search, already_ordered: Int) {
+  claim state.titles.row(title_id) == search
+  claim state.only_queues_jobs(old state)
+  claim state.changes_only(title_id, old state)
+  claim every number: Int {
+    state.jobs.row((title_id, number))
+      == if already_ordered < number <= orders.job_count(search) {
+        some(orders.new_job(search, number))
+      } else {
+        (old state).jobs.row((title_id, number))
+      }
+  }
+
+  for number in already_ordered + 1..orders.job_count(search) + 1 {
+    state.jobs.insert((title_id, number), orders.new_job(search, number))
   }
 
   state.titles.put(title_id, search)

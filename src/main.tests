@@ -374,6 +374,7 @@ test "workers can't use the operators' routes, and strangers can't use any" {
 
     for (caller, status) in [(client("ann"), 403), (anonymous(), 401)] {
       expect caller.post("{title}/jobs/1/retry", "").status() == status
+      expect caller.post("{title}/approve", "").status() == status
       expect caller.delete(title).status() == status
     }
 
@@ -384,9 +385,10 @@ test "workers can't use the operators' routes, and strangers can't use any" {
 }
 
 // Submits a title with one scene of 8 s and one picture size, and returns its path.
-fn submit_short(speeds: [Int] = [500], budget: Int = 1) -> Text {
+fn submit_short(speeds: [Int] = [500], budget: Int = 1, needs_approval: Bool = false) -> Text {
   brief = `{"name":"Trailer","source":"films/trailer.mov",`
     + `"scenes":[{"start_ms":0,"duration_ms":8000}],"pictures":[{"width":640,"height":360}],`
+    + (if needs_approval { `"needs_approval":true,` } else { "" })
     + "\"connections_kbps\":{json.encode(speeds)},\"trial_budget\":{budget}}"
   "/titles/{operator().post("/titles", brief).text_at("id")}"
 }
@@ -695,6 +697,93 @@ test "the connections that a version may not fit are named slowest first" {
   })
 }
 
+// Has Ann do the next job, which has to be a trial at this rate.
+fn do_trial(kbps: Int, bytes: Int, quality: Int) {
+  job = claim_job("ann")
+  expect job.text_at("kind") == "trial" and job.int_at("setting.kbps") == kbps
+  result = json.object().put("bytes", bytes).put("quality", quality).finish()
+  expect send("ann", job, "result", result).status() == 204
+}
+
+fn approve(title: Str) -> Reply { operator().post("{title}/approve", "") }
+
+fn is_conflict(reply: Reply, code: Str) -> Bool {
+  reply.status() == 409 and reply.text_at("error") == code
+}
+
+// Returns each job's number, kind and rate.
+fn jobs_of(title: Str) -> List<Text> {
+  listed = operator().get("{title}/jobs")
+  List.filled_by(listed.int_at("jobs.size"), at => {
+    ["number", "kind", "setting.kbps"].map(it => listed.text_at("jobs.{at}.{it}")).join(" ")
+  })
+}
+
+// Returns all that an operator can read of a title.
+fn everything_about(title: Str) -> List<Text> {
+  ["", "/evidence", "/jobs"].map(part => Text(operator().get("{title}{part}").body))
+}
+
+// Its only version is at 475 kbps.
+fn proposed_title() -> Text {
+  title = submit_short([500, 5_000], needs_approval: true)
+  do_trial(475, 470_000, 70)
+  title
+}
+
+test "a title that needs approval shows its ladder and gaps, and orders no full encode" {
+  with_server(() => {
+    title = proposed_title()
+    shown = operator().get(title)
+    expect shown.text_at("status") == "proposed" and ladder_of(shown) == [(475, "[500,5000]")]
+    expect shown.int_at("gaps.size") == 1 and shown.json_at("gaps.0.short_by") == "25.00"
+    expect not shown.contains(`"job"`) and jobs_of(title) == ["1 trial 475"]
+    expect operator().get("/titles").text_at("titles.0.status") == "proposed"
+    expect claim_job("ann").status() == 204
+
+    before = everything_about(title)
+    restart(each(Stop.all))
+    expect everything_about(title) == before and claim_job("ann").status() == 204
+  })
+}
+
+test "however many approve at once, and whatever fails, a version is ordered once" {
+  with_server(() => {
+    title = proposed_title()
+    replies = simulate(() => tasks.map_index(2, _ => approve(title)))
+    if replies.any(reply => reply.end is :status(200)) { expect status_of(title) == "encoding" }
+
+    again = approve(title)
+    expect again.status() == 200 and again.text_at("status") == "encoding"
+    expect again.int_at("ladder.0.job.number") == 2
+    expect jobs_of(title) == ["1 trial 475", "2 full 475"]
+  })
+}
+
+test "approving a title whose full encodes were ordered changes nothing, even if one has failed" {
+  with_server(() => {
+    needs_approval = each(false, true)
+    title = submit_short(needs_approval: needs_approval)
+    do_trial(475, 470_000, 96)
+    if needs_approval { expect approve(title).status() == 200 }
+    if each(false, true) { fail_next_job() }
+
+    before = everything_about(title)
+    reply = approve(title)
+    expect reply.status() == 200 and reply.body == before[0] and everything_about(title) == before
+  })
+}
+
+test "a title can't be approved during its trials, or with an empty ladder" {
+  with_server(() => {
+    title = submit_short(needs_approval: each(false, true))
+    expect is_conflict(approve(title), "cannot_approve")
+    fail_next_job()
+    expect status_of(title) == "failed" and is_conflict(approve(title), "cannot_approve")
+    expect approve("/titles/nothing").status() == 404
+  })
+}
+
 // Passes through every kind of write, so that the search can replay them in other orders.
 fn use_every_route(_name: Str) -> Customer {
   title = decided_title()
@@ -703,6 +792,9 @@ fn use_every_route(_name: Str) -> Customer {
   expect send("bo", job, "result", encoded).status() == 204
   fail_next_job(second_worker: "bo")
   expect operator().post("{title}/jobs/6/retry", "").status() == 200
+  expect send("bo", claim_job("bo"), "result", encoded).status() == 204
+
+  expect approve(proposed_title()).status() == 200
   expect send("bo", claim_job("bo"), "result", encoded).status() == 204
   Customer { people: [operator(), client("ann"), client("bo")] }
 }

@@ -18,6 +18,7 @@ pub fn add_routes(edit router: http.Router<Text>) {
   router.read("GET /titles/:id", show)
   router.read("GET /titles/:id/evidence", show_evidence)
   router.read("GET /titles/:id/jobs", list_jobs)
+  router.write("POST /titles/:id/approve", approve)
   router.write("POST /titles/:id/jobs/:number/retry", retry)
   router.write("DELETE /titles/:id", remove)
 }
@@ -62,6 +63,16 @@ fn list_jobs(_: Staff<Text>, request: Request, id: Str, paging: Paging) -> Jobs 
     jobs = state.jobs.all().under(id)
     page = jobs.page(paging.from, paging.limit, ((_, number), job) => JobView.of(number, job))
     Jobs { jobs: page.items, next: page.next }
+  })
+}
+
+fn approve(operator: Staff<Text>, request: Request, id: Str) -> Response {
+  database.write(request, operator, (state, _) => {
+    if not coordinator.approve(edit state, id, error.found(state.titles.get(id))) {
+      fail error.conflict("the title has no ladder to approve", code: "cannot_approve")
+    }
+
+    http.json_of(200, views.title(state, id))
   })
 }
 

@@ -1,5 +1,5 @@
 // The jobs that a search calls for. They're numbered from 1: each candidate's trials, scene by
-// scene, and then a full encode of each of the ladder's versions.
+// scene, and then a full encode of each version that it has commissioned.
 import ./job { Job }
 import ./search { Search }
 
@@ -9,13 +9,13 @@ pub fn trial_number(search: Search, candidate: Int, scene: Int) -> Int {
 
 pub fn encode_number(search: Search, version: Int) -> Int { search.trials_ordered() + version + 1 }
 
-pub fn job_count(search: Search) -> Int { search.trials_ordered() + search.versions().size }
+pub fn job_count(search: Search) -> Int { search.trials_ordered() + search.commissioned().size }
 
 // Returns the job that has this number, as it's first queued.
 pub fn new_job(search: Search, number: Int) -> Job {
   require 1 <= number <= job_count(search)
 
-  if search.versions().get(number - search.trials_ordered() - 1) is some(version) {
+  if search.commissioned().get(number - search.trials_ordered() - 1) is some(version) {
     return Job { setting: version.setting, work: :full }
   }
 
@@ -33,7 +33,7 @@ pub fn agrees(search: Search, number: Int, found: Job?) -> Bool {
   is_ordered and match job.work {
     :trial(candidate, scene) => trial_agrees(search, candidate, scene, job)
       and number == trial_number(search, candidate, scene)
-    :full => search.versions().get(number - search.trials_ordered() - 1) is some(version)
+    :full => search.commissioned().get(number - search.trials_ordered() - 1) is some(version)
       and job.setting == version.setting
       and job.status is not :done(_, :trial(_)) | :canceled
   }

@@ -35,6 +35,7 @@ pub type Search {
   pub readonly brief: Brief,
   pub readonly candidates: List<Candidate> = [],
   pub readonly decision: Decision? = none,
+  pub readonly is_approved: Bool = false,
 }
   claim every candidate in @candidates { candidate.reports.size == @brief.scenes.size }
   claim @candidates.size * @brief.scenes.size <= @brief.trial_budget
@@ -80,11 +81,23 @@ pub fn Search.versions(self) -> [Point] {
   if @decision is some(decision) { decision.ladder } else { [] }
 }
 
+pub fn Search.awaits_approval(self) -> Bool { @brief.needs_approval and not @is_approved }
+
+// Returns the versions whose full encodes this title orders.
+pub fn Search.commissioned(self) -> [Point] {
+  if @awaits_approval() { [] } else { @versions() }
+}
+
 // Whether this has the earlier search's brief, and each of its settings and reports in its place.
 pub fn Search.continues(self, earlier: Search) -> Bool {
   @brief == earlier.brief
     and @candidates.size >= earlier.candidates.size
     and every at, candidate in earlier.candidates { @candidates[at].continues(candidate) }
+}
+
+// Whether this is the earlier search, apart from any approval that it has gained.
+pub fn Search.differs_only_by_approval(self, earlier: Search) -> Bool {
+  self == earlier or self == Search { ..earlier, is_approved: true }
 }
 
 // Returns the settings that may be compared.
@@ -131,6 +144,12 @@ pub fn Search.abandon(edit self, candidate: Int) {
     == Candidate { ..(old self).candidates[candidate], is_abandoned: true }
 
   @candidates[candidate].is_abandoned = true
+}
+
+pub fn Search.approve(edit self) {
+  claim @is_approved and @differs_only_by_approval(old self)
+
+  @is_approved = true
 }
 
 spec fn Search.differs_only_at(self, earlier: Search, candidate: Int) -> Bool {

@@ -98,6 +98,15 @@ pub State is saved_state.Stored {
     )
     proved require kept_only_operators
 
+    fair_approvals = titles.all_changes(before.titles, (_, was, now) => {
+      is_approval = now?.is_approved == true and was?.is_approved != true
+      not is_approval or (was?.decision is not none and tx.role >= access.operator_role)
+    })
+
+    kept_fair_approvals =
+      tx.keeps_rule("only an operator approves a ladder, once it's decided", fair_approvals)
+    proved require kept_fair_approvals
+
     within_budget = after.is_within_budget(before)
     tx.guard_rule("trials stay within the budget", within_budget)
 
@@ -153,7 +162,8 @@ pub State is saved_state.Stored {
     proved require kept_lasting_evidence
 
     final_ladders = titles.all_changes(before.titles, (_, was, now) => {
-      was?.decision is none or now is none or now == was
+      (some(earlier), some(search)) = (was, now) else return true
+      earlier.decision is none or search.differs_only_by_approval(earlier)
     })
 
     kept_final_ladders = tx.keeps_rule("a ladder and its evidence never change", final_ladders)
@@ -269,5 +279,7 @@ fn State.is_in_step_since(self, id: Str, earlier: Search?, search: Search) -> Bo
     }
   }
 
-  every at in 0..search.versions().size { @is_in_step_at((id, orders.encode_number(search, at))) }
+  every at in 0..search.commissioned().size {
+    @is_in_step_at((id, orders.encode_number(search, at)))
+  }
 }

@@ -147,8 +147,9 @@ test "a job that a worker has failed waits for one who hasn't" {
 }
 
 // Its job 3 is the full encode of its only version.
-fn encoding() -> State {
-  var state = trialing()
+fn encoding() -> State { after_trials(trialing()) }
+
+fn after_trials(take state: State) -> State {
   for number in 1..=2 {
     start_job(edit state, number)
     finish_trial(edit state, number)
@@ -197,6 +198,38 @@ test "only the ladder's versions are encoded in full, once each" {
   expect broken_rule(trialing(), "olga", state => state.jobs.put(("film", 3), chosen)) == rule
   expect broken_rule(encoding(), "olga", state => state.jobs.put(("film", 4), other)) == rule
   expect encoding().jobs.has_conflict(("film", 4), chosen)
+}
+
+fn needing_approval() -> State {
+  var state = State {}
+  coordinator.submit(edit state, "film", Brief { ..film(), trial_budget: 2, needs_approval: true })
+  state
+}
+
+fn proposed() -> State { after_trials(needing_approval()) }
+
+fn approve(edit state: State) {
+  expect coordinator.approve(edit state, "film", state.title_of(("film", 1)))
+}
+
+fn mark_approved(edit state: State) {
+  expect state.titles.update("film", search => search.approve())
+}
+
+test "only an operator approves a ladder, once it's decided" {
+  rule = "only an operator approves a ladder, once it's decided"
+  expect broken_rule(proposed(), "olga", approve) == ""
+  expect broken_rule(proposed(), each("ann", ""), approve) == rule
+  expect broken_rule(needing_approval(), "olga", mark_approved) == rule
+}
+
+test "an approval can't be taken back" {
+  var approved = proposed()
+  approve(edit approved)
+  expect broken_rule(approved, "olga", state => {
+    state.titles.put("film", proposed().title_of(("film", 1)))
+    state.jobs.remove(("film", 3))
+  }) == "a ladder and its evidence never change"
 }
 
 const in_step = "a title has just the jobs that its search calls for"
@@ -260,6 +293,12 @@ test "a ladder isn't decided without a full encode of each version" {
     finish_trial(edit state, 2)
     state.jobs.remove(("film", 3))
   }) == in_step
+}
+
+test "full encodes are ordered with the approval, and not before" {
+  full = encoding().job(("film", 3))
+  expect broken_rule(proposed(), "olga", state => state.jobs.put(("film", 3), full)) == in_step
+  expect broken_rule(proposed(), "olga", mark_approved) == in_step
 }
 
 test "a setting is abandoned only if one of its trials has failed" {

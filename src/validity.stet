@@ -41,6 +41,12 @@ pub spec fn State.only_queues_jobs(self, earlier: State) -> Bool {
   }
 }
 
+// Whether every other title, with its jobs, is as it was.
+pub spec fn State.changes_only(self, id: Text, earlier: State) -> Bool {
+  @titles.differs_only_at(earlier.titles, id)
+    and every key: JobKey { key.0 == id or @jobs.row(key) == earlier.jobs.row(key) }
+}
+
 pub proof fn new_state_is_valid() { claim State {}.is_valid() }
 
 // The claims below don't use `orders.agrees`, so they'd fail if a slip there let too much through.
@@ -88,11 +94,20 @@ pub proof fn an_undecided_title_has_work(state: State, id: Text, search: Search)
 
 pub proof fn a_version_has_its_job(state: State, id: Text, search: Search, at: Int) {
   require state.has_valid_title(id, search) and 0 <= at < search.versions().size
+  require search.is_approved or not search.brief.needs_approval
   claim state.jobs.row((id, orders.encode_number(search, at))) is some(job)
     and job.work is :full
     and job.status is not :canceled
     and search.decision is some(decision)
     and job.setting == decision.ladder[at].setting
+}
+
+pub proof fn a_full_encode_waits_for_approval(state: State, key: JobKey, job: Job) {
+  require state.is_valid() and state.jobs.row(key) == some(job) and job.work is :full
+  claim state.titles.row(key.0) is some(search)
+    and (search.is_approved or not search.brief.needs_approval)
+
+  prove state.is_valid_with(key.0, state.titles.row(key.0))
 }
 
 // No version is commissioned twice, and no scene is tried twice at one setting.

@@ -10,11 +10,11 @@ import ./search { Search, StopReason }
 import ./state { JobKey, State }
 import ./tradeoffs { Point, Setting, is_rising }
 
-type Stage = trialing | encoding | ready | failed
+type Stage = trialing | proposed | encoding | ready | failed
 
 data Trials { budget: Int, ordered: Int, reported: Int, stop_reason: StopReason? }
 
-data Version { point: Flat<PointView>, best_for_kbps: List<Kbps>, job: JobView }
+data Version { point: Flat<PointView>, best_for_kbps: List<Kbps>, job: JobView? }
 
 // `ladder` and `gaps` are left out during the trials, so that an empty list always means none.
 pub data TitleView is Json {
@@ -45,6 +45,12 @@ pub fn title(state: State, id: Str) -> TitleView {
   }
 
   claim if succeeds and state.is_valid() { is_true_stage(state, id, result.status) }
+  claim if succeeds
+      and state.is_valid()
+      and state.titles.row(id) is some(search)
+      and result.ladder is some(shown) {
+    every version in shown { (version.job is none) == search.awaits_approval() }
+  }
 
   search = error.found(state.titles.get(id))
   brief = search.brief
@@ -91,10 +97,12 @@ fn stage(state: State, id: Str, search: Search) -> Stage {
   claim if state.is_valid() and state.titles.row(id) == search { is_true_stage(state, id, result) }
 
   if search.decision is none { return :trialing }
+  if search.versions().is_empty() { return :failed }
+  if search.awaits_approval() { return :proposed }
   jobs = state.jobs_of(id, :full)
   prove if state.is_valid() and state.titles.row(id) == search { state.is_valid_with(id, search) }
   prove if state.is_valid_with(id, search) {
-    every at, version in search.versions() {
+    every at, version in search.commissioned() {
       state.jobs.row((id, orders.encode_number(search, at))) is some(job)
         and job.work is :full
         and job.setting == version.setting
@@ -102,7 +110,7 @@ fn stage(state: State, id: Str, search: Search) -> Stage {
     }
   }
 
-  if jobs.is_empty() or jobs.any(((_, job)) => job.status is :failed) { return :failed }
+  if jobs.any(((_, job)) => job.status is :failed) { return :failed }
   if jobs.all(((_, job)) => job.status is :done(_, _)) { :ready } else { :encoding }
 }
 
@@ -114,11 +122,13 @@ spec fn is_true_stage(state: State, id: Str, shown: Stage) -> Bool {
   }
 
   is_complete = every version in decision.ladder { is_encoded(state, id, version.setting) }
+  may_encode = search.is_approved or not search.brief.needs_approval
   match shown {
     :trialing => false
     :failed => has_failed
-    :encoding => not has_failed and not is_complete
-    :ready => not has_failed and is_complete
+    :proposed => not has_failed and not may_encode
+    :encoding => not has_failed and may_encode and not is_complete
+    :ready => not has_failed and may_encode and is_complete
   }
 }
 
@@ -147,14 +157,14 @@ fn versions(brief: Brief, points: [Point], jobs: [JobView]) -> List<Version> {
   points.map(point => Version {
     point: Flat(PointView.of(brief, point)),
     best_for_kbps: brief.connections_kbps.filter(it => ladder.best_for(brief, points, it) == point),
-    job: jobs.first_where(job => job.setting == point.setting) else panic("each version has a job"),
+    job: jobs.first_where(job => job.setting == point.setting),
   })
 }
 
 spec fn shows_versions(brief: Brief, points: [Point], shown: [Version]) -> Bool {
   shown.size == points.size and every at, point in points {
     shown[at].point.value.shows(brief, point)
-      and shown[at].job.setting == point.setting
+      and (shown[at].job?.setting else point.setting) == point.setting
       and (not is_rising(points) or every connection: Kbps {
         shown[at].best_for_kbps.has(connection)
           == (brief.connections_kbps.has(connection)
