@@ -13,7 +13,8 @@ pub type OffsetMs = Int where 0 <= it <= day_ms
 pub type LengthMs = Int where 1 <= it <= day_ms
 pub type Pixels = Int where 1 <= it <= 16_384
 pub type Kbps = Int where 1 <= it <= 1_000_000
-pub type Budget = Int where 1 <= it <= 5_000
+pub type Budget = Int where 0 <= it <= 5_000
+pub type FirstBudget = Int where 1 <= it <= 5_000
 
 pub type Score = Decimal(2)
 pub type Quality = Score where 0 <= it <= 100
@@ -38,19 +39,77 @@ pub type Speeds = List<Kbps>
   where 1 <= it.size <= 20 and every i in 1..it.size { it[i - 1] < it[i] },
     "must be 1 to 20 speeds, each faster than the one before"
 
+const usual_target: Quality = 95
+const usual_jump: Quality = 10
+
 pub data Brief {
   name: Name,
   source: Location,
   scenes: Scenes,
   pictures: Pictures,
   connections_kbps: Speeds,
-  trial_budget: Budget,            // A trial is one scene at one setting.
-  target_quality: Quality = 95,    // Quality above this isn't worth more bytes.
-  max_quality_jump: Quality = 10,  // between neighboring versions
-  needs_approval: Bool = false,    // before any full encode is ordered
-} where scenes.size <= trial_budget, "trial_budget must allow a trial of every scene"
+  trial_budget: Budget,                    // A trial is one scene at one setting.
+  target_quality: Quality = usual_target,  // Quality above this isn't worth more bytes.
+  max_quality_jump: Quality = usual_jump,  // between neighboring versions
+  needs_approval: Bool = false,            // before any full encode is ordered
+}
 
 pub Brief is Json
+
+// A brief as it's first sent. Unlike a revision's, its budget has to pay for a setting.
+pub data Submission {
+  name: Name,
+  source: Location,
+  scenes: Scenes,
+  pictures: Pictures,
+  connections_kbps: Speeds,
+  trial_budget: FirstBudget,
+  target_quality: Quality = usual_target,
+  max_quality_jump: Quality = usual_jump,
+  needs_approval: Bool = false,
+} where scenes.size <= trial_budget, "trial_budget must allow a trial of every scene"
+
+pub Submission is Json
+
+pub fn Submission.brief(self) -> Brief {
+  Brief {
+    name: @name,
+    source: @source,
+    scenes: @scenes,
+    pictures: @pictures,
+    connections_kbps: @connections_kbps,
+    trial_budget: @trial_budget,
+    target_quality: @target_quality,
+    max_quality_jump: @max_quality_jump,
+    needs_approval: @needs_approval,
+  }
+}
+
+// What a revision changes. It has no `source` or `scenes`, since the reports are about those.
+pub data Changes {
+  trial_budget: Budget,
+  name: Name? = none,
+  pictures: Pictures? = none,
+  connections_kbps: Speeds? = none,
+  target_quality: Quality? = none,
+  max_quality_jump: Quality? = none,
+  needs_approval: Bool? = none,
+}
+
+pub Changes is Json { null_is_none = false }
+
+pub fn Brief.changed(self, changes: Changes) -> Brief {
+  Brief {
+    ..self,
+    trial_budget: changes.trial_budget,
+    name: changes.name else @name,
+    pictures: changes.pictures else @pictures,
+    connections_kbps: changes.connections_kbps else @connections_kbps,
+    target_quality: changes.target_quality else @target_quality,
+    max_quality_jump: changes.max_quality_jump else @max_quality_jump,
+    needs_approval: changes.needs_approval else @needs_approval,
+  }
+}
 
 // Returns the length of all the sample scenes together.
 pub fn Brief.sample_ms(self) -> Int { @scenes.sum(scene => scene.duration_ms) }

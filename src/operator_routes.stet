@@ -3,7 +3,7 @@ import error
 import json { Json }
 import server/http { Created, Reply, Request, Response, Staff }
 import server/verbs { Verbs }
-import ./brief { Brief }
+import ./brief { Submission }
 import ./coordinator
 import ./evidence { Evidence }
 import ./state { database }
@@ -12,7 +12,7 @@ import ./views { JobView, Summary, TitleView }
 pub fn add_routes(edit router: http.Router<Text>) {
   claim before http.Router.adds(_, route, _) { route.entry is :staff }
 
-  // allow(mass-assignment): all of a Brief is the operator's to set
+  // allow(mass-assignment): all of a Submission is the operator's to set
   router.write("POST /titles", submit)
   router.read("GET /titles", list)
   router.read("GET /titles/:id", show)
@@ -23,12 +23,12 @@ pub fn add_routes(edit router: http.Router<Text>) {
   router.write("DELETE /titles/:id", remove)
 }
 
-fn submit(operator: Staff<Text>, request: Request, brief: Brief) -> Response {
+fn submit(operator: Staff<Text>, request: Request, sent: Submission) -> Response {
   database.write(request, operator, (state, tx) => {
     id = tx.new_id()
 
     // allow(slow-guard): the check that the id is new is one lookup
-    coordinator.submit(edit state, id, brief)
+    coordinator.submit(edit state, id, sent.brief())
     Created(views.title(state, id)).respond()
   })
 }

@@ -16,16 +16,20 @@ const usual_bits_per_pixel = 2
 // One thing to find out, as the settings that would tell, with the most promising first.
 type Lead = List<Setting>
 
+// Returns a fresh title's first round, less what was inherited, or a later one if that leaves none.
+pub fn first_round(brief: Brief, inherited: [Setting], tested: [Point]) -> List<Setting> {
+  claim are_all_new(result, inherited)
+  claim if result.is_empty() { may_give_up(brief, inherited, tested) }
+
+  opening = next_round(brief, [], []).filter(setting => not inherited.has(setting))
+  if opening.is_empty() { next_round(brief, inherited, tested) } else { opening }
+}
+
 // Returns the next round's settings, with the most pressing first, or none if there's no more to
 // learn. `ordered` is every setting so far, and `tested` is those of them that could be measured.
 pub fn next_round(brief: Brief, ordered: [Setting], tested: [Point]) -> List<Setting> {
-  // No setting is paid for twice.
-  claim every at, setting in result { not ordered.has(setting) and not result[..at].has(setting) }
-
-  // It doesn't give up on a connection while it could still ask for less.
-  claim if result.is_empty() {
-    ladder.serves_everyone(brief, ladder.pick(brief, tested)) or has_the_least(brief, ordered)
-  }
+  claim are_all_new(result, ordered)
+  claim if result.is_empty() { may_give_up(brief, ordered, tested) }
 
   leads = if ordered.is_empty() {
     opening_leads(brief)
@@ -43,6 +47,16 @@ pub fn next_round(brief: Brief, ordered: [Setting], tested: [Point]) -> List<Set
   }
 
   round
+}
+
+// No setting is paid for twice.
+spec fn are_all_new(round: [Setting], ordered: [Setting]) -> Bool {
+  every at, setting in round { not ordered.has(setting) and not round[..at].has(setting) }
+}
+
+// A search doesn't give up on a connection while it could still ask for less.
+spec fn may_give_up(brief: Brief, ordered: [Setting], tested: [Point]) -> Bool {
+  ladder.serves_everyone(brief, ladder.pick(brief, tested)) or has_the_least(brief, ordered)
 }
 
 spec fn has_the_least(brief: Brief, ordered: [Setting]) -> Bool {

@@ -10,6 +10,21 @@ test "the first round has a setting for each connection, with the two ends first
   expect after([]) == [at(small, 475), at(large, 5_700), at(medium, 1_900)]
 }
 
+fn inheriting(tested: [Point]) -> List<Setting> {
+  first_round(film(), tested.map(it => it.setting), tested)
+}
+
+test "a revision's first round leaves out just the settings that it inherited" {
+  expect inheriting([]) == after([])
+  expect inheriting([point(475, 60, small)]) == [at(large, 5_700), at(medium, 1_900)]
+  expect inheriting([point(476, 60, small), point(1_900, 60, small)]) == after([])
+}
+
+test "a revision that inherited its whole first round goes on to a later one" {
+  tested = [point(475, 60, small), point(1_900, 85, medium), point(5_700, 92, large)]
+  expect inheriting(tested) == after(tested)
+}
+
 test "a wide jump is split first, and then each version's neighboring picture sizes are tried" {
   tested = [point(475, 60, small), point(1_900, 85, medium), point(5_700, 92, large)]
   expect after(tested)

@@ -1,15 +1,18 @@
 // One title's search for its ladder. It goes in rounds, and plans a round only when the last is
 // over, so the order in which workers report makes no difference to what it finds.
 import server/store
-import ./brief { Brief }
+import ./brief { Brief, Changes }
 import ./ladder
 import ./planner
 import ./tradeoffs { Point, Report, Setting, measure }
 
+// A revision's budget and its inherited reports may come to this much together.
+const max_reports = 10_000
+
 // A setting whose trials have been ordered. It has a place for each scene's report.
 pub data Candidate {
   setting: Setting,
-  round: Int,
+  round: Int,  // 0 if it's inherited
   reports: List<Report?>,
   is_abandoned: Bool = false,  // One of its scenes couldn't be encoded.
 }
@@ -17,6 +20,8 @@ pub data Candidate {
 pub fn Candidate.is_waiting(self) -> Bool {
   not @is_abandoned and @reports.any(report => report is none)
 }
+
+fn Candidate.is_complete(self) -> Bool { @reports.all(report => report is not none) }
 
 fn Candidate.continues(self, earlier: Candidate) -> Bool {
   self == earlier
@@ -33,13 +38,19 @@ pub data Decision { ladder: List<Point>, stop_reason: StopReason }
 
 pub type Search {
   pub readonly brief: Brief,
-  pub readonly candidates: List<Candidate> = [],
+  pub readonly candidates: List<Candidate> = [],  // those that this title has ordered
   pub readonly decision: Decision? = none,
   pub readonly is_approved: Bool = false,
+
+  // A revision has its own copy of what it inherits, so it outlasts its original.
+  pub readonly revision_of: Text? = none,
+  pub readonly inherited: List<Candidate> = [],
 }
   claim every candidate in @candidates { candidate.reports.size == @brief.scenes.size }
   claim @candidates.size * @brief.scenes.size <= @brief.trial_budget
   claim every at, candidate in @candidates { candidate.round <= at + 1 }
+  claim every candidate in @inherited { candidate.reports.size == @brief.scenes.size }
+  claim @inherited.size * @brief.scenes.size + @brief.trial_budget <= max_reports
 
   // Nothing is decided while a report may still come.
   claim @decision is none or every candidate in @candidates { not candidate.is_waiting() }
@@ -56,12 +67,20 @@ pub Search is store.Row
 
 // These two aren't claims on the type, since the store would test those whenever it loaded a title.
 pub spec fn Search.has_distinct_settings(self) -> Bool {
-  every later, candidate in @candidates {
-    every earlier in 0..later { @candidates[earlier].setting != candidate.setting }
-  }
+  are_distinct(@inherited)
+    and are_distinct(@candidates)
+    and every candidate in @candidates {
+      every other in @inherited { other.setting != candidate.setting }
+    }
     and every later, version in @versions() {
       every earlier in 0..later { @versions()[earlier].setting != version.setting }
     }
+}
+
+spec fn are_distinct(candidates: [Candidate]) -> Bool {
+  every later, candidate in candidates {
+    every earlier in 0..later { candidates[earlier].setting != candidate.setting }
+  }
 }
 
 spec fn Search.follows_its_evidence(self) -> Bool {
@@ -73,6 +92,53 @@ pub fn Search.new(brief: Brief) -> Search {
 
   Search { brief }
 }
+
+pub type BadRevision = drops_a_picture | too_many_reports
+
+// Starts a new search from the settings that have all their reports in this one, whose id is given.
+pub fn Search.revised(self, id: Str, changes: Changes) -> Search {
+  claim if succeeds {
+    result.revision_of == id
+      and result.brief == @brief.changed(changes)
+      and result.inherits_reports_of(self)
+      and result.candidates.is_empty()
+      and result.decision is none
+      and not result.is_approved
+  }
+
+  claim if succeeds and @has_distinct_settings() { result.has_distinct_settings() }
+
+  brief = @brief.changed(changes)
+  if @brief.pictures.any(picture => not brief.pictures.has(picture)) {
+    fail BadRevision.drops_a_picture
+  }
+
+  inherited =
+    @all_candidates().filter(it => it.is_complete()).map(it => Candidate { ..it, round: 0 })
+  if inherited.size * brief.scenes.size + brief.trial_budget > max_reports {
+    fail BadRevision.too_many_reports
+  }
+
+  Search { brief, revision_of: id, inherited }
+}
+
+// Whether this has inherited just the original's complete settings, each with the same reports.
+pub spec fn Search.inherits_reports_of(self, original: Search) -> Bool {
+  every kept in @inherited {
+    (every report in kept.reports { report is not none })
+      and any source in original.all_candidates() {
+        source.setting == kept.setting and source.reports == kept.reports
+      }
+  }
+    and every source in original.all_candidates() {
+      source.reports.has(none) or any kept in @inherited {
+        source.setting == kept.setting and source.reports == kept.reports
+      }
+    }
+}
+
+// The inherited ones come first, so they win a tie.
+pub fn Search.all_candidates(self) -> List<Candidate> { @inherited + @candidates }
 
 pub fn Search.trials_ordered(self) -> Int { @candidates.size * @brief.scenes.size }
 
@@ -91,6 +157,8 @@ pub fn Search.commissioned(self) -> [Point] {
 // Whether this has the earlier search's brief, and each of its settings and reports in its place.
 pub fn Search.continues(self, earlier: Search) -> Bool {
   @brief == earlier.brief
+    and @revision_of == earlier.revision_of
+    and @inherited == earlier.inherited
     and @candidates.size >= earlier.candidates.size
     and every at, candidate in earlier.candidates { @candidates[at].continues(candidate) }
 }
@@ -105,20 +173,20 @@ pub fn Search.tested(self) -> List<Point> {
   claim never panics
   claim every point in result { @has_every_scene(point.setting) }
   claim every point in result {
-    any candidate in @candidates {
+    any candidate in @all_candidates() {
       measure(@brief, candidate.setting, candidate.reports) == some(point)
     }
   }
 
-  claim every candidate in @candidates {
+  claim every candidate in @all_candidates() {
     if measure(@brief, candidate.setting, candidate.reports) is some(point) { result.has(point) }
   }
 
-  @candidates.filter_map(candidate => measure(@brief, candidate.setting, candidate.reports))
+  @all_candidates().filter_map(candidate => measure(@brief, candidate.setting, candidate.reports))
 }
 
 spec fn Search.has_every_scene(self, setting: Setting) -> Bool {
-  any candidate in @candidates {
+  any candidate in @all_candidates() {
     candidate.setting == setting and every report in candidate.reports { report is not none }
   }
 }
@@ -188,7 +256,7 @@ pub fn Search.advance(edit self) {
 
   // With budget to spare, it gives up on a connection only after asking for the least that it can.
   claim if old @decision is none and @decision?.stop_reason == :nothing_left_to_try {
-    ladder.serves_everyone(@brief, @versions()) or any candidate in @candidates {
+    ladder.serves_everyone(@brief, @versions()) or any candidate in @all_candidates() {
       candidate.setting == Setting { picture: @brief.pictures[0], kbps: 1 }
     }
   }
@@ -196,7 +264,13 @@ pub fn Search.advance(edit self) {
   if @decision is not none or @candidates.any(candidate => candidate.is_waiting()) { return }
 
   tested = @tested()
-  wanted = planner.next_round(@brief, @candidates.map(candidate => candidate.setting), tested)
+  known = @all_candidates().map(candidate => candidate.setting)
+  wanted = if @candidates.is_empty() {
+    planner.first_round(@brief, known, tested)
+  } else {
+    planner.next_round(@brief, known, tested)
+  }
+
   affordable = @brief.trial_budget / @brief.scenes.size - @candidates.size
   if wanted.is_empty() or affordable == 0 {
     stop_reason: StopReason = if wanted.is_empty() { :nothing_left_to_try } else { :budget_spent }

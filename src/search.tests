@@ -1,12 +1,16 @@
-import ./brief { Quality }
+import ./brief { Picture, Quality }
 import ./samples { Footage, film, large, small }
 
 // Runs a search to its end. `encode` returns none for a scene that can't be encoded.
 fn finished(brief: Brief, encode: fn(Setting, Int) -> Report?) -> Search {
-  var search = Search(brief), next = 0
+  carried_on(Search(brief), encode)
+}
+
+fn carried_on(take search: Search, encode: fn(Setting, Int) -> Report?) -> Search {
+  var next = 0
   search.advance()
   while search.decision is none {
-    for scene in 0..brief.scenes.size {
+    for scene in 0..search.brief.scenes.size {
       report = encode(search.candidates[next].setting, scene) else {
         search.abandon(next)
         break
@@ -211,4 +215,85 @@ test "whatever workers report, the rules hold" (brief: Brief, first: Report, res
       and exact_totals(brief, chosen) is some((bytes, score))
       and not all_totals.any(other => bytes > other.0 and score < other.1)
   }
+}
+
+fn revised_for(original: Search, changes: Changes, footage: Footage) -> Search {
+  carried_on(original.revised("original", changes), (setting, scene) => {
+    footage.encode(setting, film().scenes[scene])
+  })
+}
+
+fn settings_of(candidates: [Candidate]) -> List<Setting> { candidates.map(it => it.setting) }
+
+test "a revision with a larger budget pays only for the trials that a fresh title would add" {
+  footage = each(Footage.all)
+  fresh = searched(film(), footage)
+
+  // It stops at the end of a round, so that the revision plans from what the fresh title knew.
+  rounds = each(1..=3)
+  paid = fresh.candidates.count(it => it.round <= rounds)
+  original = searched(Brief { ..film(), trial_budget: paid * 2 }, footage)
+  revision = revised_for(original, Changes { trial_budget: 200 }, footage)
+  expect settings_of(revision.candidates) == settings_of(fresh.candidates[paid..])
+  expect revision.decision == fresh.decision
+}
+
+test "a revision that can afford or finds nothing to try is decided at once" {
+  for (first_budget, budget, reason) in [
+    (6, 0, StopReason.budget_spent),
+    (6, 1, :budget_spent),
+    (200, 200, :nothing_left_to_try),
+  ] {
+    original = searched(Brief { ..film(), trial_budget: first_budget }, :football)
+    var revision = original.revised("original", Changes { trial_budget: budget })
+    revision.advance()
+    expect revision.trials_ordered() == 0 and revision.decision?.stop_reason == reason
+    expect revision.versions() == original.versions()
+  }
+}
+
+test "an inherited setting wins a tie" {
+  report = Report { bytes: 1_000, quality: 50 }
+  brief = Brief { ..film(), connections_kbps: [2_000], trial_budget: 2 }
+  original = finished(brief, (_, _) => report)
+  changes = Changes { trial_budget: 2, connections_kbps: [500] }
+  revision = carried_on(original.revised("original", changes), (_, _) => report)
+  expect revision.tested().size == 2 and revision.versions() == original.versions()
+}
+
+test "a setting that was abandoned after one scene isn't inherited, and is ordered again" {
+  original = finished(Brief { ..film(), trial_budget: 4 }, (setting, scene) => {
+    if setting.kbps == 475 and scene == 1 { none } else { Report { bytes: 1_000, quality: 50 } }
+  })
+
+  revision = revised_for(original, Changes { trial_budget: 2 }, :football)
+  expect settings_of(revision.inherited) == [original.candidates[1].setting]
+  expect settings_of(revision.candidates) == [original.candidates[0].setting]
+}
+
+test "a revision may add picture sizes, and can't drop one or change its shape" {
+  original = Search(Brief { ..film(), pictures: [small, large] })
+  wider = original.revised("original", Changes { trial_budget: 0, pictures: film().pictures })
+  expect wider.brief == Brief { ..film(), trial_budget: 0 }
+
+  turned = Picture { width: small.height, height: small.width }
+  for pictures in [List<Picture>() + [small], List<Picture>() + [turned, large]] {
+    expect original.revised("original", Changes {
+      trial_budget: 0,
+      pictures,
+    }) fails :drops_a_picture
+  }
+}
+
+test "a revision's budget and its inherited reports can't pass 10,000 together" {
+  reports = List<Report?>.filled(2, Report { bytes: 1_000, quality: 50 })
+  settings = List.filled_by(3_000, at => Setting { picture: small, kbps: at + 1 })
+  original = Search {
+    brief: film(),
+    inherited: settings[1..].map(setting => Candidate { setting, round: 0, reports }),
+    candidates: [Candidate { setting: settings[0], round: 1, reports }],
+  }
+
+  expect original.revised("original", Changes { trial_budget: 4_000 }).inherited.size == 3_000
+  expect original.revised("original", Changes { trial_budget: 4_001 }) fails :too_many_reports
 }
