@@ -1,7 +1,7 @@
 # Notes
 
 ## Open questions
-- Should a revision for slower connections try rates above them? It can inherit a version that was ordered at 4,750 kbps and fits its only speed of 500, and later rounds would then try that version's neighbors. For now the limit of 95% of the fastest speed, below, holds for revisions too, so those are skipped.
+- Should a revision for slower connections try rates above them? It can inherit a version that was ordered at 4,750 kbps and fits its only speed of 500, and later rounds would then try rates near 4,750. For now the limit of 95% of the fastest speed, below, holds for revisions too, so those trials ask for 475.
 
 ## Rules that must always hold
 1. No version in my ladder is both larger and worse than another setting that was tested.

@@ -19,6 +19,7 @@ type Lead = List<Setting>
 // Returns a fresh title's first round, less what was inherited, or a later one if that leaves none.
 pub fn first_round(brief: Brief, inherited: [Setting], tested: [Point]) -> List<Setting> {
   claim are_all_new(result, inherited)
+  claim are_within_reach(brief, result)
   claim if result.is_empty() { may_give_up(brief, inherited, tested) }
 
   opening = next_round(brief, [], []).filter(setting => not inherited.has(setting))
@@ -29,12 +30,13 @@ pub fn first_round(brief: Brief, inherited: [Setting], tested: [Point]) -> List<
 // learn. `ordered` is every setting so far, and `tested` is those of them that could be measured.
 pub fn next_round(brief: Brief, ordered: [Setting], tested: [Point]) -> List<Setting> {
   claim are_all_new(result, ordered)
+  claim are_within_reach(brief, result)
   claim if result.is_empty() { may_give_up(brief, ordered, tested) }
 
   leads = if ordered.is_empty() {
     opening_leads(brief)
   } else {
-    later_leads(brief, ordered, tested)
+    later_leads(brief, ordered, tested).map(lead => lead.map(it => within_reach(brief, it)))
   }
 
   var round = List<Setting>()
@@ -52,6 +54,12 @@ pub fn next_round(brief: Brief, ordered: [Setting], tested: [Point]) -> List<Set
 // No setting is paid for twice.
 spec fn are_all_new(round: [Setting], ordered: [Setting]) -> Bool {
   every at, setting in round { not ordered.has(setting) and not round[..at].has(setting) }
+}
+
+spec fn are_within_reach(brief: Brief, round: [Setting]) -> Bool {
+  every setting in round {
+    any connection in brief.connections_kbps { setting.kbps <= (connection * 95).ceil_div(100) }
+  }
 }
 
 // A search doesn't give up on a connection while it could still ask for less.
@@ -221,6 +229,12 @@ fn just_below(brief: Brief, tested: [Point], point: Point) -> Lead {
 fn midway(low: Kbps, high: Kbps) -> Kbps { (low * high).isqrt() }
 
 fn rate_for(connection: Kbps) -> Kbps { (connection * aim_percent).ceil_div(100) }
+
+// An inherited version may have been ordered for a faster connection than this brief has.
+fn within_reach(brief: Brief, setting: Setting) -> Setting {
+  fastest = brief.connections_kbps[brief.connections_kbps.size - 1]
+  Setting { ..setting, kbps: min(setting.kbps, rate_for(fastest)) }
+}
 
 // Returns the point's picture size at a rate for this connection, less what its encoder overshot
 // by. It never makes up for an undershoot, since the rest of the film may use all that's asked for.

@@ -54,3 +54,10 @@ test "a worse picture size at the same rate doesn't end the search for a smaller
   worse = Point { ..point(475, 90, small), bytes: 470_000 }
   expect after([worse, point(475, 99, medium)]).has(at(medium, 238))
 }
+
+test "a revision for a slower connection asks for no more than it, whatever was inherited" {
+  brief = Brief { ..film(), connections_kbps: [500] }
+  tested = [point(475, 90, small), Point { ..point(5_700, 96, large), bytes: 400_000 }]
+  expect first_round(brief, tested.map(it => it.setting), tested)
+    == [at(medium, 475), at(large, 475)]
+}

@@ -297,3 +297,20 @@ test "a revision's budget and its inherited reports can't pass 10,000 together" 
   expect original.revised("original", Changes { trial_budget: 4_000 }).inherited.size == 3_000
   expect original.revised("original", Changes { trial_budget: 4_001 }) fails :too_many_reports
 }
+
+type Speed = Int where 100 <= it <= 8_000
+
+test "however an encoder misses its rate, a revision repeats no trial and asks for at most 95%" (
+  encoder: Encoder,
+  speed: Speed,
+) {
+  original = finished(film(), (setting, scene) => encoder.encode(setting, scene))
+  changes = Changes { trial_budget: 200, connections_kbps: [speed] }
+  revision = carried_on(original.revised("original", changes), (setting, scene) => {
+    expect not settings_of(original.candidates).has(setting)
+    expect setting.kbps <= (speed * 95).ceil_div(100)
+    encoder.encode(setting, scene)
+  })
+
+  expect revision.tested()[..original.candidates.size] == original.tested()
+}
