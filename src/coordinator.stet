@@ -1,9 +1,9 @@
 // The changes that keep a title's search and its jobs in step. Each runs inside one transaction, so
 // the work that a result leads to is saved along with it.
-import ./brief { Brief }
+import ./brief { Brief, Changes }
 import ./job { Job, Output }
 import ./orders
-import ./search { Search }
+import ./search { BadRevision, Search }
 import ./state { JobKey, State }
 
 pub fn submit(edit state: State, title_id: Str, brief: Brief) {
@@ -11,6 +11,26 @@ pub fn submit(edit state: State, title_id: Str, brief: Brief) {
   claim if (old state).is_valid() { state.is_valid() }
 
   advance(edit state, title_id, Search(brief))
+}
+
+// Adds a title that carries on from the original's results.
+pub fn revise(edit state: State, title_id: Str, original_id: Str, changes: Changes) {
+  require not state.titles.has(title_id)
+  proved require state.titles.has(original_id)
+  claim if (old state).is_valid() { state.is_valid() }
+  claim state.changes_only(title_id, old state)
+  claim if succeeds { not (old state).has_unfinished_job(original_id) }
+  claim if succeeds and (old state).titles.row(original_id) is some(original) {
+    state.titles.row(title_id) is some(revision)
+      and revision.revision_of == original_id
+      and revision.brief == original.brief.changed(changes)
+      and revision.inherits_reports_of(original)
+  }
+
+  original = state.titles.get(original_id) else panic("the original exists")
+  revision = original.revised(original_id, changes)
+  if state.has_unfinished_job(original_id) { fail BadRevision.original_is_busy }
+  advance(edit state, title_id, revision)
 }
 
 // Orders a title's full encodes, unless that's been done. Returns false if it has no versions.
@@ -139,6 +159,7 @@ fn advance(edit state: State, title_id: Str, take search: Search) {
   }
 
   claim state.titles.row(title_id) is some(saved) and not saved.is_stalled()
+  claim state.titles.row(title_id) is some(saved) and saved.continues(old search)
   claim state.only_queues_jobs(old state)
   claim state.changes_only(title_id, old state)
 

@@ -1,4 +1,5 @@
-// The evidence for a ladder: every setting that was ordered, its reports, and what became of it.
+// The evidence for a ladder: each setting that was inherited or ordered, its reports, and what
+// became of it.
 import json { Json }
 import ./brief { Score }
 import ./search { Candidate, Search }
@@ -15,6 +16,7 @@ type Verdict =
 data Finding {
   setting: Setting,
   round: Int,
+  inherited: Bool,
   verdict: Verdict,
   sample_bytes: Int? = none,
   measured_kbps: Int? = none,
@@ -26,15 +28,17 @@ data Finding {
 pub data Evidence is Json { frontier: List<PointView>, settings: List<Finding> }
 
 pub fn Evidence.of(search: Search) -> Evidence {
-  claim result.settings.size == search.candidates.size
-  claim every at, candidate in search.candidates {
+  claim result.settings.size == search.all_candidates().size
+  claim every at, candidate in search.all_candidates() {
     is_true_finding(search, search.tested(), candidate, result.settings[at])
+      and result.settings[at].inherited == (at < search.inherited.size)
   }
 
   best = frontier(search.tested())
   Evidence {
     frontier: best.map(point => PointView.of(search.brief, point)),
-    settings: search.candidates.map(candidate => finding(search, best, candidate)),
+    settings: search.inherited.map(it => finding(search, best, it, inherited: true))
+      + search.candidates.map(it => finding(search, best, it, inherited: false)),
   }
 }
 
@@ -80,11 +84,12 @@ spec fn is_ahead(point: Point, other: Point) -> Bool {
     and (point.bytes, point.quality) != (other.bytes, other.quality)
 }
 
-fn finding(search: Search, best: [Point], candidate: Candidate) -> Finding {
+fn finding(search: Search, best: [Point], candidate: Candidate, inherited: Bool) -> Finding {
   brief = search.brief
   ordered = Finding {
     setting: candidate.setting,
     round: candidate.round,
+    inherited,
     verdict: if candidate.is_abandoned { :abandoned } else { :waiting },
     scenes: candidate.reports,
   }

@@ -375,6 +375,7 @@ test "workers can't use the operators' routes, and strangers can't use any" {
     for (caller, status) in [(client("ann"), 403), (anonymous(), 401)] {
       expect caller.post("{title}/jobs/1/retry", "").status() == status
       expect caller.post("{title}/approve", "").status() == status
+      expect caller.post("{title}/revisions", one_more_trial).status() == status
       expect caller.delete(title).status() == status
     }
 
@@ -784,6 +785,139 @@ test "a title can't be approved during its trials, or with an empty ladder" {
   })
 }
 
+const one_more_trial = `{"trial_budget":1}`
+
+fn revise(title: Str, changes: Str) -> Reply { operator().post("{title}/revisions", changes) }
+
+fn path_of(created: Reply) -> Text {
+  expect created.status() == 201
+  "/titles/{created.text_at("id")}"
+}
+
+test "a revision orders only what it didn't inherit, and leaves its original as it was" {
+  with_server(() => {
+    original = proposed_title()
+    before = everything_about(original)
+    created = revise(original, one_more_trial)
+    revision = path_of(created)
+    expect created.text_at("status") == "trialing"
+    expect "/titles/{created.text_at("revision_of")}" == original
+    expect jobs_of(revision) == ["1 trial 4750"]
+    do_trial(4_750, 4_700_000, 96)
+
+    shown = operator().get(revision)
+    expect shown.text_at("status") == "proposed"
+    expect shown.json_at("trials")
+      == `{"budget":1,"ordered":1,"reported":1,"stop_reason":"budget_spent"}`
+    expect ladder_of(shown) == [(475, "[500]"), (4_750, "[5000]")]
+    expect shown.int_at("gaps.size") == 1 and shown.json_at("gaps.0.jump") == "26.00"
+
+    evidence = operator().get("{revision}/evidence")
+    expect evidence.json_at("settings.0.scenes") == `[{"bytes":470000,"quality":70.00}]`
+    for at, (kbps, inherited) in [(475, "true"), (4_750, "false")] {
+      expect evidence.int_at("settings.{at}.setting.kbps") == kbps
+      expect evidence.json_at("settings.{at}.inherited") == inherited
+      expect evidence.int_at("settings.{at}.round") == at
+    }
+
+    expect everything_about(original) == before
+  })
+}
+
+test "a revision's brief has each field that it was sent, and the original's for the rest" {
+  with_server(() => {
+    settings = `"target_quality":90,"max_quality_jump":5,"needs_approval":true,"name"`
+    title = path_of(operator().post("/titles", brief_json(2).replace(`"name"`, settings)))
+    for _ in 0..2 {
+      expect send("ann", claim_job("ann"), "result", score).status() == 204
+    }
+
+    brief = operator().get(title).json_at("brief").replace(`"trial_budget":2`, `"trial_budget":0`)
+
+    for (field, was, sent) in [
+      ("name", `"Cup final"`, `"Replay"`),
+      ("pictures", "[", `[{"width":2,"height":2},`),
+      ("connections_kbps", "[500,5000]", "[700]"),
+      ("target_quality", "90.00", "80.00"),
+      ("max_quality_jump", "5.00", "7.50"),
+      ("needs_approval", "true", "false"),
+    ] {
+      expected = brief.replace("\"{field}\":{was}", "\"{field}\":{sent}")
+      value = json.parse(expected).at(field).json()
+      expect expected != brief
+      expect revise(title, "\{\"trial_budget\":0,\"{field}\":{value}}").json_at("brief") == expected
+    }
+  })
+}
+
+test "a title can't be revised while a job is queued, running or about to be retried" {
+  with_server(() => {
+    title = submit_short()
+    if each(false, true) { do_trial(475, 470_000, 96) }
+    expect is_conflict(revise(title, one_more_trial), "cannot_revise")
+    job = claim_job("ann")
+    expect is_conflict(revise(title, one_more_trial), "cannot_revise")
+    expect send("ann", job, "failure", crash).status() == 204
+    expect is_conflict(revise(title, one_more_trial), "cannot_revise")
+    expect operator().get("/titles").int_at("titles.size") == 1
+  })
+}
+
+test "a revision that makes no sense is refused, and adds no title" {
+  with_server(() => {
+    title = proposed_title()
+    for bad in ["\{}", `{"trial_budget":-1}`, `{"trial_budget":5001}`] {
+      expect revise(title, bad).status() == 400
+    }
+
+    for (field, value) in [
+      ("source", `"films/trailer.mov"`),
+      ("source", "null"),
+      ("scenes", `[{"start_ms":0,"duration_ms":8000}]`),
+      ("pictures", `[{"width":1280,"height":720}]`),
+      ("pictures", `[{"width":1280,"height":720},{"width":640,"height":360}]`),
+      ("name", `" "`),
+      ("name", "null"),
+      ("connections_kbps", "[500,500]"),
+      ("target_quality", "100.01"),
+      ("max_quality_jump", "-1"),
+      ("needs_approval", "1"),
+    ] {
+      reply = revise(title, "\{\"trial_budget\":1,\"{field}\":{value}}")
+      expect reply.status() == 400 and reply.contains(field)
+    }
+
+    expect revise("/titles/nothing", one_more_trial).status() == 404
+    expect operator().post("/titles", brief_json(0)).status() == 400
+    expect operator().get("/titles").int_at("titles.size") == 1
+  })
+}
+
+test "a revision orders an abandoned setting and a failed full encode again" {
+  with_server(() => {
+    hopeless = submit_short(needs_approval: true)
+    fail_next_job()
+    revision = path_of(revise(hopeless, one_more_trial))
+    do_trial(475, 470_000, 96)
+    expect approve(revision).status() == 200
+    fail_next_job()
+    expect status_of(revision) == "failed"
+
+    last = path_of(revise(revision, `{"trial_budget":0,"needs_approval":false}`))
+    expect status_of(last) == "encoding"
+    expect jobs_of(last) == ["1 full 475"] and last_job(last) == ("queued", 0)
+  })
+}
+
+test "a revision queues behind the titles that came before it" {
+  with_server(() => {
+    original = proposed_title()
+    other = submit_short()
+    revision = path_of(revise(original, one_more_trial))
+    expect title_of(claim_job("ann")) == other and title_of(claim_job("ann")) == revision
+  })
+}
+
 // Passes through every kind of write, so that the search can replay them in other orders.
 fn use_every_route(_name: Str) -> Customer {
   title = decided_title()
@@ -794,7 +928,8 @@ fn use_every_route(_name: Str) -> Customer {
   expect operator().post("{title}/jobs/6/retry", "").status() == 200
   expect send("bo", claim_job("bo"), "result", encoded).status() == 204
 
-  expect approve(proposed_title()).status() == 200
+  revision = path_of(revise(proposed_title(), `{"trial_budget":0}`))
+  expect approve(revision).status() == 200
   expect send("bo", claim_job("bo"), "result", encoded).status() == 204
   Customer { people: [operator(), client("ann"), client("bo")] }
 }

@@ -3,9 +3,10 @@ import error
 import json { Json }
 import server/http { Created, Reply, Request, Response, Staff }
 import server/verbs { Verbs }
-import ./brief { Submission }
+import ./brief { Changes, Submission }
 import ./coordinator
 import ./evidence { Evidence }
+import ./search { BadRevision }
 import ./state { database }
 import ./views { JobView, Summary, TitleView }
 
@@ -19,6 +20,7 @@ pub fn add_routes(edit router: http.Router<Text>) {
   router.read("GET /titles/:id/evidence", show_evidence)
   router.read("GET /titles/:id/jobs", list_jobs)
   router.write("POST /titles/:id/approve", approve)
+  router.write("POST /titles/:id/revisions", revise)
   router.write("POST /titles/:id/jobs/:number/retry", retry)
   router.write("DELETE /titles/:id", remove)
 }
@@ -74,6 +76,26 @@ fn approve(operator: Staff<Text>, request: Request, id: Str) -> Response {
 
     http.json_of(200, views.title(state, id))
   })
+}
+
+fn revise(operator: Staff<Text>, request: Request, id: Str, changes: Changes) -> Response {
+  database.write(request, operator, (state, tx) => {
+    if not state.titles.has(id) { fail error.not_found() }
+    new_id = tx.new_id()
+
+    // allow(slow-guard): the check that the id is new is one lookup
+    coordinator.revise(edit state, new_id, id, changes) catch reason { fail refused(reason) }
+    Created(views.title(state, new_id)).respond()
+  })
+}
+
+fn refused(reason: BadRevision) -> error.Error {
+  match reason {
+    :drops_a_picture => error.bad_request("pictures must keep each of the original's sizes")
+    :too_many_reports =>
+      error.bad_request("trial_budget and the inherited reports can't pass 10,000 together")
+    :original_is_busy => error.conflict("the title has unfinished jobs", code: "cannot_revise")
+  }
 }
 
 fn retry(operator: Staff<Text>, request: Request, id: Str, number: Int) -> Response {

@@ -93,7 +93,7 @@ pub fn Search.new(brief: Brief) -> Search {
   Search { brief }
 }
 
-pub type BadRevision = drops_a_picture | too_many_reports
+pub type BadRevision = drops_a_picture | too_many_reports | original_is_busy
 
 // Starts a new search from the settings that have all their reports in this one, whose id is given.
 pub fn Search.revised(self, id: Str, changes: Changes) -> Search {

@@ -77,6 +77,17 @@ pub fn State.jobs_of(self, title_id: Str, kind: Kind) -> List<(JobKey, Job)> {
   @jobs.all_with_key(it => it.title_and_kind, (title_id, kind.name)).to_list()
 }
 
+pub fn State.has_unfinished_job(self, title_id: Str) -> Bool {
+  claim result == any key: JobKey {
+    key.0 == title_id and @jobs.row(key)?.status is some(:queued | :running(_) | :retrying(_))
+  }
+
+  @jobs.all()
+    .under(title_id)
+    .to_list()
+    .any(((_, job)) => job.status is :queued | :running(_) | :retrying(_))
+}
+
 pub fn State.running_jobs(self) -> List<JobKey> {
   @jobs.all_by(it => it.wakes_at.index).keys().filter(key => @job(key).status is :running(_))
 }

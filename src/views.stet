@@ -19,6 +19,7 @@ data Version { point: Flat<PointView>, best_for_kbps: List<Kbps>, job: JobView? 
 // `ladder` and `gaps` are left out during the trials, so that an empty list always means none.
 pub data TitleView is Json {
   id: Text,
+  revision_of: Text?,
   status: Stage,
   brief: Brief,
   trials: Trials,
@@ -56,6 +57,7 @@ pub fn title(state: State, id: Str) -> TitleView {
   brief = search.brief
   TitleView {
     id,
+    revision_of: search.revision_of,
     status: stage(state, id, search),
     brief,
     trials: trials(search),
