@@ -3,7 +3,7 @@
 import ./brief { Brief, Changes }
 import ./job { Job, Output }
 import ./orders
-import ./search { BadRevision, Search }
+import ./search { BadRevision, Encoded, Search }
 import ./state { JobKey, State }
 
 pub fn submit(edit state: State, title_id: Str, brief: Brief) {
@@ -25,10 +25,14 @@ pub fn revise(edit state: State, title_id: Str, original_id: Str, changes: Chang
       and revision.revision_of == original_id
       and revision.brief == original.brief.changed(changes)
       and revision.inherits_reports_of(original)
+      and every encoded: Encoded {
+        revision.inherited_encodes.has(encoded)
+          == (original.inherited_encodes.has(encoded) or (old state).has_made(original_id, encoded))
+      }
   }
 
   original = state.titles.get(original_id) else panic("the original exists")
-  revision = original.revised(original_id, changes)
+  revision = original.revised(original_id, changes, state.encodes_made_by(original_id))
   if state.has_unfinished_job(original_id) { fail BadRevision.original_is_busy }
   advance(edit state, title_id, revision)
 }

@@ -918,6 +918,114 @@ test "a revision queues behind the titles that came before it" {
   })
 }
 
+fn encode_of(kbps: Int) -> Text {
+  bytes = if kbps == 475 { 300_000_000 } else { 3_000_000_000 }
+  json.object().put("bytes", bytes).put("location", "out/{kbps}.mp4").finish()
+}
+
+// Has Ann do the next job, which has to be a full encode at this rate.
+fn do_full_encode(kbps: Int) {
+  job = claim_job("ann")
+  expect job.text_at("kind") == "full" and job.int_at("setting.kbps") == kbps
+  expect send("ann", job, "result", encode_of(kbps)).status() == 204
+}
+
+// Returns the rates of the versions that show an earlier encode in place of a job.
+fn reused_in(shown: Reply) -> List<Int> {
+  json.parse(shown.body).at("ladder").items().filter_map(version => {
+    reused = try version.get("reused")
+    kbps = version.at("setting").at("kbps").int()
+    expect reused.json() == encode_of(kbps) and version.get("job") is none
+    kbps
+  })
+}
+
+// Returns a ready revision, whose ladder is 475 and 1,900 and 4,750. Its originals are removed.
+fn thrice_encoded_title() -> Text {
+  first = proposed_title()
+  second = path_of(revise(first, one_more_trial))
+  do_trial(4_750, 4_700_000, 96)
+  for _ in 0..2 {
+    reply = approve(second)
+    expect reply.status() == 200 and reply.text_at("status") == "encoding"
+  }
+
+  expect jobs_of(second) == ["1 trial 4750", "2 full 475", "3 full 4750"]
+  expect is_conflict(revise(second, one_more_trial), "cannot_revise")
+  for kbps in [475, 4_750] { do_full_encode(kbps) }
+  expect status_of(second) == "ready" and status_of(first) == "proposed"
+
+  changes = `{"trial_budget":1,"connections_kbps":[500,2000,5000],"needs_approval":false}`
+  third = path_of(revise(second, changes))
+  before = everything_about(third)
+  for title in [first, second] { expect operator().delete(title).status() == 204 }
+  restart(:sigterm)
+  expect everything_about(third) == before
+  expect revise(first, one_more_trial).status() == 404 and approve(first).status() == 404
+
+  do_trial(1_900, 1_850_000, 85)
+  shown = operator().get(third)
+  expect shown.text_at("status") == "encoding" and reused_in(shown) == [475, 4_750]
+  expect jobs_of(third) == ["1 trial 1900", "2 full 1900"]
+  do_full_encode(1_900)
+  third
+}
+
+test "a revision reuses its original's full encodes, even once that's removed" {
+  with_server(() => {
+    shown = operator().get(thrice_encoded_title())
+    expect shown.text_at("status") == "ready" and shown.int_at("ladder.1.job.number") == 2
+    expect ladder_of(shown) == [(475, "[500]"), (1_900, "[2000]"), (4_750, "[5000]")]
+    expect shown.int_at("gaps.size") == 2
+    expect [0, 1].map(at => Text(shown.json_at("gaps.{at}.jump"))) == ["15.00", "11.00"]
+  })
+}
+
+test "a revision passes on an encode that it doesn't use, and may be ready at once" {
+  with_server(() => {
+    lower = revise(thrice_encoded_title(), `{"trial_budget":0,"target_quality":80}`)
+    expect lower.text_at("status") == "ready" and jobs_of(path_of(lower)).is_empty()
+    expect ladder_of(lower) == [(475, "[500]"), (1_900, "[2000,5000]")]
+    expect reused_in(lower) == [475, 1_900]
+    evidence = operator().get("{path_of(lower)}/evidence")
+    expect evidence.int_at("settings.1.setting.kbps") == 4_750
+    expect evidence.json_at("settings.1.inherited") == "true"
+    expect evidence.text_at("settings.1.verdict") == "unbeaten"
+
+    higher = revise(path_of(lower), `{"trial_budget":0,"target_quality":95,"needs_approval":true}`)
+    expect higher.text_at("status") == "proposed" and reused_in(higher) == [475, 1_900, 4_750]
+    expect approve(path_of(higher)).text_at("status") == "ready"
+    expect claim_job("ann").status() == 204
+  })
+}
+
+test "two revisions of one title each judge what they inherit by their own trials" {
+  with_server(() => {
+    original = thrice_encoded_title()
+    changes = `{"trial_budget":1,"connections_kbps":[500,1000,2000,5000]}`
+    same = path_of(revise(original, changes))
+    do_trial(950, 900_000, 65)
+    shown = operator().get(same)
+    expect shown.text_at("status") == "ready" and reused_in(shown) == [475, 1_900, 4_750]
+    expect ladder_of(shown) == [(475, "[500,1000]"), (1_900, "[2000]"), (4_750, "[5000]")]
+    evidence = operator().get("{same}/evidence")
+    expect evidence.text_at("settings.3.verdict") == "beaten"
+    expect evidence.int_at("settings.3.beaten_by.setting.kbps") == 475
+
+    better = path_of(revise(original, changes))
+    do_trial(950, 460_000, 75)
+    expect operator().get("{better}/evidence").text_at("settings.0.verdict") == "beaten"
+    other = operator().get(better)
+    expect ladder_of(other).map(it => it.0) == [950, 1_900, 4_750]
+    expect other.int_at("gaps.size") == 2 and other.json_at("gaps.0.jump") == "11.00"
+    expect other.json_at("gaps.1")
+      == `{"kind":"may_not_fit","connection_kbps":500,"ordered_kbps":950}`
+    expect jobs_of(better) == ["1 trial 950", "2 full 950"]
+    do_full_encode(950)
+    expect status_of(better) == "ready" and operator().get(same).body == shown.body
+  })
+}
+
 // Passes through every kind of write, so that the search can replay them in other orders.
 fn use_every_route(_name: Str) -> Customer {
   title = decided_title()

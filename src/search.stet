@@ -2,6 +2,7 @@
 // over, so the order in which workers report makes no difference to what it finds.
 import server/store
 import ./brief { Brief, Changes }
+import ./job { Encode }
 import ./ladder
 import ./planner
 import ./tradeoffs { Point, Report, Setting, measure }
@@ -36,6 +37,9 @@ pub type StopReason = nothing_left_to_try | budget_spent
 
 pub data Decision { ladder: List<Point>, stop_reason: StopReason }
 
+// A finished full encode.
+pub data Encoded { setting: Setting, encode: Encode }
+
 pub type Search {
   pub readonly brief: Brief,
   pub readonly candidates: List<Candidate> = [],  // those that this title has ordered
@@ -45,6 +49,7 @@ pub type Search {
   // A revision has its own copy of what it inherits, so it outlasts its original.
   pub readonly revision_of: Text? = none,
   pub readonly inherited: List<Candidate> = [],
+  pub readonly inherited_encodes: List<Encoded> = [],
 }
   claim every candidate in @candidates { candidate.reports.size == @brief.scenes.size }
   claim @candidates.size * @brief.scenes.size <= @brief.trial_budget
@@ -96,11 +101,13 @@ pub fn Search.new(brief: Brief) -> Search {
 pub type BadRevision = drops_a_picture | too_many_reports | original_is_busy
 
 // Starts a new search from the settings that have all their reports in this one, whose id is given.
-pub fn Search.revised(self, id: Str, changes: Changes) -> Search {
+// `made` is the full encodes that this title's own jobs have finished.
+pub fn Search.revised(self, id: Str, changes: Changes, made: [Encoded] = []) -> Search {
   claim if succeeds {
     result.revision_of == id
       and result.brief == @brief.changed(changes)
       and result.inherits_reports_of(self)
+      and result.inherited_encodes == @inherited_encodes + made
       and result.candidates.is_empty()
       and result.decision is none
       and not result.is_approved
@@ -119,7 +126,7 @@ pub fn Search.revised(self, id: Str, changes: Changes) -> Search {
     fail BadRevision.too_many_reports
   }
 
-  Search { brief, revision_of: id, inherited }
+  Search { brief, revision_of: id, inherited, inherited_encodes: @inherited_encodes + made }
 }
 
 // Whether this has inherited just the original's complete settings, each with the same reports.
@@ -150,8 +157,13 @@ pub fn Search.versions(self) -> [Point] {
 pub fn Search.awaits_approval(self) -> Bool { @brief.needs_approval and not @is_approved }
 
 // Returns the versions whose full encodes this title orders.
-pub fn Search.commissioned(self) -> [Point] {
-  if @awaits_approval() { [] } else { @versions() }
+pub fn Search.commissioned(self) -> List<Point> {
+  if @awaits_approval() { return [] }
+  @versions().filter(version => not @has_inherited_encode(version.setting))
+}
+
+pub fn Search.has_inherited_encode(self, setting: Setting) -> Bool {
+  @inherited_encodes.any(it => it.setting == setting)
 }
 
 // Whether this has the earlier search's brief, and each of its settings and reports in its place.
@@ -159,6 +171,7 @@ pub fn Search.continues(self, earlier: Search) -> Bool {
   @brief == earlier.brief
     and @revision_of == earlier.revision_of
     and @inherited == earlier.inherited
+    and @inherited_encodes == earlier.inherited_encodes
     and @candidates.size >= earlier.candidates.size
     and every at, candidate in earlier.candidates { @candidates[at].continues(candidate) }
 }

@@ -7,7 +7,7 @@ import server/store
 import ./access
 import ./job { Job, Kind, Lease, Status, lease_time }
 import ./orders
-import ./search { Search }
+import ./search { Encoded, Search }
 import ./tradeoffs { Report, Setting }
 
 // A title's id, and the job's number within that title. Ids sort by age, so jobs do too.
@@ -75,6 +75,26 @@ pub fn State.jobs_of(self, title_id: Str, kind: Kind) -> List<(JobKey, Job)> {
   }
 
   @jobs.all_with_key(it => it.title_and_kind, (title_id, kind.name)).to_list()
+}
+
+pub fn State.encodes_made_by(self, title_id: Str) -> List<Encoded> {
+  claim every encoded: Encoded { result.has(encoded) == @has_made(title_id, encoded) }
+
+  @jobs_of(title_id, :full).filter_map(((_, job)) => {
+    :done(_, :full(encode)) = job.status else return none
+    Encoded { setting: job.setting, encode }
+  })
+}
+
+pub spec fn State.has_made(self, title_id: Str, encoded: Encoded) -> Bool {
+  any key: JobKey {
+    key.0 == title_id
+      and @jobs.row(key) is some(job)
+      and job.work is :full
+      and job.setting == encoded.setting
+      and job.status is :done(_, :full(reported))
+      and reported == encoded.encode
+  }
 }
 
 pub fn State.has_unfinished_job(self, title_id: Str) -> Bool {

@@ -1,7 +1,7 @@
 // Each test breaks a rule on purpose, so that it's noticed if the rule is weakened or removed.
-import ./brief { Brief }
+import ./brief { Brief, Changes }
 import ./coordinator
-import ./job { Work }
+import ./job { Encode, Work }
 import ./samples { film }
 
 // Returns the name of the rule that this change breaks, or "" if it breaks none.
@@ -299,6 +299,26 @@ test "full encodes are ordered with the approval, and not before" {
   full = encoding().job(("film", 3))
   expect broken_rule(proposed(), "olga", state => state.jobs.put(("film", 3), full)) == in_step
   expect broken_rule(proposed(), "olga", mark_approved) == in_step
+}
+
+const encode = Encode { bytes: 1, location: "out/475.mp4" }
+
+// Its title "revision" has inherited the only version of "film", and has no jobs.
+fn revised(reused: Encode = encode) -> State {
+  var state = encoding()
+  start_job(edit state, 3)
+  coordinator.finish(edit state, ("film", 3), "ann", :full(reused), Moment.epoch())
+  coordinator.revise(edit state, "revision", "film", Changes { trial_budget: 0 })
+  state
+}
+
+test "an inherited full encode can't be ordered again, or changed" {
+  full = encoding().job(("film", 3))
+  expect broken_rule(revised(), "olga", state => state.jobs.put(("revision", 1), full)) == in_step
+
+  moved = revised(Encode { ..encode, location: "elsewhere" }).title_of(("revision", 1))
+  expect broken_rule(revised(), "olga", state => state.titles.put("revision", moved))
+    == lasting_evidence
 }
 
 test "a setting is abandoned only if one of its trials has failed" {

@@ -95,11 +95,22 @@ pub proof fn an_undecided_title_has_work(state: State, id: Text, search: Search)
 pub proof fn a_version_has_its_job(state: State, id: Text, search: Search, at: Int) {
   require state.has_valid_title(id, search) and 0 <= at < search.versions().size
   require search.is_approved or not search.brief.needs_approval
-  claim state.jobs.row((id, orders.encode_number(search, at))) is some(job)
-    and job.work is :full
-    and job.status is not :canceled
-    and search.decision is some(decision)
-    and job.setting == decision.ladder[at].setting
+  require every it in search.inherited_encodes { it.setting != search.versions()[at].setting }
+  claim any number: Int {
+    state.jobs.row((id, number)) is some(job)
+      and job.work is :full
+      and job.status is not :canceled
+      and search.decision is some(decision)
+      and job.setting == decision.ladder[at].setting
+  }
+}
+
+pub proof fn nothing_inherited_is_ordered(state: State, key: JobKey, job: Job, search: Search) {
+  require state.has_valid_title(key.0, search) and state.jobs.row(key) == some(job)
+  claim match job.work {
+    :trial(_, _) => every it in search.inherited { it.setting != job.setting }
+    :full => every it in search.inherited_encodes { it.setting != job.setting }
+  }
 }
 
 pub proof fn a_full_encode_waits_for_approval(state: State, key: JobKey, job: Job) {

@@ -6,7 +6,7 @@ import ./brief { Brief, Kbps, Score }
 import ./job { Encode, Job, Kind }
 import ./ladder { Gap }
 import ./orders
-import ./search { Search, StopReason }
+import ./search { Encoded, Search, StopReason }
 import ./state { JobKey, State }
 import ./tradeoffs { Point, Setting, is_rising }
 
@@ -14,7 +14,8 @@ type Stage = trialing | proposed | encoding | ready | failed
 
 data Trials { budget: Int, ordered: Int, reported: Int, stop_reason: StopReason? }
 
-data Version { point: Flat<PointView>, best_for_kbps: List<Kbps>, job: JobView? }
+// It has `reused` or else a `job`, unless that's waiting for approval.
+data Version { point: Flat<PointView>, best_for_kbps: List<Kbps>, job: JobView?, reused: Encode? }
 
 // `ladder` and `gaps` are left out during the trials, so that an empty list always means none.
 pub data TitleView is Json {
@@ -50,7 +51,10 @@ pub fn title(state: State, id: Str) -> TitleView {
       and state.is_valid()
       and state.titles.row(id) is some(search)
       and result.ladder is some(shown) {
-    every version in shown { (version.job is none) == search.awaits_approval() }
+    every version in shown {
+      shows_reuse(version, search.inherited_encodes)
+        and (version.job is none) == (search.awaits_approval() or version.reused is not none)
+    }
   }
 
   search = error.found(state.titles.get(id))
@@ -61,7 +65,9 @@ pub fn title(state: State, id: Str) -> TitleView {
     status: stage(state, id, search),
     brief,
     trials: trials(search),
-    ladder: search.decision.map(it => versions(brief, it.ladder, full_jobs(state, id))),
+    ladder: search.decision.map(
+      it => versions(brief, it.ladder, full_jobs(state, id), search.inherited_encodes)
+    ),
     gaps: search.decision.map(it => {
       ladder.gaps(brief, it.ladder).map(gap => GapView.of(brief, gap)) + risks(brief, it.ladder)
     }),
@@ -123,7 +129,11 @@ spec fn is_true_stage(state: State, id: Str, shown: Stage) -> Bool {
     key.0 == id and state.jobs.row(key) is some(job) and job.work is :full and job.status is :failed
   }
 
-  is_complete = every version in decision.ladder { is_encoded(state, id, version.setting) }
+  is_complete = every version in decision.ladder {
+    is_encoded(state, id, version.setting)
+      or any it in search.inherited_encodes { it.setting == version.setting }
+  }
+
   may_encode = search.is_approved or not search.brief.needs_approval
   match shown {
     :trialing => false
@@ -152,7 +162,8 @@ fn trials(search: Search) -> Trials {
   }
 }
 
-fn versions(brief: Brief, points: [Point], jobs: [JobView]) -> List<Version> {
+fn versions(brief: Brief, points: [Point], jobs: [JobView], inherited: [Encoded]) -> List<Version> {
+  claim every version in result { shows_reuse(version, inherited) }
   claim shows_versions(brief, points, result)
   claim names_every_risk(result, risks(brief, points))
 
@@ -160,7 +171,16 @@ fn versions(brief: Brief, points: [Point], jobs: [JobView]) -> List<Version> {
     point: Flat(PointView.of(brief, point)),
     best_for_kbps: brief.connections_kbps.filter(it => ladder.best_for(brief, points, it) == point),
     job: jobs.first_where(job => job.setting == point.setting),
+    reused: inherited.first_where(it => it.setting == point.setting)?.encode,
   })
+}
+
+spec fn shows_reuse(shown: Version, inherited: [Encoded]) -> Bool {
+  setting = shown.point.value.setting
+  match shown.reused {
+    some(encode) => inherited.has(Encoded { setting, encode })
+    none => every it in inherited { it.setting != setting }
+  }
 }
 
 spec fn shows_versions(brief: Brief, points: [Point], shown: [Version]) -> Bool {
