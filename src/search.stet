@@ -126,7 +126,8 @@ pub fn Search.revised(self, id: Str, changes: Changes, made: [Encoded] = []) -> 
     fail BadRevision.too_many_reports
   }
 
-  Search { brief, revision_of: id, inherited, inherited_encodes: @inherited_encodes + made }
+  inherited_encodes = @inherited_encodes + made
+  Search { brief, is_approved: false, revision_of: id, inherited, inherited_encodes }
 }
 
 // Whether this has inherited just the original's complete settings, each with the same reports.
