@@ -1,5 +1,6 @@
 #!/usr/bin/env python3
-"""Takes the largest title through the built server, with eight workers at once and two kills."""
+"""Takes the largest title and its largest revision through the built server, with eight workers at
+once and three kills."""
 import http.client
 import json
 import math
@@ -39,11 +40,12 @@ class Client:
         self.connection = http.client.HTTPConnection("127.0.0.1", os.environ["PORT"], timeout=60)
         self.headers = {"authorization": f"Bearer {token(name)}", "content-type": "application/json"}
 
-    def call(self, method, path, body=None):
+    def call(self, method, path, body=None, refusal=None):
         self.connection.request(method, path, body and json.dumps(body), self.headers)
         response = self.connection.getresponse()
         text = response.read()
-        assert response.status < 300, (path, response.status, text)
+        is_expected = response.status == refusal if refusal else response.status < 300
+        assert is_expected, (path, response.status, text)
         return json.loads(text) if text else None
 
 
@@ -84,7 +86,7 @@ def work_until_idle(kind):
         list(pool.map(work, WORKERS))
 
 
-def check_ladder(brief, title, evidence):
+def check_ladder(brief, title, evidence, inherited_reports=0):
     """Judges the ladder by the workers' own reports, and not by the server's totals."""
 
     def totals(finding):
@@ -94,7 +96,7 @@ def check_ladder(brief, title, evidence):
         return size, score
 
     tested = {json.dumps(finding["setting"]): totals(finding) for finding in evidence["settings"]}
-    assert len(tested) * len(brief["scenes"]) == brief["trial_budget"]
+    assert len(tested) * len(brief["scenes"]) == inherited_reports + brief["trial_budget"]
     assert title["trials"]["stop_reason"] == "budget_spent"
     risks = [
         {"kind": "may_not_fit", "connection_kbps": speed, "ordered_kbps": version["setting"]["kbps"]}
@@ -131,7 +133,41 @@ def run(brief):
         work_until_idle("full")
         assert Client("olga").call("GET", "/titles")["titles"][0]["status"] == "ready"
         assert len(Client("olga").call("GET", f"{path}/jobs?limit=200")["jobs"]) == 200
-        Client("olga").call("DELETE", path)
+
+    revise(brief, path)
+
+
+def revise(brief, original):
+    """Spends a second whole budget, which brings the reports to their limit."""
+    with server():
+        olga = Client("olga")
+        earlier = olga.call("GET", f"{original}/evidence")["settings"]
+        ladder = olga.call("GET", original)["ladder"]
+        encodes = {json.dumps(it["setting"]): it["job"]["encode"] for it in ladder}
+        changes = {"trial_budget": 5000, "needs_approval": True}
+        path = "/titles/" + olga.call("POST", f"{original}/revisions", changes)["id"]
+        olga.call("DELETE", original)
+        work_until_idle("trial")
+
+        olga = Client("olga")
+        title, evidence = olga.call("GET", path), olga.call("GET", f"{path}/evidence")
+        check_ladder(brief, title, evidence, inherited_reports=5000)
+        inherited = [it for it in evidence["settings"] if it["inherited"]]
+        assert [(it["setting"], it["scenes"]) for it in inherited] == [
+            (it["setting"], it["scenes"]) for it in earlier
+        ]
+        assert title["status"] == "proposed" and olga.call("POST", "/leases") is None
+
+        for version in olga.call("POST", f"{path}/approve")["ladder"]:
+            assert version.get("reused") == encodes.get(json.dumps(version["setting"]))
+            assert ("job" in version) != ("reused" in version)
+        work_until_idle("full")
+
+        olga = Client("olga")
+        olga.call("POST", f"{path}/revisions", {"trial_budget": 1}, refusal=400)
+        changes = {"trial_budget": 0, "needs_approval": False}
+        assert olga.call("POST", f"{path}/revisions", changes)["status"] == "ready"
+        olga.call("DELETE", path)
 
 
 if __name__ == "__main__":
