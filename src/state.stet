@@ -277,8 +277,7 @@ fn State.encodes_only_chosen(self, before: State) -> Bool {
 }
 
 fn State.is_chosen(self, title_id: Str, setting: Setting) -> Bool {
-  decision = @titles.get(title_id)?.decision else return false
-  decision.ladder.any(version => version.setting == setting)
+  @titles.read(title_id, search => search.versions().any(it => it.setting == setting)) else false
 }
 
 fn State.is_in_step(self, before: State) -> Bool {
