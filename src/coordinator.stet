@@ -174,6 +174,7 @@ fn advance(edit state: State, title_id: Str, take search: Search) {
 
 // Saves a search, and queues the jobs that it calls for beyond those already ordered.
 fn save_with_jobs(edit state: State, title_id: Str, search: Search, already_ordered: Int) {
+  proved require already_ordered >= 0
   claim state.titles.row(title_id) == search
   claim state.only_queues_jobs(old state)
   claim state.changes_only(title_id, old state)

@@ -36,12 +36,13 @@ pub fn next_round(brief: Brief, ordered: [Setting], tested: [Point]) -> List<Set
   leads = if ordered.is_empty() {
     opening_leads(brief)
   } else {
-    later_leads(brief, ordered, tested).map(lead => lead.map(it => within_reach(brief, it)))
+    later_leads(brief, ordered, tested)
   }
 
   var round = List<Setting>()
   for at, lead in leads {
     invariant if round.is_empty() { not has_new(leads[..at], ordered) }
+    invariant are_within_reach(brief, round)
 
     if lead.first_where(it => is_new(it, ordered) and is_new(it, round)) is some(setting) {
       round.push(setting)
@@ -87,6 +88,7 @@ fn is_new(setting: Setting, others: [Setting]) -> Bool {
 // The slowest connection comes first and the fastest next, so that a small budget covers both ends.
 fn opening_leads(brief: Brief) -> List<Lead> {
   claim result.size > 0 and result[0].size > 0
+  claim every lead in result { are_within_reach(brief, lead) }
 
   connections = brief.connections_kbps[..1] + brief.connections_kbps[1..].reversed()
   connections.map(connection => {
@@ -100,6 +102,7 @@ fn opening_leads(brief: Brief) -> List<Lead> {
 fn later_leads(brief: Brief, ordered: [Setting], tested: [Point]) -> List<Lead> {
   claim ladder.serves_everyone(brief, ladder.pick(brief, tested))
     or any lead in result { lead.has(less_than_before(brief, ordered)) }
+  claim every lead in result { are_within_reach(brief, lead) }
 
   best = frontier(tested)
   versions = ladder.pick(brief, tested)
@@ -110,7 +113,7 @@ fn later_leads(brief: Brief, ordered: [Setting], tested: [Point]) -> List<Lead> 
     leads.push(to_save_bytes(best, top) + just_below(brief, tested, top))
   }
 
-  leads
+  leads.map(lead => within_reach(brief, lead))
 }
 
 fn to_close(
@@ -145,6 +148,7 @@ fn tenth_less(kbps: Kbps) -> Kbps { (kbps * 9).ceil_div(10) }
 // Returns the smallest picture size at half the lowest rate that it has been ordered at.
 fn less_than_before(brief: Brief, ordered: [Setting]) -> Setting {
   claim is_new(result, ordered) or has_the_least(brief, ordered)
+  claim result.kbps <= rate_for(brief.connections_kbps[0])
 
   picture = brief.pictures[0]
   var lowest = brief.connections_kbps[0]
@@ -231,9 +235,14 @@ fn midway(low: Kbps, high: Kbps) -> Kbps { (low * high).isqrt() }
 fn rate_for(connection: Kbps) -> Kbps { (connection * aim_percent).ceil_div(100) }
 
 // An inherited version may have been ordered for a faster connection than this brief has.
-fn within_reach(brief: Brief, setting: Setting) -> Setting {
+fn within_reach(brief: Brief, lead: Lead) -> Lead {
+  claim are_within_reach(brief, result)
+  claim every setting in lead {
+    setting.kbps > rate_for(brief.connections_kbps[0]) or result.has(setting)
+  }
+
   fastest = brief.connections_kbps[brief.connections_kbps.size - 1]
-  Setting { ..setting, kbps: min(setting.kbps, rate_for(fastest)) }
+  lead.map(setting => Setting { ..setting, kbps: min(setting.kbps, rate_for(fastest)) })
 }
 
 // Returns the point's picture size at a rate for this connection, less what its encoder overshot

@@ -103,6 +103,76 @@ pub proof fn a_version_has_its_job(state: State, id: Text, search: Search, at: I
       and search.decision is some(decision)
       and job.setting == decision.ladder[at].setting
   }
+
+  prove state.is_valid_with(id, search)
+  prove search.commissioned().has(search.versions()[at])
+
+  if search.commissioned().find(search.versions()[at]) is some(position) {
+    number = orders.encode_number(search, position)
+    prove orders.agrees(search, number, state.jobs.row((id, number)))
+  }
+}
+
+pub spec fn State.has_full_job(self, id: Text, setting: Setting) -> Bool {
+  any key: JobKey {
+    key.0 == id and @jobs.row(key) is some(job) and job.work is :full and job.setting == setting
+  }
+}
+
+pub proof fn full_jobs_match_versions(state: State, id: Text, search: Search) {
+  claim if state.has_valid_title(id, search) {
+    every version in search.versions() {
+      state.has_full_job(id, version.setting)
+        == (not search.awaits_approval() and not search.has_inherited_encode(version.setting))
+    }
+  }
+
+  claim if state.has_valid_title(id, search) {
+    every key: JobKey {
+      if key.0 == id and state.jobs.row(key) is some(job) and job.work is :full {
+        not search.awaits_approval()
+          and not search.has_inherited_encode(job.setting)
+          and job.status is not :done(_, :trial(_))
+          and any version in search.versions() { version.setting == job.setting }
+      }
+    }
+  }
+
+  if state.has_valid_title(id, search) {
+    prove state.is_valid_with(id, search)
+    prove every at, version in search.versions() {
+      if not search.awaits_approval() and not search.has_inherited_encode(version.setting) {
+        state.has_full_job(id, version.setting)
+      }
+    } by {
+      if not search.awaits_approval() and not search.has_inherited_encode(version.setting) {
+        a_version_has_its_job(state, id, search, at)
+      }
+    }
+  }
+}
+
+pub proof fn only_one_job_encodes_a_version(state: State, key: JobKey, job: Job) {
+  require state.is_valid() and state.jobs.row(key) == some(job) and job.work is :full
+  claim every other_key: JobKey {
+    if other_key.0 == key.0
+        and state.jobs.row(other_key) is some(other)
+        and other.setting == job.setting
+        and other.status is :done(_, :full(_)) {
+      other_key == key
+    }
+  }
+
+  prove state.is_valid_with(key.0, state.titles.row(key.0))
+  prove every other_key: JobKey {
+    if other_key.0 == key.0 and other_key.1 != key.1 and state.jobs.row(other_key) is some(other) {
+      other.work is not :full or other.setting != job.setting
+    }
+  } by {
+    if other_key.0 == key.0 and other_key.1 != key.1 {
+      no_work_is_ordered_twice(state, key, other_key)
+    }
+  }
 }
 
 pub proof fn nothing_inherited_is_ordered(state: State, key: JobKey, job: Job, search: Search) {

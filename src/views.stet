@@ -5,9 +5,8 @@ import json { Json }
 import ./brief { Brief, Kbps, Score }
 import ./job { Encode, Job, Kind }
 import ./ladder { Gap }
-import ./orders
 import ./search { Encoded, Search, StopReason }
-import ./state { JobKey, State }
+import ./state { JobKey, State, full_jobs_match_versions, only_one_job_encodes_a_version }
 import ./tradeoffs { Point, Setting, is_rising }
 
 type Stage = trialing | proposed | encoding | ready | failed
@@ -58,6 +57,7 @@ pub fn title(state: State, id: Str) -> TitleView {
   }
 
   search = error.found(state.titles.get(id))
+  proof full_jobs_match_versions(state, id, search)
   brief = search.brief
   TitleView {
     id,
@@ -98,24 +98,25 @@ pub fn summary(state: State, id: Str, search: Search) -> Summary {
 }
 
 fn full_jobs(state: State, id: Str) -> List<JobView> {
+  claim every setting: Setting {
+    result.any(job => job.setting == setting) == state.has_full_job(id, setting)
+  }
+
   state.jobs_of(id, :full).map(((key, job)) => JobView.of(key.1, job))
 }
 
 fn stage(state: State, id: Str, search: Search) -> Stage {
   claim if state.is_valid() and state.titles.row(id) == search { is_true_stage(state, id, result) }
 
+  proof full_jobs_match_versions(state, id, search)
   if search.decision is none { return :trialing }
   if search.versions().is_empty() { return :failed }
   if search.awaits_approval() { return :proposed }
   jobs = state.jobs_of(id, :full)
-  prove if state.is_valid() and state.titles.row(id) == search { state.is_valid_with(id, search) }
-  prove if state.is_valid_with(id, search) {
-    every at, version in search.commissioned() {
-      state.jobs.row((id, orders.encode_number(search, at))) is some(job)
-        and job.work is :full
-        and job.setting == version.setting
-        and job.status is not :done(_, :trial(_))
-    }
+  prove every (key, job) in jobs {
+    if state.is_valid() and job.status is not :done(_, _) { not is_encoded(state, id, job.setting) }
+  } by {
+    if state.is_valid() { only_one_job_encodes_a_version(state, key, job) }
   }
 
   if jobs.any(((_, job)) => job.status is :failed) { return :failed }
@@ -163,7 +164,11 @@ fn trials(search: Search) -> Trials {
 }
 
 fn versions(brief: Brief, points: [Point], jobs: [JobView], inherited: [Encoded]) -> List<Version> {
-  claim every version in result { shows_reuse(version, inherited) }
+  claim every version in result {
+    shows_reuse(version, inherited)
+      and (version.job is not none) == jobs.any(job => job.setting == version.point.value.setting)
+  }
+
   claim shows_versions(brief, points, result)
   claim names_every_risk(result, risks(brief, points))
 
