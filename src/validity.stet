@@ -104,9 +104,6 @@ pub proof fn a_version_has_its_job(state: State, id: Text, search: Search, at: I
       and job.setting == decision.ladder[at].setting
   }
 
-  prove state.is_valid_with(id, search)
-  prove search.commissioned().has(search.versions()[at])
-
   if search.commissioned().find(search.versions()[at]) is some(position) {
     number = orders.encode_number(search, position)
     prove orders.agrees(search, number, state.jobs.row((id, number)))
@@ -139,7 +136,6 @@ pub proof fn full_jobs_match_versions(state: State, id: Text, search: Search) {
   }
 
   if state.has_valid_title(id, search) {
-    prove state.is_valid_with(id, search)
     prove every at, version in search.versions() {
       if not search.awaits_approval() and not search.has_inherited_encode(version.setting) {
         state.has_full_job(id, version.setting)
@@ -164,15 +160,6 @@ pub proof fn only_one_job_encodes_a_version(state: State, key: JobKey, job: Job)
   }
 
   prove state.is_valid_with(key.0, state.titles.row(key.0))
-  prove every other_key: JobKey {
-    if other_key.0 == key.0 and other_key.1 != key.1 and state.jobs.row(other_key) is some(other) {
-      other.work is not :full or other.setting != job.setting
-    }
-  } by {
-    if other_key.0 == key.0 and other_key.1 != key.1 {
-      no_work_is_ordered_twice(state, key, other_key)
-    }
-  }
 }
 
 pub proof fn nothing_inherited_is_ordered(state: State, key: JobKey, job: Job, search: Search) {
@@ -187,8 +174,6 @@ pub proof fn a_full_encode_waits_for_approval(state: State, key: JobKey, job: Jo
   require state.is_valid() and state.jobs.row(key) == some(job) and job.work is :full
   claim state.titles.row(key.0) is some(search)
     and (search.is_approved or not search.brief.needs_approval)
-
-  prove state.is_valid_with(key.0, state.titles.row(key.0))
 }
 
 // No version is commissioned twice, and no scene is tried twice at one setting.
