@@ -2,7 +2,7 @@
 
 An HTTP service that orders short trial encodes of a film to find which picture sizes and data rates it deserves, and then commissions only those versions. Outside workers do the encoding, and report byte counts and quality scores.
 
-Trials go in rounds. The first has a setting for each connection speed. Later ones split the jumps in quality, try neighboring picture sizes, and look for a smaller version that still meets the target. When there's nothing left to try, or the budget is spent, the service picks the ladder, names the gaps that are left, and queues the full encodes.
+Trials go in rounds. The first has a setting for each connection speed. Later ones split the jumps in quality, try neighboring picture sizes, and look for a smaller version that still meets the target. When there's nothing left to try, or the budget is spent, the service picks the ladder, names the gaps that are left, and queues the full encodes, at once or when an operator approves.
 
 ## Running it
 
@@ -32,9 +32,11 @@ A title lists up to 50 `scenes`, 20 `pictures` and 20 `connections_kbps`, each i
 |-|-|
 | `POST /titles` | Submit a title |
 | `GET /titles` | List the titles, newest first |
-| `GET /titles/:id` | Get its `status` (`trialing`, `encoding`, `ready` or `failed`) and `trials`. Once those stop, it also has its `ladder`, with each full encode's progress, and its `gaps`: `unserved_connection`, `quality_jump`, `below_target` or `may_not_fit` |
+| `GET /titles/:id` | Get its `status` (`trialing`, `proposed`, `encoding`, `ready` or `failed`) and `trials`. Once those stop, it also has its `ladder`, with each full encode's progress, and its `gaps`: `unserved_connection`, `quality_jump`, `below_target` or `may_not_fit` |
 | `GET /titles/:id/evidence` | Get the `frontier` of best tradeoffs, and each setting's reports and verdict: `waiting`, `abandoned`, `beaten` (and by what), `unbeaten` or `chosen` |
 | `GET /titles/:id/jobs` | List its jobs, with their workers and failures |
+| `POST /titles/:id/approve` | Order a `proposed` title's full encodes. It's safe to repeat. A title that's `trialing` or has an empty ladder gets 409 `cannot_approve` |
+| `POST /titles/:id/revisions` | Add a title that carries on from this one's results. One with a job that's queued, running or about to be retried gets 409 `cannot_revise` |
 | `POST /titles/:id/jobs/:number/retry` | Give a failed full encode one more attempt |
 | `DELETE /titles/:id` | Remove it, and withdraw its jobs |
 
@@ -53,32 +55,64 @@ A job gets three attempts. A claim passes over a job that this worker gave back 
 
 A worker that gets 409 `lease_lost` should drop the job. One that can't reach the service should carry on, since every running job gets five more minutes when the service starts. `GET /healthz` needs no token.
 
+## Look, revise, then approve
+
+A title with `"needs_approval": true` stops at `proposed`, with its ladder and gaps but no full encodes. To act on a gap, revise it, and pay only for the new trials. Then approve the ladder that you want. With no other jobs in the queue:
+
+    trial() { ann /leases/$(ann /leases -X POST | cut -d'"' -f4)/result --json "$1"; }
+
+    first=$(olga /titles --json '{
+      "name": "Trailer", "source": "films/trailer.mov",
+      "scenes": [{"start_ms": 0, "duration_ms": 8000}], "pictures": [{"width": 640, "height": 360}],
+      "connections_kbps": [500, 5000], "trial_budget": 1, "needs_approval": true}' | cut -d'"' -f4)
+    trial '{"bytes": 470000, "quality": 70}'
+    olga /titles/$first                      # proposed, and below_target by 25
+
+    second=$(olga /titles/$first/revisions --json '{"trial_budget": 1}' | cut -d'"' -f4)
+    trial '{"bytes": 4700000, "quality": 96}'
+    olga /titles/$second                     # proposed, with two versions
+    olga /titles/$second/approve -X POST     # encoding
+
+A revision is a new title, whose `revision_of` is the original's id. It must have a `trial_budget`, from 0 to 5,000, which like its `trials` covers only its own trials. It may have `name`, `pictures`, `connections_kbps`, `target_quality`, `max_quality_jump` and `needs_approval`, and the rest is copied. It gets 400 if it has `source` or `scenes`, drops a picture size, or if its budget and its inherited reports together pass 10,000.
+
+It inherits each setting that has all its reports in the original. Those are in its evidence with `"inherited": true`, and are judged afresh by the new brief. It also inherits each finished full encode that the original made or inherited, and a version that has one shows `"reused": {"bytes": …, "location": …}` in place of a `job`. An abandoned setting or a failed full encode may be ordered again. The original can be removed afterward.
+
+**A revision inherits only what its original had at that moment.** So approving both, or two revisions of one title, may encode a setting twice.
+
 ## What's proved
 
-These hold of the search and the ladder, for every title and whatever is reported:
+These hold of the search and the ladder, for every title and whatever is reported. An inherited setting counts as tested:
 - No chosen version is both larger and worse than another tested setting.
 - A setting is compared exactly when all the title's scenes have reported for it. Its size is their bytes together, and its quality is their mean score, weighted by length. Nothing is decided while a report is still awaited.
 - A search never calls for more trials than its budget, and blames the budget only if that can't pay for one more setting.
 - Every connection that no version fits, every jump that's too wide and a best version under the target are named as gaps.
 - Each connection gets a version as good as any tested setting that fits it, or one that meets the target. No version is too large for every connection, or larger than another version that meets the target.
 - With budget to spare, a search leaves a connection without a version only after ordering the smallest picture size at 1 kbps.
-- No setting is ordered twice, and planning a round or picking the ladder can't panic.
+- No title orders a setting twice, and planning a round or picking the ladder can't panic. The planner proposes no rate above 95% of the fastest speed, rounded up.
 
 These hold for every route, for the timer that ends leases and for the service's start. The store also checks each change against them before it saves it:
-- Only an operator adds or removes a title. Its brief, with its budget, never changes, and nor does a decided ladder or its evidence.
+- Only an operator adds or removes a title. Its brief, with its budget, never changes, and nor does what it inherited, a decided ladder or its evidence.
+- Only an operator approves a ladder, once it's decided, and an approval is never taken back.
 - A title never has more trial jobs than its budget, and no job is removed unless its title is.
-- A result comes only from the job's holder, before the lease ends, and is never replaced or dropped while its title stays. A trial's result is in the evidence, under its setting and scene, and the evidence has no other reports.
+- A result comes only from the job's holder, before the lease ends, and is never replaced or dropped while its title stays. A trial's result is in the evidence, under its setting and scene, and the evidence has no other reports but those inherited.
 - Until a lease ends, only its holder can renew it or give the job back. Otherwise the job is withdrawn only with its title, or because another trial of its setting has failed for good. The exception is for a start: a change that no caller makes may set a running job's lease to end five minutes later, and alter nothing else in it.
 - A job that isn't running gets a lease only from the queue, and only for the caller, so a start can't revive one.
 - A job remembers each worker that gave it back or let its lease run out. It isn't handed to one of them while a worker that hasn't failed it is recorded as on hand for its kind. Keeping that record is only tested.
 - Each awaited report has a job that's queued, running or about to be retried.
-- Each version of a decided ladder has exactly one full encode, which is never canceled, and there are no others.
+- A title that awaits approval has no full encode. Otherwise each version of its decided ladder has exactly one, which is never canceled, or none if it inherited one. There are no others.
+
+These hold of revising, approving and removing. That the routes pass on the right title is only tested:
+- A revision inherits just the settings that have all their reports in its original, with the same reports, and just the full encodes that the original finished or inherited, as they were reported. It never has a trial of an inherited setting.
+- No title with an unfinished job is revised.
+- Approval is refused exactly when a title has no versions, and changes nothing unless the title awaits it.
+- None of the three changes another title or its jobs.
 
 It's also proved that an undecided title always has an unfinished job, that a job accepts its holder's progress, failure or result of the right kind, and that the operators' routes ask for an operator. Resuming a job changes only when its lease ends, and nothing is served until a start has resumed its jobs. Finding those jobs is only tested.
 
 These hold of what operators are shown:
-- A title is `ready` exactly when its ladder has versions and every one has been encoded. It's `failed` exactly when its ladder is empty or a full encode has failed.
+- A title is `ready` exactly when its ladder has versions, it awaits no approval, and every version has been encoded or is reused. It's `proposed` exactly when it has versions and awaits approval, and `failed` exactly when its ladder is empty or a full encode has failed.
 - The `ladder` is the decided one, and the `gaps` have an entry for each of its gaps. A speed is in a version's `best_for_kbps` exactly when that version fits it and no better version does.
+- A version is `reused` exactly when the title inherited an encode of its setting, and shows that encode. Any other has a `job`, unless the title awaits approval. The evidence has each inherited setting's reports, and marks just those settings as `inherited`.
 - Each speed in a version's `best_for_kbps` that's under its setting's `kbps` has a `may_not_fit` gap with both numbers.
 - A setting is `chosen` exactly when it's in the ladder. Any other that has all its reports is `beaten` exactly when a tested setting is as small and as good, and ahead in one of the two. `beaten_by` names such a setting.
 
@@ -92,6 +126,7 @@ These hold of what operators are shown:
 ## What's only tested
 
 - How well the trials are chosen, including with encoders that miss their rates and with settings that fail. `nothing_left_to_try` means that the search has run out of guesses, and not that no setting would narrow a gap.
+- Which settings a revision's first round has, that an inherited setting wins a tie, how a revision's brief is put together, and that a revision is refused only for the reasons above.
 - That the ladder closes its jumps whenever the tested settings allow, with the fewest versions.
 - That a queued job is handed out, oldest first and with the right scene, unless it has to be passed over, and that the timer fires when a lease ends or a retry is due.
 - That no lease runs out while the server is shutting down, and that a worker who was told `lease_lost` doesn't get that lease back by a crash.
@@ -99,4 +134,4 @@ These hold of what operators are shown:
 - The rest of what's shown, such as the other gaps' details, the order of the `may_not_fit` gaps and that none is needless, the `frontier`, the counts of trials and a job's progress, and the JSON itself.
 - That accepted results survive crashes, disk faults and workers acting at once.
 
-Tests compare the server with a plain model through three workers' generated claims, results, failures and silences, and through stops, kills and power cuts, and then finish the title. test/run.py takes the largest title through the built server. slow/broken_worker.py, which is run by hand, times a claim that has 20,000 jobs to pass over.
+Tests compare the server with a plain model through three workers' generated claims, results, failures and silences, and through stops, kills and power cuts, and then finish the title. Another model follows a family of titles through generated revisions, approvals, removals and failed jobs. test/run.py takes the largest title and its largest revision through the built server. slow/broken_worker.py, which is run by hand, times a claim that has 20,000 jobs to pass over.
