@@ -1,14 +1,15 @@
 # Notes
 
 ## Open questions
-- Should a revision for slower connections try rates above them? It can inherit a version that was ordered at 4,750 kbps and fits its only speed of 500, and later rounds would then try rates near 4,750. For now the limit of 95% of the fastest speed, below, holds for revisions too, so those trials ask for 475.
+- Should `keep_within` keep an encode that's both larger and worse than another tested setting? Its conditions would allow that, as when the new version is a little better and a little smaller too, but rule 1 and SPEC.md forbid it. For now rule 1 wins: that encode is passed over for the next that qualifies, and if there's none, the new version is encoded.
+- Should it keep an encode whose quality equals the new version's? It's said to be for one that's lower, so for now it doesn't, even if it then keeps a worse one.
 
 ## Rules that must always hold
 1. No version in my ladder is both larger and worse than another setting that was tested.
 2. A setting is never compared until every one of the title's sample scenes has reported for it.
 3. A title never gets more trials than its budget.
 4. When the trials stop, I'm told of every quality gap that is left.
-5. Each connection speed gets the best tested version that fits it, or one that meets the target.
+5. Each connection speed gets the best tested version that fits it, or one that meets the target, unless an inherited encode is kept in that version's place.
 6. Once a title awaits no approval, each of its ladder's versions has one full encode, made or reused. No other setting is encoded in full, and a decided ladder never changes.
 7. A result counts only if it's from the worker who holds the job, and once accepted it's never lost or replaced.
 8. Only the worker who holds a job can report its progress or give it back.
@@ -19,18 +20,22 @@
 13. A revision never orders a trial or a full encode that it inherited, and shows each exactly as it was reported.
 14. No full encode is ordered for a title that awaits my approval.
 15. Revising, approving or removing one title never changes another.
+16. Keeping an encode never leaves a connection without a version, or costs it more than `keep_within` in quality.
+17. `keep_within` never adds a trial or a full encode, and at 0 the ladder is the one that was first picked.
 
 ## Other rules
 - A budget counts trials ordered. A job that is handed out again, after a failure or a lost lease, isn't charged again.
 - A quality gap is a connection speed that no version fits, a jump in quality between neighboring versions that is wider than the title allows, a best version that is under the title's target, or a connection whose version was ordered at more than its speed. Those of the last kind follow the others, slowest connection first.
 - Settings are compared by the bytes that their sample scenes took, and not the data rate that was asked for; and by the mean of their scenes' scores, weighted by length, and not the worst scene.
-- Any gain in quality, even 0.01, earns a version its place if it's a connection's best or narrows a jump.
+- Any gain in quality, even 0.01, earns a version its place in the ladder as first picked, if it's a connection's best or narrows a jump.
 - A worker that has a token is believed. Nothing checks its numbers but their ranges. One that keeps renewing a lease holds up its title until the title or its token is removed.
 - A reported score is rounded to two places, and a setting's mean is rounded down to two.
 - A version fits a connection if its sample scenes' measured rate is at most that speed. Nothing is set aside for audio or for peaks, so operators give the speeds that the video may use.
-- A trial asks for at most 95% of the fastest connection's speed, rounded up. An encoder that overshoots is asked for less, but one that undershoots isn't asked for more.
+- A trial asks for at most 95% of the fastest connection's speed, rounded up. A revision goes by its own fastest speed. An encoder that overshoots is asked for less, but one that undershoots isn't asked for more.
 - While a connection has no version and nothing else is left to try for it, the smallest picture size is ordered at half the rate each round, down to 1 kbps.
-- A version that only bridges a jump has to be at least a tenth smaller than the next. Within that, bridges are chosen to close the jumps with the fewest versions, and a jump that's left has no such setting inside it. Of two settings that tie, the one ordered first is chosen. Inherited settings come before a revision's own, in the original's order.
+- In the ladder as first picked, a version that only bridges a jump has to be at least a tenth smaller than the next. Within that, bridges are chosen to close the jumps with the fewest versions, and a jump that's left has no such setting inside it. Of two settings that tie, the one ordered first is chosen. Inherited settings come before a revision's own, in the original's order.
+- A bridge gives way to an inherited encode as any version does. Nothing is picked again afterward, so keeping an encode may open a jump, or leave a bridge that's no longer needed.
+- A kept encode may tie with another tested setting in size or in rounded quality, and be behind it in the other. It's `chosen`, and its `beaten_by` names that setting.
 - A setting is ordered for all the scenes or for none, so a remainder of the budget can go unused.
 - Workers get the oldest title's jobs first. An operator's token works on the workers' routes too.
 - A job that fails, or whose lease runs out, is queued again after a minute, and gets three attempts.
