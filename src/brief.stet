@@ -52,6 +52,7 @@ pub data Brief {
   target_quality: Quality = usual_target,  // Quality above this isn't worth more bytes.
   max_quality_jump: Quality = usual_jump,  // between neighboring versions
   needs_approval: Bool = false,            // before any full encode is ordered
+  keep_within: Quality = 0,                // what a version may lose, to reuse a full encode
 }
 
 pub Brief is Json
@@ -67,6 +68,7 @@ pub data Submission {
   target_quality: Quality = usual_target,
   max_quality_jump: Quality = usual_jump,
   needs_approval: Bool = false,
+  keep_within: Quality = 0,
 } where scenes.size <= trial_budget, "trial_budget must allow a trial of every scene"
 
 pub Submission is Json
@@ -82,6 +84,7 @@ pub fn Submission.brief(self) -> Brief {
     target_quality: @target_quality,
     max_quality_jump: @max_quality_jump,
     needs_approval: @needs_approval,
+    keep_within: @keep_within,
   }
 }
 
@@ -94,6 +97,7 @@ pub data Changes {
   target_quality: Quality? = none,
   max_quality_jump: Quality? = none,
   needs_approval: Bool? = none,
+  keep_within: Quality? = none,
 }
 
 pub Changes is Json { null_is_none = false }
@@ -108,6 +112,7 @@ pub fn Brief.changed(self, changes: Changes) -> Brief {
     target_quality: changes.target_quality else @target_quality,
     max_quality_jump: changes.max_quality_jump else @max_quality_jump,
     needs_approval: changes.needs_approval else @needs_approval,
+    keep_within: changes.keep_within else @keep_within,
   }
 }
 

@@ -826,7 +826,8 @@ test "a revision orders only what it didn't inherit, and leaves its original as 
 
 test "a revision's brief has each field that it was sent, and the original's for the rest" {
   with_server(() => {
-    settings = `"target_quality":90,"max_quality_jump":5,"needs_approval":true,"name"`
+    settings =
+      `"target_quality":90,"max_quality_jump":5,"needs_approval":true,"keep_within":2,"name"`
     title = path_of(operator().post("/titles", brief_json(2).replace(`"name"`, settings)))
     for _ in 0..2 {
       expect send("ann", claim_job("ann"), "result", score).status() == 204
@@ -841,6 +842,7 @@ test "a revision's brief has each field that it was sent, and the original's for
       ("target_quality", "90.00", "80.00"),
       ("max_quality_jump", "5.00", "7.50"),
       ("needs_approval", "true", "false"),
+      ("keep_within", "2.00", "0.00"),
     ] {
       expected = brief.replace("\"{field}\":{was}", "\"{field}\":{sent}")
       value = json.parse(expected).at(field).json()
@@ -1052,6 +1054,24 @@ test "whatever fails, a revision that was accepted has all that it inherited" {
     }
 
     expect claim_job("ann").status() == 204
+  })
+}
+
+test "keep_within is 0 unless it's sent, and has to be a score" {
+  with_server(() => {
+    title = proposed_title()
+    expect operator().get(title).json_at("brief.keep_within") == "0.00"
+    for bad in ["-1", "100.01", "0.001", "null"] {
+      fields = "\"keep_within\":{bad},\"trial_budget\""
+      for reply in [
+        operator().post("/titles", brief_json(4).replace(`"trial_budget"`, fields)),
+        revise(title, "\{{fields}:1}"),
+      ] {
+        expect reply.status() == 400 and reply.contains("keep_within")
+      }
+    }
+
+    expect operator().get("/titles").int_at("titles.size") == 1
   })
 }
 
