@@ -921,7 +921,12 @@ test "a revision queues behind the titles that came before it" {
 }
 
 fn encode_of(kbps: Int) -> Text {
-  bytes = if kbps == 475 { 300_000_000 } else { 3_000_000_000 }
+  bytes = match kbps {
+    475 => 300_000_000
+    5_700 => 3_600_000_000
+    else => 3_000_000_000
+  }
+
   json.object().put("bytes", bytes).put("location", "out/{kbps}.mp4").finish()
 }
 
@@ -1072,6 +1077,138 @@ test "keep_within is 0 unless it's sent, and has to be a score" {
     }
 
     expect operator().get("/titles").int_at("titles.size") == 1
+  })
+}
+
+// Returns a ready title, whose ladder is 475 at a quality of 84, and 4,750 at 90.
+fn paid_title() -> Text {
+  title = submit_short([500, 5_000], budget: 2)
+  do_trial(475, 470_000, 84)
+  do_trial(4_750, 4_700_000, 90)
+  for kbps in [475, 4_750] { do_full_encode(kbps) }
+  expect status_of(title) == "ready"
+  title
+}
+
+const faster_within_1 = `{"trial_budget":1,"connections_kbps":[500,6000],"keep_within":1}`
+
+// Returns a revision of `paid_title` that has found a quality of 91 at 5,700.
+fn barely_bettered_title() -> Text {
+  title = path_of(revise(paid_title(), faster_within_1))
+  do_trial(5_700, 5_600_000, 91)
+  title
+}
+
+fn verdicts_of(title: Str) -> List<Text> {
+  evidence = operator().get("{title}/evidence")
+  List.filled_by(evidence.int_at("settings.size"), at => {
+    ["setting.kbps", "verdict"].map(it => evidence.text_at("settings.{at}.{it}")).join(" ")
+  })
+}
+
+test "a revision keeps an encode in place of one that's barely better" {
+  with_server(() => {
+    title = barely_bettered_title()
+    shown = operator().get(title)
+    expect shown.text_at("status") == "ready" and claim_job("ann").status() == 204
+    expect ladder_of(shown) == [(475, "[500]"), (4_750, "[6000]")]
+    expect reused_in(shown) == [475, 4_750] and jobs_of(title) == ["1 trial 5700"]
+    expect shown.int_at("gaps.size") == 1 and shown.json_at("gaps.0.short_by") == "5.00"
+    expect verdicts_of(title) == ["475 chosen", "4750 chosen", "5700 unbeaten"]
+
+    before = everything_about(title)
+    restart(each(Stop.all))
+    expect everything_about(title) == before and claim_job("ann").status() == 204
+  })
+}
+
+test "a revision copies keep_within, and a version that gives way to the next down is dropped" {
+  with_server(() => {
+    changes = `{"trial_budget":0,"target_quality":91,"max_quality_jump":5}`
+    shown = revise(barely_bettered_title(), changes)
+    expect shown.json_at("brief.keep_within") == "1.00" and shown.text_at("status") == "ready"
+    expect ladder_of(shown) == [(475, "[500]"), (4_750, "[6000]")]
+    expect shown.int_at("gaps.size") == 2
+    expect shown.json_at("gaps.0.jump") == "6.00" and shown.json_at("gaps.1.short_by") == "1.00"
+  })
+}
+
+test "a version that gave way is encoded under a tighter limit, and can then be kept itself" {
+  with_server(() => {
+    changes = `{"trial_budget":0,"keep_within":0.99,"needs_approval":true}`
+    tight = revise(barely_bettered_title(), changes)
+    expect tight.text_at("status") == "proposed" and reused_in(tight) == [475]
+    expect ladder_of(tight) == [(475, "[500]"), (5_700, "[6000]")]
+    expect tight.int_at("gaps.size") == 1 and tight.json_at("gaps.0.short_by") == "4.00"
+    expect approve(path_of(tight)).status() == 200 and jobs_of(path_of(tight)) == ["1 full 5700"]
+    do_full_encode(5_700)
+
+    faster = `{"trial_budget":1,"connections_kbps":[500,7000],"keep_within":2}`
+    title = path_of(revise(path_of(tight), faster))
+    do_trial(6_650, 6_600_000, 92)
+    shown = operator().get(title)
+    expect shown.text_at("status") == "proposed" and reused_in(shown) == [475, 5_700]
+    expect ladder_of(shown) == [(475, "[500]"), (5_700, "[7000]")]
+    expect approve(title).text_at("status") == "ready" and claim_job("ann").status() == 204
+  })
+}
+
+test "a connection that no inherited encode fits gets a new one, whatever keep_within is" {
+  with_server(() => {
+    changes = `{"trial_budget":1,"connections_kbps":[300,5000],"keep_within":100}`
+    title = path_of(revise(paid_title(), changes))
+    do_trial(285, 280_000, 80)
+    shown = operator().get(title)
+    expect shown.text_at("status") == "encoding" and reused_in(shown) == [4_750]
+    expect ladder_of(shown) == [(285, "[300]"), (4_750, "[5000]")]
+    expect jobs_of(title) == ["1 trial 285", "2 full 285"]
+    do_full_encode(285)
+    expect status_of(title) == "ready"
+  })
+}
+
+test "a title that inherited nothing encodes every version, whatever keep_within is" {
+  with_server(() => {
+    _ = paid_title()
+    brief = `{"name":"Trailer","source":"films/trailer.mov",`
+      + `"scenes":[{"start_ms":0,"duration_ms":8000}],"pictures":[{"width":640,"height":360}],`
+      + `"connections_kbps":[500,5000],"trial_budget":2,"keep_within":5}`
+    title = path_of(operator().post("/titles", brief))
+    do_trial(475, 470_000, 84)
+    do_trial(4_750, 4_700_000, 85)
+    expect ladder_of(operator().get(title)) == [(475, "[500]"), (4_750, "[5000]")]
+    expect jobs_of(title) == ["1 trial 475", "2 trial 4750", "3 full 475", "4 full 4750"]
+  })
+}
+
+test "an encode isn't kept in place of a version that's both smaller and better" {
+  with_server(() => {
+    title = path_of(revise(paid_title(), faster_within_1))
+    do_trial(5_700, 4_699_999, 91)
+    expect verdicts_of(title) == ["475 chosen", "4750 beaten", "5700 chosen"]
+    expect jobs_of(title) == ["1 trial 5700", "2 full 5700"]
+  })
+}
+
+test "an encode is kept in place of a better version of the same size, which the evidence names" {
+  with_server(() => {
+    title = path_of(revise(paid_title(), faster_within_1))
+    do_trial(5_700, 4_700_000, 91)
+    expect verdicts_of(title) == ["475 chosen", "4750 chosen", "5700 unbeaten"]
+    expect operator().get("{title}/evidence").int_at("settings.1.beaten_by.setting.kbps") == 5_700
+    expect status_of(title) == "ready"
+  })
+}
+
+test "a kept encode that was ordered at more than its connection's speed is named" {
+  with_server(() => {
+    changes = `{"trial_budget":1,"connections_kbps":[500,4720],"keep_within":1}`
+    title = path_of(revise(paid_title(), changes))
+    do_trial(4_484, 4_710_000, 91)
+    shown = operator().get(title)
+    expect ladder_of(shown) == [(475, "[500]"), (4_750, "[4720]")]
+    expect shown.json_at("gaps.1")
+      == `{"kind":"may_not_fit","connection_kbps":4720,"ordered_kbps":4750}`
   })
 }
 

@@ -3,6 +3,7 @@
 import server/store
 import ./brief { Brief, Changes }
 import ./job { Encode }
+import ./keeping
 import ./ladder
 import ./planner
 import ./tradeoffs { Point, Report, Setting, measure }
@@ -89,7 +90,11 @@ spec fn are_distinct(candidates: [Candidate]) -> Bool {
 }
 
 spec fn Search.follows_its_evidence(self) -> Bool {
-  if @decision is some(decision) { decision.ladder == ladder.pick(@brief, @tested()) } else { true }
+  if @decision is some(decision) { decision.ladder == @final_ladder() } else { true }
+}
+
+fn Search.final_ladder(self) -> List<Point> {
+  keeping.final_ladder(@brief, @tested(), Set.of(@inherited_encodes.map(it => it.setting)))
 }
 
 pub fn Search.new(brief: Brief) -> Search {
@@ -260,7 +265,7 @@ pub fn Search.advance(edit self) {
   }
 
   claim if old @decision is none and @decision is some(decision) {
-    decision.ladder == ladder.pick(@brief, @tested())
+    decision.ladder == @final_ladder()
   }
 
   // The budget is blamed only if it can't pay for one more setting.
@@ -288,7 +293,7 @@ pub fn Search.advance(edit self) {
   affordable = @brief.trial_budget / @brief.scenes.size - @candidates.size
   if wanted.is_empty() or affordable == 0 {
     stop_reason: StopReason = if wanted.is_empty() { :nothing_left_to_try } else { :budget_spent }
-    @decision = Decision { ladder: ladder.pick(@brief, tested), stop_reason }
+    @decision = Decision { ladder: @final_ladder(), stop_reason }
     return
   }
 

@@ -1,0 +1,72 @@
+import ./brief { Quality }
+import ./samples { film, large, point, small }
+
+// The film's connections are 500, 2,000 and 6,000 kbps. Its target is 95, and it allows jumps
+// of 10.
+
+// Returns the ladder of a revision that inherited an encode of each of `paid`, and tested `fresh`.
+fn ladder_within(keep_within: Quality, paid: [Point], fresh: [Point]) -> List<Point> {
+  final_ladder(Brief { ..film(), keep_within }, paid + fresh, Set.of(paid.map(it => it.setting)))
+}
+
+test "an encode is kept if it's worse by at most keep_within, even under the target" {
+  (paid, fresh) = (point(4_000, 94.5), point(5_000, 95.02))
+  expect ladder_within(0.52, [paid], [fresh]) == [paid]
+  expect ladder_within(each(0, 0.51), [paid], [fresh]) == [fresh]
+}
+
+test "only a version that needs an encode gives way, and only to a setting that has one" {
+  (lower, upper) = (point(4_000, 90), point(5_000, 91))
+  expect ladder_within(100, [lower, upper], []) == [upper]
+  expect ladder_within(100, [], [lower, upper]) == [upper]
+}
+
+test "an encode that's as good as the version, or better, doesn't take its place" {
+  expect ladder_within(100, [point(5_001, 90)], [point(5_000, 90)]) == [point(5_000, 90)]
+  expect ladder_within(100, [point(7_000, 91)], [point(5_000, 90)]) == [point(5_000, 90)]
+}
+
+test "an encode isn't kept for a connection that it doesn't fit" {
+  expect ladder_within(100, [point(501, 80)], [point(500, 81)]) == [point(500, 81)]
+}
+
+test "an encode that's both larger and worse than a tested setting is passed over" {
+  (outclassed, fresh) = (point(4_750, 90), point(4_700, 90.5))
+  expect ladder_within(1, [outclassed], [fresh]) == [fresh]
+  expect ladder_within(1, [outclassed, point(4_000, 89.5)], [fresh]) == [point(4_000, 89.5)]
+
+  // The setting that outclasses it needn't be in the ladder.
+  expect ladder_within(1, [outclassed], [fresh, point(5_700, 91)]) == [point(5_700, 91)]
+}
+
+test "an encode that's only larger, or only worse, than a tested setting is kept" {
+  paid = point(4_750, 90, small)
+  expect ladder_within(1, [paid], [point(4_750, 91)]) == [paid]
+  expect ladder_within(1, [paid], [point(4_000, 90), point(5_700, 91)]) == [paid]
+}
+
+test "an encode has to be better than the next version down as first picked, or be that version" {
+  (low, high) = (point(1_900, 85), point(5_700, 90))
+  expect ladder_within(5, [low], [high]) == [low]
+  expect ladder_within(5, [point(3_000, 85.01)], [low, high]) == [low, point(3_000, 85.01)]
+  expect ladder_within(5, [point(3_000, 85)], [low, high]) == [low, high]
+
+  // It takes the lower version's place, which doesn't open the way to the higher one's.
+  expect ladder_within(100, [point(1_000, 84)], [low, high]) == [point(1_000, 84), high]
+}
+
+test "of several encodes the best is kept, then the smallest, then the one ordered first" {
+  fresh = [point(5_700, 91)]
+  expect ladder_within(5, [point(3_000, 89), point(4_000, 90)], fresh) == [point(4_000, 90)]
+  expect ladder_within(5, [point(4_500, 90), point(4_000, 90)], fresh) == [point(4_000, 90)]
+
+  twins = [point(4_000, 90, large), point(4_000, 90, small)]
+  expect ladder_within(5, twins, fresh) == [twins[0]]
+  expect ladder_within(5, twins.reversed(), fresh) == [twins[1]]
+}
+
+test "a bridge gives way too, even if that opens a jump" {
+  (low, bridge, high) = (point(500, 50), point(900, 60), point(2_000, 70))
+  expect ladder_within(1, [low, point(800, 59), high], [bridge]) == [low, point(800, 59), high]
+  expect ladder_within(10, [low, high], [bridge]) == [low, high]
+}
