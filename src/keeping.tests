@@ -1,5 +1,5 @@
 import ./brief { Quality }
-import ./samples { film, large, point, small }
+import ./samples { Notch, film, large, point, small }
 
 // The film's connections are 500, 2,000 and 6,000 kbps. Its target is 95, and it allows jumps
 // of 10.
@@ -69,4 +69,55 @@ test "a bridge gives way too, even if that opens a jump" {
   (low, bridge, high) = (point(500, 50), point(900, 60), point(2_000, 70))
   expect ladder_within(1, [low, point(800, 59), high], [bridge]) == [low, point(800, 59), high]
   expect ladder_within(10, [low, high], [bridge]) == [low, high]
+}
+
+// A plain model, from the ticket's words and rule 1. It shares only the first pick with the code.
+fn modeled_ladder(brief: Brief, tested: [Point], paid: [Point]) -> List<Point> {
+  picked = ladder.pick(brief, tested)
+  var versions = List<Point>()
+  for at, version in picked {
+    speeds = brief.connections_kbps.filter(speed => {
+      picked.last_where(it => it.bytes <= speed * 1_000) == version
+    })
+
+    var best: Point? = none
+    for other in tested {
+      if paid.has(version) or not paid.has(other) { continue }
+      if other.quality >= version.quality { continue }
+      if other.quality + brief.keep_within < version.quality { continue }
+      if speeds.any(speed => other.bytes > speed * 1_000) { continue }
+      if at > 0 and other != picked[at - 1] and other.quality <= picked[at - 1].quality { continue }
+      if tested.any(it => other.bytes > it.bytes and other.quality < it.quality) { continue }
+      if best is some(it) and (other.quality, it.bytes) <= (it.quality, other.bytes) { continue }
+      best = other
+    }
+
+    versions.push_unique(best else version)
+  }
+
+  versions
+}
+
+// Larger settings tend to be better, so that most are worth keeping, and many tie.
+type Noise = Int where 0 <= it <= 3
+data Tried { size: Notch, noise: Noise, is_paid: Bool }
+
+test "the ladder agrees with a plain model, and needs no more encodes than the first pick" (
+  settings: List<Tried>,
+) {
+  var tested = List<Point>(), paid = List<Point>()
+  for at, tried in settings {
+    delivered = point(tried.size * 250, Quality.units((tried.size + tried.noise) * 400))
+    tested.push(Point { ..delivered, setting: Setting { picture: small, kbps: at + 1 } })
+    if tried.is_paid { paid.push(tested[at]) }
+  }
+
+  picked = ladder.pick(film(), tested)
+  for keep_within in List<Quality>() + [0, 3.99, 4, 8, 12, 100] {
+    brief = Brief { ..film(), keep_within }
+    versions = final_ladder(brief, tested, Set.of(paid.map(it => it.setting)))
+    expect versions == modeled_ladder(brief, tested, paid)
+    expect versions.all(it => paid.has(it) or picked.has(it))
+    if keep_within == 0 { expect versions == picked }
+  }
 }

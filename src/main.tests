@@ -1526,6 +1526,7 @@ data Results { reports: List<(Int, Text)> = [], encodes: List<(Int, Text)> = [] 
 data Relative {
   path: Text,
   needs_approval: Bool,
+  keep_within: Int = 0,
   is_approved: Bool = false,
   inherited: Results = Results {},
   own: Results = Results {},
@@ -1558,6 +1559,7 @@ fn Relative.compare(self) -> Text {
   expect inherited == @inherited.reports
 
   shown = json.parse(operator().get(@path).body)
+  expect shown.at("brief").at("keep_within").json() == "{@keep_within}.00"
   if not shown.at("ladder").has_value() { return "trialing" }
   var rates = List<Int>()
   for version in shown.at("ladder").items() {
@@ -1566,6 +1568,10 @@ fn Relative.compare(self) -> Text {
     expect version.get("reused").map(it => it.json()) == reused
     expect version.at("job").has_value() == (reused is none and not @is_held())
     rates.push(kbps)
+  }
+
+  for speed in shown.at("brief").at("connections_kbps").items() {
+    @check_served(speed.int(), rates)
   }
 
   if rates.is_empty() or @has_failed_encode { return "failed" }
@@ -1577,6 +1583,19 @@ fn Relative.compare(self) -> Text {
   }
 }
 
+// Checks that a connection's version is the best that fits, or an inherited encode that's near it.
+fn Relative.check_served(self, speed: Int, ladder: [Int]) {
+  fitting = @results().reports
+    .filter(((_, sent)) => json.parse(sent).at("bytes").int() <= speed * 1_000)
+    .map(((kbps, _)) => kbps)
+  best = fitting.map(kbps => quality_at(kbps)).max() else return
+  expect ladder.last_where(kbps => fitting.has(kbps)) is some(served)
+    and best - quality_at(served)
+      <= if sent_for(@inherited.encodes, served) is none { 0 } else { @keep_within }
+}
+
+fn quality_at(kbps: Int) -> Int { kbps.isqrt() + 25 }
+
 type Pick = Int where 0 <= it <= 3  // counting back from the newest title
 type SmallBudget = Int where 0 <= it <= 3
 
@@ -1586,10 +1605,11 @@ table Audience | speeds: Str {
   everyone     | "[500,2000,5000]"
 }
 
+type Leeway = Int where 0 <= it <= 100
 type Work = succeed | fail_for_good
 
 type Errand =
-  | revise(Pick, SmallBudget, Audience, needs_approval: Bool?)
+  | revise(Pick, SmallBudget, Audience, needs_approval: Bool?, keep_within: Leeway?)
   | approve(Pick)
   | remove(Pick)
   | work(Work)
@@ -1616,8 +1636,8 @@ fn Family.compare(edit self, changed: Int?) {
 
 fn Family.run(edit self, errand: Errand) {
   match errand {
-    :revise(pick, budget, audience, needs_approval) =>
-      @revise(@position(pick), budget, audience, needs_approval)
+    :revise(pick, budget, audience, needs_approval, keep_within) =>
+      @revise(@position(pick), budget, audience, needs_approval, keep_within)
     :approve(pick) => @approve(@position(pick))
     :remove(pick) => if @titles.size > 1 {
       expect operator().delete(@titles.remove(@position(pick)).path).status() == 204
@@ -1632,10 +1652,18 @@ fn Family.run(edit self, errand: Errand) {
   }
 }
 
-fn Family.revise(edit self, at: Int, budget: Int, audience: Audience, needs_approval: Bool?) {
+fn Family.revise(
+  edit self,
+  at: Int,
+  budget: Int,
+  audience: Audience,
+  needs_approval: Bool?,
+  keep_within: Leeway?,
+) {
   original = @titles[at]
   var changes = "\"trial_budget\":{budget},\"connections_kbps\":{audience.speeds}"
   if needs_approval is some(sent) { changes += ",\"needs_approval\":{sent}" }
+  if keep_within is some(sent) { changes += ",\"keep_within\":{sent}" }
   reply = revise(original.path, "\{{changes}}")
   if original.is_busy() {
     expect is_conflict(reply, "cannot_revise")
@@ -1645,6 +1673,7 @@ fn Family.revise(edit self, at: Int, budget: Int, audience: Audience, needs_appr
   @titles.push(Relative {
     path: path_of(reply),
     needs_approval: needs_approval else original.needs_approval,
+    keep_within: keep_within else original.keep_within,
     inherited: original.results(),
   })
 
@@ -1690,7 +1719,7 @@ fn Family.work(edit self, work: Work) -> Bool {
     result = if is_full {
       json.object().put("bytes", bytes).put("location", "out/{@results_sent}.mp4").finish()
     } else {
-      "\{\"bytes\":{bytes},\"quality\":{kbps.isqrt() + 25}.00}"
+      "\{\"bytes\":{bytes},\"quality\":{quality_at(kbps)}.00}"
     }
 
     expect send("ann", job, "result", result).status() == 204
@@ -1706,6 +1735,7 @@ type Errands = List<Errand> where it.size <= 20
 
 test "revisions agree with a plain model, and each can be finished" (
   needs_approval: Bool,
+  last_keep_within: Leeway?,
   errands: Errands,
 ) {
   set_time_limit(120s)
@@ -1721,7 +1751,7 @@ test "revisions agree with a plain model, and each can be finished" (
       for at in 0..family.titles.size { family.approve(at) }
       family.run(:finish_work)
       expect family.titles.all(title => ["ready", "failed"].has(status_of(title.path)))
-      family.run(:revise(0, 1, :everyone, none))
+      family.run(:revise(0, 1, :everyone, none, last_keep_within))
     }
   })
 }

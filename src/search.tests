@@ -314,3 +314,30 @@ test "however an encoder misses its rate, a revision repeats no trial and asks f
 
   expect revision.tested()[..original.candidates.size] == original.tested()
 }
+
+test "keep_within changes no trial, adds no full encode, and costs no connection more than it says" (
+  encoder: Encoder,
+  speed: Speed,
+  keep_within: Quality,
+) {
+  brief = Brief { ..film(), trial_budget: 10 }
+  original = finished(brief, (setting, scene) => encoder.encode(setting, scene))
+  encode = Encode { bytes: 1, location: "out.mp4" }
+  made = original.versions().map(it => Encoded { setting: it.setting, encode })
+
+  [exact, thrifty] = (List<Quality>() + [0, keep_within]).map(limit => {
+    changes = Changes { trial_budget: 200, connections_kbps: [speed, 9_000], keep_within: limit }
+    revision = original.revised("original", changes, made)
+    carried_on(revision, (setting, scene) => encoder.encode(setting, scene))
+  }) else panic("there are two limits")
+
+  expect exact.versions() == ladder.pick(exact.brief, exact.tested())
+  expect thrifty.candidates == exact.candidates
+  expect thrifty.decision?.stop_reason == exact.decision?.stop_reason
+  expect thrifty.commissioned().all(version => exact.commissioned().has(version))
+  for connection in exact.brief.connections_kbps {
+    best = ladder.best_for(brief, exact.versions(), connection) else continue
+    expect ladder.best_for(brief, thrifty.versions(), connection) is some(kept)
+      and best.quality - kept.quality <= keep_within
+  }
+}
