@@ -137,6 +137,26 @@ def run(brief):
     revise(brief, path)
 
 
+def keep_encodes(brief, path, picked):
+    """Judges the most reports again, under limits that keep some encodes and all that can be kept."""
+
+    def qualities(ladder):
+        return {speed: round(it["quality"] * 100) for it in ladder for speed in it["best_for_kbps"]}
+
+    def to_encode(ladder):
+        return {json.dumps(it["setting"]) for it in ladder if "reused" not in it}
+
+    olga = Client("olga")
+    for limit in [1, 100]:
+        title = olga.call("POST", f"{path}/revisions", {"trial_budget": 0, "keep_within": limit})
+        evidence = olga.call("GET", f"/titles/{title['id']}/evidence")
+        check_ladder(brief, title, evidence, inherited_reports=5000)
+        assert to_encode(title["ladder"]) < to_encode(picked)
+        kept = qualities(title["ladder"])
+        assert all(0 <= best - kept[speed] <= limit * 100 for speed, best in qualities(picked).items())
+        olga.call("DELETE", f"/titles/{title['id']}")
+
+
 def revise(brief, original):
     """Spends a second whole budget, which brings the reports to their limit."""
     with server():
@@ -157,6 +177,7 @@ def revise(brief, original):
             (it["setting"], it["scenes"]) for it in earlier
         ]
         assert title["status"] == "proposed" and olga.call("POST", "/leases") is None
+        keep_encodes(brief, path, title["ladder"])
 
         for version in olga.call("POST", f"{path}/approve")["ladder"]:
             assert version.get("reused") == encodes.get(json.dumps(version["setting"]))
