@@ -47,7 +47,7 @@ spec fn serves_as_well(brief: Brief, ladder: [Point], connection: Kbps, other: P
   }
 }
 
-fn is_playable(brief: Brief, point: Point) -> Bool {
+pub fn is_playable(brief: Brief, point: Point) -> Bool {
   brief.connections_kbps.any(connection => brief.fits(point.bytes, connection))
 }
 

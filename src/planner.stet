@@ -52,6 +52,13 @@ pub fn next_round(brief: Brief, ordered: [Setting], tested: [Point]) -> List<Set
   round
 }
 
+pub proof fn keep_within_adds_no_trial(brief: Brief, known: [Setting], tested: [Point]) {
+  claim next_round(brief, known, tested)
+    == next_round(Brief { ..brief, keep_within: 0 }, known, tested)
+  claim first_round(brief, known, tested)
+    == first_round(Brief { ..brief, keep_within: 0 }, known, tested)
+}
+
 // No setting is paid for twice.
 spec fn are_all_new(round: [Setting], ordered: [Setting]) -> Bool {
   every at, setting in round { not ordered.has(setting) and not round[..at].has(setting) }

@@ -94,6 +94,11 @@ spec fn Search.follows_its_evidence(self) -> Bool {
 }
 
 fn Search.final_ladder(self) -> List<Point> {
+  // Any version that wasn't picked first has been paid for.
+  claim every version in result {
+    @has_inherited_encode(version.setting) or ladder.pick(@brief, @tested()).has(version)
+  }
+
   keeping.final_ladder(@brief, @tested(), Set.of(@inherited_encodes.map(it => it.setting)))
 }
 
