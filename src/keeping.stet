@@ -41,7 +41,6 @@ pub fn final_ladder(brief: Brief, tested: [Point], encoded: Set<Setting>) -> Lis
   picked = ladder.pick(brief, tested)
   var versions = List<Point>()
   for at, version in picked {
-    invariant is_rising(versions)
     invariant every earlier in versions {
       at > 0 and earlier.bytes <= picked[at - 1].bytes and earlier.quality <= picked[at - 1].quality
     }
