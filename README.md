@@ -73,11 +73,23 @@ A title with `"needs_approval": true` stops at `proposed`, with its ladder and g
     olga /titles/$second                     # proposed, with two versions
     olga /titles/$second/approve -X POST     # encoding
 
-A revision is a new title, whose `revision_of` is the original's id. It must have a `trial_budget`, from 0 to 5,000, which like its `trials` covers only its own trials. It may have `name`, `pictures`, `connections_kbps`, `target_quality`, `max_quality_jump` and `needs_approval`, and the rest is copied. It gets 400 if it has `source` or `scenes`, drops a picture size, or if its budget and its inherited reports together pass 10,000.
+A revision is a new title, whose `revision_of` is the original's id. It must have a `trial_budget`, from 0 to 5,000, which like its `trials` covers only its own trials. It may have `name`, `pictures`, `connections_kbps`, `target_quality`, `max_quality_jump`, `needs_approval` and `keep_within`, and the rest is copied. It gets 400 if it has `source` or `scenes`, drops a picture size, or if its budget and its inherited reports together pass 10,000.
 
 It inherits each setting that has all its reports in the original. Those are in its evidence with `"inherited": true`, and are judged afresh by the new brief. It also inherits each finished full encode that the original made or inherited, and a version that has one shows `"reused": {"bytes": …, "location": …}` in place of a `job`. An abandoned setting or a failed full encode may be ordered again. The original can be removed afterward.
 
 **A revision inherits only what its original had at that moment.** So approving both, or two revisions of one title, may encode a setting twice.
+
+## Keep an encode that's nearly as good
+
+A brief or a revision may set `keep_within` (0), a score from 0 to 100. With `"keep_within": 1`, a revision that finds a version of quality 91 keeps a finished one of 90, and orders no new encode. So a connection's version may be up to that much worse, even under the target.
+
+The trials and the first pick of the ladder take no notice of it. Then each version that would need a new full encode gives way to a setting whose encode was inherited, if that setting:
+- is lower in quality, by at most `keep_within`;
+- fits every speed that the version was best for;
+- is better than the next version down as first picked, or is that version, which then appears once; and
+- isn't both larger and worse than another tested setting. **So a new version that's both smaller and better than the old one still replaces it.**
+
+Of several, the best in quality is kept, then the smallest, then the one ordered first. It shows as `reused`, and the status, `best_for_kbps`, gaps and verdicts describe the ladder that results.
 
 ## What's proved
 
@@ -86,7 +98,10 @@ These hold of the search and the ladder, for every title and whatever is reporte
 - A setting is compared exactly when all the title's scenes have reported for it. Its size is their bytes together, and its quality is their mean score, weighted by length. Nothing is decided while a report is still awaited.
 - A search never calls for more trials than its budget, and blames the budget only if that can't pay for one more setting.
 - Every connection that no version fits, every jump that's too wide and a best version under the target are named as gaps.
-- Each connection gets a version as good as any tested setting that fits it, or one that meets the target. No version is too large for every connection, or larger than another version that meets the target.
+- In the ladder as first picked, each connection gets a version as good as any tested setting that fits it, or one that meets the target.
+- Keeping an encode never leaves a connection without a version, or costs it more than `keep_within` in quality. Any version that wasn't picked first has an inherited encode, so none is added to those to be made. At 0, the ladder is the one first picked.
+- From the same evidence, the planner proposes the same trials whatever `keep_within` is.
+- No version is too large for every connection, or larger than another version that meets the target.
 - With budget to spare, a search leaves a connection without a version only after ordering the smallest picture size at 1 kbps.
 - No title orders a setting twice, and planning a round or picking the ladder can't panic. The planner proposes no rate above 95% of the fastest speed, rounded up.
 
@@ -127,11 +142,12 @@ These hold of what operators are shown:
 
 - How well the trials are chosen, including with encoders that miss their rates and with settings that fail. `nothing_left_to_try` means that the search has run out of guesses, and not that no setting would narrow a gap.
 - Which settings a revision's first round has, that an inherited setting wins a tie, how a revision's brief is put together, and that a revision is refused only for the reasons above.
-- That the ladder closes its jumps whenever the tested settings allow, with the fewest versions.
+- That the ladder as first picked closes its jumps whenever the tested settings allow, with the fewest versions.
+- That an encode is kept whenever one qualifies, which one it is, and that a whole search orders the same trials whatever `keep_within` is.
 - That a queued job is handed out, oldest first and with the right scene, unless it has to be passed over, and that the timer fires when a lease ends or a retry is due.
 - That no lease runs out while the server is shutting down, and that a worker who was told `lease_lost` doesn't get that lease back by a crash.
 - That a route passes on what was sent, to the job that the lease is for, and that a token names the right caller.
 - The rest of what's shown, such as the other gaps' details, the order of the `may_not_fit` gaps and that none is needless, the `frontier`, the counts of trials and a job's progress, and the JSON itself.
 - That accepted results survive crashes, disk faults and workers acting at once.
 
-Tests compare the server with a plain model through three workers' generated claims, results, failures and silences, and through stops, kills and power cuts, and then finish the title. Another model follows a family of titles through generated revisions, approvals, removals and failed jobs. test/run.py takes the largest title and its largest revision through the built server. slow/broken_worker.py, which is run by hand, times a claim that has 20,000 jobs to pass over.
+Tests compare the server with a plain model through three workers' generated claims, results, failures and silences, and through stops, kills and power cuts, and then finish the title. Another model follows a family of titles through generated revisions, approvals, removals and failed jobs, and a third says which encodes are kept. test/run.py takes the largest title and its largest revision through the built server. slow/broken_worker.py, which is run by hand, times a claim that has 20,000 jobs to pass over.
