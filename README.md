@@ -87,31 +87,34 @@ The trials and the first pick of the ladder take no notice of it. Then each vers
 - is lower in quality, by at most `keep_within`;
 - fits every speed that the version was best for;
 - is better than the next version down as first picked, or is that version, which then appears once; and
-- isn't both larger and worse than another tested setting. **So a new version that's both smaller and better than the old one still replaces it.**
+- isn't both larger and worse than another tested setting.
+
+**So an old encode isn't kept if the new version is both smaller and better.** The new one is then encoded, unless a still worse encode qualifies.
 
 Of several, the best in quality is kept, then the smallest, then the one ordered first. It shows as `reused`, and the status, `best_for_kbps`, gaps and verdicts describe the ladder that results.
 
 ## What's proved
 
-These hold of the search and the ladder, for every title and whatever is reported. An inherited setting counts as tested:
+These hold of the search and the ladder, for every title and whatever is reported. Sizes and qualities are those of the sample scenes, and not of the full encodes. An inherited setting counts as tested:
 - No chosen version is both larger and worse than another tested setting.
-- A setting is compared exactly when all the title's scenes have reported for it. Its size is their bytes together, and its quality is their mean score, weighted by length. Nothing is decided while a report is still awaited.
+- A setting is compared exactly when all the title's scenes have reported for it. Its size is their bytes together, and its quality is their mean score, weighted by length and rounded down to two places. Nothing is decided while a report is still awaited.
 - A search never calls for more trials than its budget, and blames the budget only if that can't pay for one more setting.
 - Every connection that no version fits, every jump that's too wide and a best version under the target are named as gaps.
-- In the ladder as first picked, each connection gets a version as good as any tested setting that fits it, or one that meets the target.
-- Keeping an encode never leaves a connection without a version, or costs it more than `keep_within` in quality. Any version that wasn't picked first has an inherited encode, so none is added to those to be made. At 0, the ladder is the one first picked.
+- In the ladder as first picked, before any encode is kept, each connection gets a version as good as any tested setting that fits it, or one that meets the target.
+- Keeping an encode never leaves a connection without a version, or more than `keep_within` in quality below its first pick. It never adds a full encode, and at 0 it changes nothing.
 - From the same evidence, the planner proposes the same trials whatever `keep_within` is.
 - No version is too large for every connection, or larger than another version that meets the target.
 - With budget to spare, a search leaves a connection without a version only after ordering the smallest picture size at 1 kbps.
 - No title orders a setting twice, and planning a round or picking the ladder can't panic. The planner proposes no rate above 95% of the fastest speed, rounded up.
 
 These hold for every route, for the timer that ends leases and for the service's start. The store also checks each change against them before it saves it:
-- Only an operator adds or removes a title. Its brief, with its budget, never changes, and nor does what it inherited, a decided ladder or its evidence.
+- Only an operator adds or removes a title. A title's brief, its budget and what it inherited never change. Nor do its ladder and evidence, once the ladder is decided.
 - Only an operator approves a ladder, once it's decided, and an approval is never taken back.
 - A title never has more trial jobs than its budget, and no job is removed unless its title is.
 - A result comes only from the job's holder, before the lease ends, and is never replaced or dropped while its title stays. A trial's result is in the evidence, under its setting and scene, and the evidence has no other reports but those inherited.
-- Until a lease ends, only its holder can renew it or give the job back. Otherwise the job is withdrawn only with its title, or because another trial of its setting has failed for good. The exception is for a start: a change that no caller makes may set a running job's lease to end five minutes later, and alter nothing else in it.
-- A job that isn't running gets a lease only from the queue, and only for the caller, so a start can't revive one.
+- Until a lease ends, no caller but its holder can renew it or give the job back. The service itself may extend it to five minutes from now, as it does when it starts.
+- A job is withdrawn only when its title is removed, or when another trial of its setting has failed for good.
+- Only a queued job gets a new lease, and only for the worker who asks, so a restart can't revive a lost one.
 - A job remembers each worker that gave it back or let its lease run out. It isn't handed to one of them while a worker that hasn't failed it is recorded as on hand for its kind. Keeping that record is only tested.
 - Each awaited report has a job that's queued, running or about to be retried.
 - A title that awaits approval has no full encode. Otherwise each version of its decided ladder has exactly one, which is never canceled, or none if it inherited one. There are no others.
@@ -122,7 +125,11 @@ These hold of revising, approving and removing. That the routes pass on the righ
 - Approval is refused exactly when a title has no versions, and changes nothing unless the title awaits it.
 - None of the three changes another title or its jobs.
 
-It's also proved that an undecided title always has an unfinished job, that a job accepts its holder's progress, failure or result of the right kind, and that the operators' routes ask for an operator. Resuming a job changes only when its lease ends, and nothing is served until a start has resumed its jobs. Finding those jobs is only tested.
+These are proved in part:
+- A job accepts its holder's progress, failure or result of the right kind, until the lease ends. That the route then saves it is only tested.
+- Resuming a job gives it five more minutes and changes nothing else in it, and nothing is served until the step that resumes jobs has run. That this step finds and saves every running job is only tested.
+- Each operator's route requires staff. That only an operator's token counts as staff is only tested.
+- An undecided title always has an unfinished job. Nothing shows that a worker will do it.
 
 These hold of what operators are shown:
 - A title is `ready` exactly when its ladder has versions, it awaits no approval, and every version has been encoded or is reused. It's `proposed` exactly when it has versions and awaits approval, and `failed` exactly when its ladder is empty or a full encode has failed.
@@ -133,10 +140,9 @@ These hold of what operators are shown:
 
 ### Where the proofs stop
 - They take the word of Stet's store and HTTP library.
-- Those that compare jobs with their title hold of a store that started empty and was changed by this code. Rows that an earlier build saved are checked only when a change touches them.
-- The ladder's rules are proved of each operation of the search, which alone can set a ladder. The store doesn't check them again, so a ladder that an earlier build decided stays as it was. The claim on `best_for_kbps` relies on them for the ladder's order.
-- The claims share the code's test of whether a version fits a connection.
-- They show that an undecided title has a job to do, and not that a worker does it.
+- They cover data that this build saved. A job that an earlier build saved is checked against its title only when one of them changes, and a ladder that an earlier build decided stays as it was.
+- The ladder's rules are proved of the code that picks it, and the store doesn't check them again. That this code is given the title's own brief and all its evidence is only tested.
+- They use the code's own test of whether a version fits a connection, so they wouldn't catch a mistake in it.
 
 ## What's only tested
 
