@@ -1212,6 +1212,65 @@ test "a kept encode that was ordered at more than its connection's speed is name
   })
 }
 
+fn submit_cartoon(budget: Int) -> Text {
+  brief = `{"name":"Cartoon","source":"films/cartoon.mov",`
+    + `"scenes":[{"start_ms":0,"duration_ms":8000}],`
+    + `"pictures":[{"width":640,"height":360},{"width":1920,"height":1080}],`
+    + `"connections_kbps":[500,4000],"needs_approval":true,"trial_budget":`
+    + "{budget}}"
+  path_of(operator().post("/titles", brief))
+}
+
+// The small picture gains nothing from a higher rate, and the large one is worse at a low rate.
+fn do_cartoon_trials() {
+  loop {
+    job = claim_job("ann")
+    if job.status() == 204 { return }
+    kbps = job.int_at("setting.kbps")
+    (bytes, quality) = if job.int_at("setting.picture.height") == 360 {
+      (250_000, 77)
+    } else {
+      (kbps * 1_000, if kbps < 3_000 { 63 } else { 97 })
+    }
+
+    result = json.object().put("bytes", bytes).put("quality", quality).finish()
+    expect send("ann", job, "result", result).status() == 204
+  }
+}
+
+fn check_cartoon_meets_target(title: Str) {
+  shown = operator().get(title)
+  expect shown.text_at("status") == "proposed" and not shown.contains("below_target")
+  expect ladder_of(shown).map(it => it.1) == ["[500]", "[4000]"]
+  for at, (height, quality) in [(360, "77.00"), (1_080, "97.00")] {
+    expect shown.int_at("ladder.{at}.setting.picture.height") == height
+    expect shown.json_at("ladder.{at}.quality") == quality
+  }
+}
+
+test "a cartoon's larger picture is tried for its faster connection" {
+  with_server(() => {
+    title = submit_cartoon(100)
+    do_cartoon_trials()
+    check_cartoon_meets_target(title)
+  })
+}
+
+test "a revision tries a cartoon's larger picture for its faster connection" {
+  with_server(() => {
+    original = submit_cartoon(each(2, 3))
+    do_cartoon_trials()
+    shown = operator().get(original)
+    expect shown.text_at("status") == "proposed" and ladder_of(shown) == [(475, "[500,4000]")]
+    expect shown.int_at("ladder.0.setting.picture.height") == 360
+    expect shown.json_at("gaps.0.short_by") == "18.00"
+
+    revision = path_of(revise(original, `{"trial_budget":100}`))
+    do_cartoon_trials()
+    check_cartoon_meets_target(revision)
+  })
+}
+
 // Passes through every kind of write, so that the search can replay them in other orders.
 fn use_every_route(_name: Str) -> Customer {
   title = decided_title()
