@@ -70,9 +70,34 @@ spec fn are_within_reach(brief: Brief, round: [Setting]) -> Bool {
   }
 }
 
-// A search doesn't give up on a connection while it could still ask for less.
+// A search doesn't give up on a connection while it could still ask for less, or try to better it.
 spec fn may_give_up(brief: Brief, ordered: [Setting], tested: [Point]) -> Bool {
-  ladder.serves_everyone(brief, ladder.pick(brief, tested)) or has_the_least(brief, ordered)
+  (ladder.serves_everyone(brief, ladder.pick(brief, tested)) or has_the_least(brief, ordered))
+    and has_tried_for_everyone(brief, ordered, tested)
+}
+
+// Whether enough has been ordered for each connection whose first pick is under the target.
+pub spec fn has_tried_for_everyone(brief: Brief, ordered: [Setting], tested: [Point]) -> Bool {
+  every connection in brief.connections_kbps {
+    if ladder.best_for(brief, ladder.pick(brief, tested), connection) is some(version)
+        and version.quality < brief.target_quality {
+      has_tried_larger(brief, ordered, connection, version)
+    }
+  }
+}
+
+// The next picture size up has been ordered within 4% of the rate that the connection calls for.
+spec fn has_tried_larger(
+  brief: Brief,
+  ordered: [Setting],
+  connection: Kbps,
+  version: Point,
+) -> Bool {
+  larger =
+    brief.pictures.first_where(it => it.area() > version.setting.picture.area()) else return true
+  any it in ordered {
+    it.picture == larger and (it.kbps - (connection * 95).ceil_div(100)).abs() * 100 <= it.kbps * 4
+  }
 }
 
 spec fn has_the_least(brief: Brief, ordered: [Setting]) -> Bool {

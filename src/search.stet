@@ -285,6 +285,11 @@ pub fn Search.advance(edit self) {
     }
   }
 
+  // Nor does it leave one under the target while there's more to try for it.
+  claim if old @decision is none and @decision?.stop_reason == :nothing_left_to_try {
+    planner.has_tried_for_everyone(@brief, @all_candidates().map(it => it.setting), @tested())
+  }
+
   if @decision is not none or @candidates.any(candidate => candidate.is_waiting()) { return }
 
   tested = @tested()

@@ -1,5 +1,5 @@
 import ./brief { Picture, Quality }
-import ./samples { Footage, film, large, small }
+import ./samples { Footage, Notch, film, large, small }
 
 // Runs a search to its end. `encode` returns none for a scene that can't be encoded.
 fn finished(brief: Brief, encode: fn(Setting, Int) -> Report?) -> Search {
@@ -225,6 +225,51 @@ fn revised_for(original: Search, changes: Changes, footage: Footage) -> Search {
 
 fn settings_of(candidates: [Candidate]) -> List<Setting> { candidates.map(it => it.setting) }
 
+// How a picture size does in steps: it scores `low` under some rate, and `high` from there on. It
+// spends no more than its ceiling, so that higher rates often tie with lower ones.
+data Plateau { low: Notch, high: Notch, high_from: Notch, ceiling: Notch }
+
+fn on_plateaus(plateaus: [Plateau; 3], setting: Setting, scene: Int) -> Report {
+  plateau = plateaus[film().pictures.find(setting.picture) else panic("it's one of the film's")]
+  notch = if setting.kbps < plateau.high_from * 300 { plateau.low } else { plateau.high }
+  Report {
+    bytes: min(setting.kbps, plateau.ceiling * 100) * film().scenes[scene].duration_ms / 8,
+    quality: Quality.units(notch * 500),
+  }
+}
+
+// Returns each speed that a search has left under the target, with its version's setting.
+fn left_under_target(search: Search) -> List<(Int, Setting)> {
+  search.brief.connections_kbps.filter_map(speed => {
+    version = try search.versions().last_where(it => it.bytes <= speed * 1_000)
+    if version.quality < 95 { (speed, version.setting) } else { none }
+  })
+}
+
+type Speed = Int where 100 <= it <= 8_000
+
+test "no connection is left under the target until a larger picture has been tried for it" (
+  plateaus: [Plateau; 3],
+  speed: Speed,
+) {
+  brief = Brief { ..film(), trial_budget: 1_000 }
+  original = finished(brief, (setting, scene) => on_plateaus(plateaus, setting, scene))
+  changes = Changes { trial_budget: 1_000, connections_kbps: [speed, 9_000] }
+  revision = carried_on(original.revised("original", changes), (setting, scene) => {
+    on_plateaus(plateaus, setting, scene)
+  })
+
+  for search in [original, revision] {
+    expect search.decision?.stop_reason == :nothing_left_to_try
+    for (connection, version) in left_under_target(search) {
+      at = film().pictures.find(version.picture) else panic("it's one of the film's")
+      larger = film().pictures.get(at + 1) else continue
+      expect settings_of(search.all_candidates())
+        .any(it => it.picture == larger and connection * 9 / 10 <= it.kbps <= connection)
+    }
+  }
+}
+
 test "a revision with a larger budget pays only for the trials that a fresh title would add" {
   footage = each(Footage.all)
   fresh = searched(film(), footage)
@@ -297,8 +342,6 @@ test "a revision's budget and its inherited reports can't pass 10,000 together" 
   expect original.revised("original", Changes { trial_budget: 4_000 }).inherited.size == 3_000
   expect original.revised("original", Changes { trial_budget: 4_001 }) fails :too_many_reports
 }
-
-type Speed = Int where 100 <= it <= 8_000
 
 test "however an encoder misses its rate, a revision repeats no trial and asks for at most 95%" (
   encoder: Encoder,
