@@ -22,6 +22,7 @@
 15. Revising, approving or removing one title never changes another.
 16. Keeping an encode never leaves a connection without a version, or costs it more than `keep_within` in quality.
 17. `keep_within` never adds a trial or a full encode, and at 0 the ladder is the one that was first picked.
+18. With budget to spare, a search doesn't leave a connection under the target until the next picture size up from its version's has been ordered at a rate meant for it.
 
 ## Other rules
 - A budget counts trials ordered. A job that is handed out again, after a failure or a lost lease, isn't charged again.
@@ -33,6 +34,7 @@
 - A version fits a connection if its sample scenes' measured rate is at most that speed. Nothing is set aside for audio or for peaks, so operators give the speeds that the video may use.
 - A trial asks for at most 95% of the fastest connection's speed, rounded up. A revision goes by its own fastest speed. An encoder that overshoots is asked for less, but one that undershoots isn't asked for more.
 - While a connection has no version and nothing else is left to try for it, the smallest picture size is ordered at half the rate each round, down to 1 kbps.
+- For the trials, a connection is *under the target* if its version in the ladder as first picked is. The larger picture size is ordered for it once nothing else is left to try, at 95% of its speed, unless it has been ordered within 4% of that.
 - In the ladder as first picked, a version that only bridges a jump has to be at least a tenth smaller than the next. Within that, bridges are chosen to close the jumps with the fewest versions, and a jump that's left has no such setting inside it. Of two settings that tie, the one ordered first is chosen. Inherited settings come before a revision's own, in the original's order.
 - A bridge gives way to an inherited encode as any version does. Nothing is picked again afterward, so keeping an encode may open a jump, or leave a bridge that's no longer needed.
 - A kept encode may tie with another tested setting in size or in rounded quality, and be behind it in the other. It's `chosen`, and its `beaten_by` names that setting.

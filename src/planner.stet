@@ -16,6 +16,9 @@ const usual_bits_per_pixel = 2
 // One thing to find out, as the settings that would tell, with the most promising first.
 type Lead = List<Setting>
 
+// A connection whose version is under the target.
+data Shortfall { connection: Kbps, version: Setting }
+
 // Returns a fresh title's first round, less what was inherited, or a later one if that leaves none.
 pub fn first_round(brief: Brief, inherited: [Setting], tested: [Point]) -> List<Setting> {
   claim are_all_new(result, inherited)
@@ -33,16 +36,27 @@ pub fn next_round(brief: Brief, ordered: [Setting], tested: [Point]) -> List<Set
   claim are_within_reach(brief, result)
   claim if result.is_empty() { may_give_up(brief, ordered, tested) }
 
-  leads = if ordered.is_empty() {
-    opening_leads(brief)
-  } else {
-    later_leads(brief, ordered, tested)
+  if ordered.is_empty() { return follow(opening_leads(brief), ordered) }
+
+  versions = ladder.pick(brief, tested)
+  round = follow(later_leads(brief, ordered, tested, versions), ordered)
+  if not round.is_empty() { return round }
+
+  last_resorts(brief, ordered, shortfalls(brief, versions))
+}
+
+// Returns the first setting of each lead that would teach something new.
+fn follow(leads: [Lead], ordered: [Setting]) -> List<Setting> {
+  claim are_all_new(result, ordered)
+  claim every setting in result {
+    any lead in leads { lead.has(setting) }
   }
+
+  claim if result.is_empty() { not has_new(leads, ordered) }
 
   var round = List<Setting>()
   for at, lead in leads {
     invariant if round.is_empty() { not has_new(leads[..at], ordered) }
-    invariant are_within_reach(brief, round)
 
     if lead.first_where(it => is_new(it, ordered) and is_new(it, round)) is some(setting) {
       round.push(setting)
@@ -81,7 +95,7 @@ pub spec fn has_tried_for_everyone(brief: Brief, ordered: [Setting], tested: [Po
   every connection in brief.connections_kbps {
     if ladder.best_for(brief, ladder.pick(brief, tested), connection) is some(version)
         and version.quality < brief.target_quality {
-      has_tried_larger(brief, ordered, connection, version)
+      has_tried_larger(brief, ordered, connection, version.setting)
     }
   }
 }
@@ -91,10 +105,9 @@ spec fn has_tried_larger(
   brief: Brief,
   ordered: [Setting],
   connection: Kbps,
-  version: Point,
+  version: Setting,
 ) -> Bool {
-  larger =
-    brief.pictures.first_where(it => it.area() > version.setting.picture.area()) else return true
+  larger = brief.pictures.first_where(it => it.area() > version.picture.area()) else return true
   any it in ordered {
     it.picture == larger and (it.kbps - (connection * 95).ceil_div(100)).abs() * 100 <= it.kbps * 4
   }
@@ -131,13 +144,12 @@ fn opening_leads(brief: Brief) -> List<Lead> {
   })
 }
 
-fn later_leads(brief: Brief, ordered: [Setting], tested: [Point]) -> List<Lead> {
-  claim ladder.serves_everyone(brief, ladder.pick(brief, tested))
+fn later_leads(brief: Brief, ordered: [Setting], tested: [Point], versions: [Point]) -> List<Lead> {
+  claim ladder.serves_everyone(brief, versions)
     or any lead in result { lead.has(less_than_before(brief, ordered)) }
   claim every lead in result { are_within_reach(brief, lead) }
 
   best = frontier(tested)
-  versions = ladder.pick(brief, tested)
   var leads = ladder.gaps(brief, versions).map(gap => to_close(brief, ordered, tested, best, gap))
   leads += brief.connections_kbps.flat_map(connection => to_fill(brief, best, connection))
   leads += versions.flat_map(version => other_pictures(brief, version.setting))
@@ -210,9 +222,47 @@ fn to_fill(brief: Brief, best: [Point], connection: Kbps) -> List<Lead> {
   leads
 }
 
+fn shortfalls(brief: Brief, versions: [Point]) -> List<Shortfall> {
+  claim every it in result { brief.connections_kbps.has(it.connection) }
+  claim every connection in brief.connections_kbps {
+    if ladder.best_for(brief, versions, connection) is some(version)
+        and version.quality < brief.target_quality {
+      result.has(Shortfall { connection, version: version.setting })
+    }
+  }
+
+  brief.connections_kbps.filter_map(connection => {
+    version = try ladder.best_for(brief, versions, connection)
+    if version.quality >= brief.target_quality { return none }
+    Shortfall { connection, version: version.setting }
+  })
+}
+
+// Tries the next larger picture size at each connection's own rate. On an easy film its version may
+// have been ordered at far less, where the larger size does worse.
+fn last_resorts(brief: Brief, ordered: [Setting], short: [Shortfall]) -> List<Setting> {
+  proved require every it in short { brief.connections_kbps.has(it.connection) }
+  claim are_all_new(result, ordered)
+  claim are_within_reach(brief, result)
+  claim if result.is_empty() {
+    every it in short { has_tried_larger(brief, ordered, it.connection, it.version) }
+  }
+
+  follow(short.map(it => to_enlarge(brief, it)), ordered)
+}
+
+fn to_enlarge(brief: Brief, shortfall: Shortfall) -> Lead {
+  picture = next_larger(brief, shortfall.version.picture) else return []
+  [Setting { picture, kbps: rate_for(shortfall.connection) }]
+}
+
+fn next_larger(brief: Brief, picture: Picture) -> Picture? {
+  brief.pictures.first_where(it => it.area() > picture.area())
+}
+
 // Tries the same rate at the next larger and the next smaller picture size.
 fn other_pictures(brief: Brief, setting: Setting) -> List<Lead> {
-  larger = brief.pictures.first_where(it => it.area() > setting.picture.area())
+  larger = next_larger(brief, setting.picture)
   smaller = brief.pictures.last_where(it => it.area() < setting.picture.area())
   var leads = List<Lead>()
   for neighbor in [larger, smaller] {

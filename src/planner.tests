@@ -61,3 +61,15 @@ test "a revision for a slower connection asks for no more than it, whatever was 
   expect first_round(brief, tested.map(it => it.setting), tested)
     == [at(medium, 475), at(large, 475)]
 }
+
+test "the next picture size up is tried at each connection's own rate, once nothing else is left" {
+  easy = Point { ..point(475, 77, small), bytes: 250_000 }
+  var tested = [easy] + [1_900, 5_700].map(kbps => Point { ..easy, setting: at(small, kbps) })
+  expect after(tested) == [at(medium, 475)]
+
+  tested.push(point(475, 63, medium))
+  expect after(tested) == [at(medium, 1_900), at(medium, 5_700)]
+
+  // It's only a guess, so the size after that isn't tried unless this one does better.
+  expect after(tested + [point(1_900, 70, medium), point(5_700, 77, medium)]).is_empty()
+}
