@@ -1271,6 +1271,26 @@ test "a revision tries a cartoon's larger picture for its faster connection" {
   })
 }
 
+test "a middle connection's abandoned setting is ordered again at a tenth less" {
+  with_server(() => {
+    brief = `{"name":"Trailer","source":"films/trailer.mov",`
+      + `"scenes":[{"start_ms":0,"duration_ms":8000}],"pictures":[{"width":640,"height":360}],`
+      + `"connections_kbps":[500,2000,5000],"trial_budget":50,"max_quality_jump":30,`
+      + `"needs_approval":true}`
+    title = path_of(operator().post("/titles", brief))
+    do_trial(475, 475_000, 60)
+    do_trial(4_750, 4_750_000, 90)
+    fail_next_job()
+    expect jobs_of(title)[2..] == ["3 trial 1900", "4 trial 1710"]
+    do_trial(1_710, 1_710_000, 77)
+
+    shown = operator().get(title)
+    expect shown.text_at("status") == "proposed" and shown.int_at("trials.ordered") == 4
+    expect ladder_of(shown) == [(475, "[500]"), (1_710, "[2000]"), (4_750, "[5000]")]
+    expect shown.int_at("gaps.size") == 1 and shown.json_at("gaps.0.short_by") == "5.00"
+  })
+}
+
 // Passes through every kind of write, so that the search can replay them in other orders.
 fn use_every_route(_name: Str) -> Customer {
   title = decided_title()
