@@ -96,6 +96,7 @@ pub spec fn has_tried_for_everyone(brief: Brief, ordered: [Setting], tested: [Po
     if ladder.best_for(brief, ladder.pick(brief, tested), connection) is some(version)
         and version.quality < brief.target_quality {
       has_tried_larger(brief, ordered, connection, version.setting)
+        and has_tried_again(ordered, tested, connection, version.setting)
     }
   }
 }
@@ -110,6 +111,21 @@ spec fn has_tried_larger(
   larger = brief.pictures.first_where(it => it.area() > version.picture.area()) else return true
   any it in ordered {
     it.picture == larger and (it.kbps - (connection * 95).ceil_div(100)).abs() * 100 <= it.kbps * 4
+  }
+}
+
+// Each abandoned setting has been ordered at a tenth less, if that might better the version.
+spec fn has_tried_again(
+  ordered: [Setting],
+  tested: [Point],
+  connection: Kbps,
+  version: Setting,
+) -> Bool {
+  every setting in ordered {
+    kbps = (setting.kbps * 9).ceil_div(10)
+    if version.kbps < kbps <= connection and every it in tested { it.setting != setting } {
+      any it in ordered { it.picture == setting.picture and it.kbps == kbps }
+    }
   }
 }
 

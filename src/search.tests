@@ -270,6 +270,34 @@ test "no connection is left under the target until a larger picture has been tri
   }
 }
 
+type SmallerSizes = Int where 0 <= it <= 2
+
+// `is_lost` says which settings can't be encoded, in the order that they're asked for.
+test "no connection is left under the target while an abandoned setting might help it" (
+  encoder: Encoder,
+  is_lost: [Bool; 12],
+  left_out: SmallerSizes,
+  max_quality_jump: Quality,
+) {
+  pictures = film().pictures[left_out..]
+  brief = Brief { ..film(), pictures, trial_budget: 1_000, max_quality_jump }
+  var asked = 0
+  search = finished(brief, (setting, scene) => {
+    if scene == 0 { asked += 1 }
+    if is_lost.get(asked - 1) == true { none } else { encoder.encode(setting, scene) }
+  })
+
+  if search.decision?.stop_reason == :budget_spent { return }
+  for (connection, version) in left_under_target(search) {
+    for lost in settings_of(search.candidates.filter(it => it.is_abandoned)) {
+      again = Setting { ..lost, kbps: lost.kbps - lost.kbps / 10 }
+      if version.kbps < again.kbps <= connection {
+        expect settings_of(search.candidates).has(again)
+      }
+    }
+  }
+}
+
 test "a revision with a larger budget pays only for the trials that a fresh title would add" {
   footage = each(Footage.all)
   fresh = searched(film(), footage)
