@@ -3,6 +3,7 @@
 ## Open questions
 - Should `keep_within` keep an encode that's both larger and worse than another tested setting? Its conditions would allow that, as when the new version is a little better and a little smaller too, but rule 1 and SPEC.md forbid it. For now rule 1 wins: that encode is passed over for the next that qualifies, and if there's none, the new version is encoded.
 - Should it keep an encode whose quality equals the new version's? It's said to be for one that's lower, so for now it doesn't, even if it then keeps a worse one.
+- Is a connection that has no version at all "under the target" in rule 18? That rule goes by its version, so for now it isn't: the search halves the rate until one fits, and rule 18 applies from then on.
 
 ## Rules that must always hold
 1. No version in my ladder is both larger and worse than another setting that was tested.
@@ -22,7 +23,7 @@
 15. Revising, approving or removing one title never changes another.
 16. Keeping an encode never leaves a connection without a version, or costs it more than `keep_within` in quality.
 17. `keep_within` never adds a trial or a full encode, and at 0 the ladder is the one that was first picked.
-18. With budget to spare, a search doesn't leave a connection under the target until the next picture size up from its version's has been ordered at a rate meant for it.
+18. With budget to spare, a search doesn't leave a connection under the target until the next picture size up from its version's has been ordered at a rate meant for it. Nor does it until each abandoned setting has been ordered again at a tenth less, where that's within the connection's speed and above the rate that its version was ordered at.
 
 ## Other rules
 - A budget counts trials ordered. A job that is handed out again, after a failure or a lost lease, isn't charged again.
@@ -44,7 +45,7 @@
 - A worker has *failed* a job if it gave it back or let its lease run out, and an operator's retry doesn't undo that. Failures that an earlier build saved don't count.
 - A worker is *on hand* for a kind of job if, in the last ten minutes, it sent a claim that allowed that kind, even one that got 204, or held a lease from such a claim. A claim that names no kind allows both, and so does one that an earlier build answered. Of what came before a restart, only the leases still held count.
 - At a start, each job that was running keeps its worker, lease, progress and failures, and its lease ends five minutes later. If that can't be saved, the service exits. A lease is lost for good once its job is no longer `running` or its worker has been told `lease_lost`.
-- When a trial uses up its attempts, its setting is abandoned and that setting's other trials are canceled. The budget isn't refunded. If the target is still unmet and that setting might have helped, it's ordered again at a tenth less.
+- When a trial uses up its attempts, its setting is abandoned and that setting's other trials are canceled. The budget isn't refunded. Where rule 18 calls for a tenth less, that goes at the end of the next round. It's also ordered if the best version is under the target, and the abandoned rate was over nine tenths of that version's.
 - A title is `failed` if its ladder is empty or one of its full encodes has failed. Its other full encodes go on.
 - A full encode's size is recorded, but doesn't change the ladder.
 - A title can't be edited. For a larger budget, revise it.

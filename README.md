@@ -4,7 +4,7 @@ An HTTP service that orders short trial encodes of a film to find which picture 
 
 Trials go in rounds. The first has a setting for each connection speed. Later ones split the jumps in quality, try neighboring picture sizes, and look for a smaller version that still meets the target. When there's nothing left to try, or the budget is spent, the service picks the ladder, names the gaps that are left, and queues the full encodes, at once or when an operator approves.
 
-With budget to spare, a search doesn't stop with a connection under the target until the next picture size up from its version's has been ordered at about 95% of that connection's speed. **That's still a guess, and it looks only one size up.** If 720p does no better than 360p at that rate, 1080p may never be tried, even where it would meet the target.
+With budget to spare, a search doesn't stop with a connection under the target until the next picture size up from its version's has been ordered at about 95% of that connection's speed. **That's still a guess, and it looks only one size up.** If 720p does no better than 360p at that rate, 1080p may never be tried, even where it would meet the target. An abandoned setting is ordered again at a tenth less, if that's within the speed of a connection that's under the target, and above the rate that its version was ordered at.
 
 ## Running it
 
@@ -107,7 +107,7 @@ These hold of the search and the ladder, for every title and whatever is reporte
 - From the same evidence, the planner proposes the same trials whatever `keep_within` is.
 - No version is too large for every connection, or larger than another version that meets the target.
 - With budget to spare, a search leaves a connection without a version only after ordering the smallest picture size at 1 kbps.
-- With budget to spare, a search leaves a connection's first pick under the target only after the next picture size up, if there is one, has been ordered within 4% of 95% of its speed.
+- With budget to spare, a search leaves a connection's first pick under the target only after the next picture size up, if there is one, has been ordered within 4% of 95% of its speed. Each abandoned setting has then been ordered at a tenth less too, if that's above the rate of that pick, and within both that speed and 95% of the fastest.
 - No title orders a setting twice, and planning a round or picking the ladder can't panic. The planner proposes no rate above 95% of the fastest speed, rounded up.
 
 These hold for every route, for the timer that ends leases and for the service's start. The store also checks each change against them before it saves it:

@@ -39,10 +39,18 @@ pub fn next_round(brief: Brief, ordered: [Setting], tested: [Point]) -> List<Set
   if ordered.is_empty() { return follow(opening_leads(brief), ordered) }
 
   versions = ladder.pick(brief, tested)
-  round = follow(later_leads(brief, ordered, tested, versions), ordered)
-  if not round.is_empty() { return round }
+  short = shortfalls(brief, versions)
+  var round = follow(later_leads(brief, ordered, tested, versions), ordered)
+  again = second_tries(brief, ordered, tested, short)
+  if round.is_empty() and again.is_empty() { return last_resorts(brief, ordered, short) }
 
-  last_resorts(brief, ordered, shortfalls(brief, versions))
+  for setting in again {
+    invariant are_all_new(round, ordered) and are_within_reach(brief, round)
+
+    if is_new(setting, round) { round.push(setting) }
+  }
+
+  round
 }
 
 // Returns the first setting of each lead that would teach something new.
@@ -96,7 +104,7 @@ pub spec fn has_tried_for_everyone(brief: Brief, ordered: [Setting], tested: [Po
     if ladder.best_for(brief, ladder.pick(brief, tested), connection) is some(version)
         and version.quality < brief.target_quality {
       has_tried_larger(brief, ordered, connection, version.setting)
-        and has_tried_again(ordered, tested, connection, version.setting)
+        and has_tried_again(brief, ordered, tested, connection, version.setting)
     }
   }
 }
@@ -116,6 +124,7 @@ spec fn has_tried_larger(
 
 // Each abandoned setting has been ordered at a tenth less, if that might better the version.
 spec fn has_tried_again(
+  brief: Brief,
   ordered: [Setting],
   tested: [Point],
   connection: Kbps,
@@ -123,8 +132,9 @@ spec fn has_tried_again(
 ) -> Bool {
   every setting in ordered {
     kbps = (setting.kbps * 9).ceil_div(10)
-    if version.kbps < kbps <= connection and every it in tested { it.setting != setting } {
-      any it in ordered { it.picture == setting.picture and it.kbps == kbps }
+    if version.kbps < kbps <= min(connection, top_rate(brief))
+        and every it in tested { it.setting != setting } {
+      ordered.has(Setting { ..setting, kbps })
     }
   }
 }
@@ -197,10 +207,44 @@ fn to_close(
 
 // Tries a tenth less than each abandoned setting that might have bettered the best version.
 fn below_abandoned(ordered: [Setting], tested: [Point], top: Point) -> Lead {
-  measured = Set.of(tested.map(point => point.setting))
-  ordered
-    .filter(it => it.kbps > tenth_less(top.setting.kbps) and not measured.has(it))
+  abandoned(ordered, tested)
+    .filter(it => it.kbps > tenth_less(top.setting.kbps))
     .map(it => Setting { ..it, kbps: tenth_less(it.kbps) })
+}
+
+// Tries a tenth less than each abandoned setting, where that might help a connection. Unlike a
+// lead, it isn't passed over for a rate that's only close, which may have failed or not have fit.
+fn second_tries(
+  brief: Brief,
+  ordered: [Setting],
+  tested: [Point],
+  short: [Shortfall],
+) -> List<Setting> {
+  claim every setting in result { not ordered.has(setting) }
+  claim are_within_reach(brief, result)
+  claim if result.is_empty() {
+    every it in short {
+      has_tried_again(brief, ordered, tested, it.connection, it.version)
+    }
+  }
+
+  known = Set.of(ordered)
+  abandoned(ordered, tested)
+    .map(it => Setting { ..it, kbps: tenth_less(it.kbps) })
+    .filter(again => {
+      again.kbps <= top_rate(brief)
+        and short.any(it => it.version.kbps < again.kbps <= it.connection)
+        and not known.has(again)
+    })
+}
+
+fn abandoned(ordered: [Setting], tested: [Point]) -> List<Setting> {
+  claim every setting in ordered {
+    result.has(setting) or any it in tested { it.setting == setting }
+  }
+
+  measured = Set.of(tested.map(point => point.setting))
+  ordered.filter(it => not measured.has(it))
 }
 
 fn tenth_less(kbps: Kbps) -> Kbps { (kbps * 9).ceil_div(10) }
@@ -332,6 +376,10 @@ fn midway(low: Kbps, high: Kbps) -> Kbps { (low * high).isqrt() }
 
 fn rate_for(connection: Kbps) -> Kbps { (connection * aim_percent).ceil_div(100) }
 
+fn top_rate(brief: Brief) -> Kbps {
+  rate_for(brief.connections_kbps[brief.connections_kbps.size - 1])
+}
+
 // An inherited version may have been ordered for a faster connection than this brief has.
 fn within_reach(brief: Brief, lead: Lead) -> Lead {
   claim are_within_reach(brief, result)
@@ -339,8 +387,7 @@ fn within_reach(brief: Brief, lead: Lead) -> Lead {
     setting.kbps > rate_for(brief.connections_kbps[0]) or result.has(setting)
   }
 
-  fastest = brief.connections_kbps[brief.connections_kbps.size - 1]
-  lead.map(setting => Setting { ..setting, kbps: min(setting.kbps, rate_for(fastest)) })
+  lead.map(setting => Setting { ..setting, kbps: min(setting.kbps, top_rate(brief)) })
 }
 
 // Returns the point's picture size at a rate for this connection, less what its encoder overshot

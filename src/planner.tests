@@ -1,3 +1,4 @@
+import ./brief { Speeds }
 import ./samples { film, large, medium, point, small }
 
 fn at(picture: Picture, kbps: Kbps) -> Setting { Setting { picture, kbps } }
@@ -72,4 +73,31 @@ test "the next picture size up is tried at each connection's own rate, once noth
 
   // It's only a guess, so the size after that isn't tried unless this one does better.
   expect after(tested + [point(1_900, 70, medium), point(5_700, 77, medium)]).is_empty()
+}
+
+// Returns the next round of a title with one picture size, which minds no jump.
+fn after_losing(lost: Kbps, tested: [Point], speeds: Speeds) -> List<Setting> {
+  brief = Brief { ..film(), pictures: [medium], connections_kbps: speeds, max_quality_jump: 100 }
+  next_round(brief, tested.map(it => it.setting) + [at(medium, lost)], tested)
+}
+
+test "a tenth less is ordered if it's within a speed, and above the rate of that speed's version" {
+  for (speed, version, is_ordered) in [
+    (1_710, 475, true),
+    (1_709, 475, false),
+    (2_000, 1_709, true),
+    (2_000, 1_711, false),
+  ] {
+    // It makes no difference whether the best version meets the target.
+    tested = [point(version, 60), point(5_700, each(90, 96))]
+    expect after_losing(1_900, tested, [speed, 6_000]).has(at(medium, 1_710)) == is_ordered
+  }
+}
+
+test "an abandoned setting isn't ordered again for a connection that meets the target" {
+  expect not after_losing(1_900, [point(475, 95)], [500, 2_000]).has(at(medium, 1_710))
+}
+
+test "for the best version, a tenth less is ordered even at that version's rate or under it" {
+  expect after_losing(2_000, [point(1_900, 60)], [2_000]) == [at(medium, 1_800)]
 }
