@@ -1212,6 +1212,41 @@ test "a kept encode that was ordered at more than its connection's speed is name
   })
 }
 
+// Returns a revision of `original`, once its only trial has reported.
+fn revised_by_one_trial(original: Str, changes: Str, kbps: Int, result: Str) -> Reply {
+  title = path_of(revise(original, changes))
+  job = claim_job("ann")
+  expect job.int_at("setting.kbps") == kbps and send("ann", job, "result", result).status() == 204
+  operator().get(title)
+}
+
+test "a version doesn't give way to an encode that's worse than another that's paid for" {
+  with_server(() => {
+    original = paid_title()
+    changes =
+      `{"trial_budget":1,"connections_kbps":[500,6000],"keep_within":7,"needs_approval":true}`
+    for (result, fastest, reused) in [
+      (`{"bytes":4600000,"quality":90.5}`, 5_700, List<Int>() + [475]),
+      (`{"bytes":4600000,"quality":90}`, 5_700, List<Int>() + [475]),
+      (`{"bytes":5600000,"quality":90.5}`, 4_750, List<Int>() + [475, 4_750]),
+    ] {
+      shown = revised_by_one_trial(original, changes, 5_700, result)
+      expect ladder_of(shown) == [(475, "[500]"), (fastest, "[6000]")]
+      expect reused_in(shown) == reused
+    }
+  })
+}
+
+test "a version stays if a better encode fits just one of the speeds that it's best for" {
+  with_server(() => {
+    changes = `{"trial_budget":1,"connections_kbps":[500,3000,5000],"target_quality":85,`
+      + `"keep_within":2,"needs_approval":true}`
+    shown = revised_by_one_trial(paid_title(), changes, 2_850, `{"bytes":2800000,"quality":86}`)
+    expect ladder_of(shown) == [(475, "[500]"), (2_850, "[3000,5000]")]
+    expect reused_in(shown) == [475] and shown.json_at("gaps") == "[]"
+  })
+}
+
 fn submit_cartoon(budget: Int) -> Text {
   brief = `{"name":"Cartoon","source":"films/cartoon.mov",`
     + `"scenes":[{"start_ms":0,"duration_ms":8000}],`
