@@ -27,6 +27,19 @@ pub fn final_ladder(brief: Brief, tested: [Point], encoded: Set<Setting>) -> Lis
     }
   }
 
+  // Nor does it drop below an encode that's been paid for.
+  claim every connection in brief.connections_kbps {
+    every first in ladder.pick(brief, tested) {
+      every paid in tested {
+        if encoded.has(paid.setting)
+            and brief.fits(first.bytes, connection)
+            and brief.fits(paid.bytes, connection) {
+          ladder.gives(brief, result, connection, min(first.quality, paid.quality))
+        }
+      }
+    }
+  }
+
   // It never adds a full encode, and changes nothing unless it's asked to and has one to keep.
   claim every version in result {
     encoded.has(version.setting) or ladder.pick(brief, tested).has(version)
