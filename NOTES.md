@@ -1,8 +1,6 @@
 # Notes
 
 ## Open questions
-- Should `keep_within` keep an encode that's both larger and worse than another tested setting? Its conditions would allow that, as when the new version is a little better and a little smaller too, but rule 1 and SPEC.md forbid it. For now rule 1 wins: that encode is passed over for the next that qualifies, and if there's none, the new version is encoded.
-- Should it keep an encode whose quality equals the new version's? It's said to be for one that's lower, so for now it doesn't, even if it then keeps a worse one.
 - Is a connection that has no version at all "under the target" in rule 18? That rule goes by its version, so for now it isn't: the search halves the rate until one fits, and rule 18 applies from then on.
 
 ## Rules that must always hold
@@ -24,6 +22,7 @@
 16. Keeping an encode never leaves a connection without a version, or costs it more than `keep_within` in quality.
 17. `keep_within` never adds a trial or a full encode, and at 0 the ladder is the one that was first picked.
 18. With budget to spare, a search doesn't leave a connection under the target until the next picture size up from its version's has been ordered at a rate meant for it. Nor does it until each abandoned setting has been ordered again at a tenth less, where that's within the connection's speed and above the rate that its version was ordered at.
+19. Keeping an encode never drops a connection below an inherited encode that fits it.
 
 ## Other rules
 - A budget counts trials ordered. A job that is handed out again, after a failure or a lost lease, isn't charged again.

@@ -88,10 +88,11 @@ A brief or a revision may set `keep_within` (0), a score from 0 to 100. With `"k
 The trials and the first pick of the ladder take no notice of it. Then each version that would need a new full encode gives way to a setting whose encode was inherited, if that setting:
 - is lower in quality, by at most `keep_within`;
 - fits every speed that the version was best for;
-- is better than the next version down as first picked, or is that version, which then appears once; and
-- isn't both larger and worse than another tested setting.
+- is better than the next version down as first picked, or is that version, which then appears once;
+- isn't both larger and worse than another tested setting; and
+- is as good as every inherited encode that fits any speed that the version was best for.
 
-**So an old encode isn't kept if the new version is both smaller and better.** The new one is then encoded, unless a still worse encode qualifies.
+**So an old encode isn't kept if the new version is both smaller and better.** Nor is one of equal quality. If it fits a speed that the new version is best for, no worse encode is kept either, and the new one is encoded.
 
 Of several, the best in quality is kept, then the smallest, then the one ordered first. It shows as `reused`, and the status, `best_for_kbps`, gaps and verdicts describe the ladder that results.
 
@@ -103,7 +104,7 @@ These hold of the search and the ladder, for every title and whatever is reporte
 - A search never calls for more trials than its budget, and blames the budget only if that can't pay for one more setting.
 - Every connection that no version fits, every jump that's too wide and a best version under the target are named as gaps.
 - In the ladder as first picked, before any encode is kept, each connection gets a version as good as any tested setting that fits it, or one that meets the target.
-- Keeping an encode never leaves a connection without a version, or more than `keep_within` in quality below its first pick. It never adds a full encode, and at 0 it changes nothing.
+- Keeping an encode never leaves a connection without a version, or more than `keep_within` in quality below its first pick. Nor does it drop a connection below an inherited encode that fits it. It never adds a full encode, and at 0 it changes nothing.
 - From the same evidence, the planner proposes the same trials whatever `keep_within` is.
 - No version is too large for every connection, or larger than another version that meets the target.
 - With budget to spare, a search leaves a connection without a version only after ordering the smallest picture size at 1 kbps.

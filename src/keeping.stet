@@ -1,6 +1,6 @@
 // Saves a full encode by keeping an inherited one that's nearly as good. The planner never sees the
 // result, so this has no bearing on the trials.
-import ./brief { Brief }
+import ./brief { Brief, Kbps }
 import ./ladder
 import ./tradeoffs { Point, Setting, is_rising }
 
@@ -29,14 +29,8 @@ pub fn final_ladder(brief: Brief, tested: [Point], encoded: Set<Setting>) -> Lis
 
   // Nor does it drop below an encode that's been paid for.
   claim every connection in brief.connections_kbps {
-    every first in ladder.pick(brief, tested) {
-      every paid in tested {
-        if encoded.has(paid.setting)
-            and brief.fits(first.bytes, connection)
-            and brief.fits(paid.bytes, connection) {
-          ladder.gives(brief, result, connection, min(first.quality, paid.quality))
-        }
-      }
+    if ladder.best_for(brief, ladder.pick(brief, tested), connection) is some(first) {
+      wastes_no_encode(brief, tested, encoded, result, connection, first)
     }
   }
 
@@ -62,28 +56,68 @@ pub fn final_ladder(brief: Brief, tested: [Point], encoded: Set<Setting>) -> Lis
       versions.last() == picked[at - 1]
     }
 
-    kept = stand_in(brief, tested, encoded, version, picked.get(at - 1)) else version
+    invariant every connection in brief.connections_kbps {
+      every first in picked[..at] {
+        if ladder.best_for(brief, picked, connection) == first {
+          wastes_no_encode(brief, tested, encoded, versions, connection, first)
+        }
+      }
+    }
+
+    speeds = brief.connections_kbps.filter(it => ladder.best_for(brief, picked, it) == version)
+    kept = stand_in(brief, tested, encoded, version, picked.get(at - 1), speeds) else version
     if versions.last() != kept { versions.push(kept) }
   }
 
   versions
 }
 
-// Returns the encode that takes a version's place, if any does. It fits every speed that the
-// version does, since it would be outclassed by the version if it were larger.
+// Whether a connection has its first pick, or else no less than any encode could give it.
+spec fn wastes_no_encode(
+  brief: Brief,
+  tested: [Point],
+  encoded: Set<Setting>,
+  versions: [Point],
+  connection: Kbps,
+  first: Point,
+) -> Bool {
+  any version in versions {
+    brief.fits(version.bytes, connection)
+      and (version == first or is_as_good_as_paid(brief, tested, encoded, connection, version))
+  }
+}
+
+// Whether no inherited encode that fits this connection is better than the version.
+spec fn is_as_good_as_paid(
+  brief: Brief,
+  tested: [Point],
+  encoded: Set<Setting>,
+  connection: Kbps,
+  version: Point,
+) -> Bool {
+  every paid in tested {
+    if encoded.has(paid.setting) and brief.fits(paid.bytes, connection) {
+      paid.quality <= version.quality
+    }
+  }
+}
+
+// Returns the encode that takes a version's place, if any does. It fits the `speeds` that the
+// version is best for, since it would be outclassed by the version if it were larger.
 fn stand_in(
   brief: Brief,
   tested: [Point],
   encoded: Set<Setting>,
   version: Point,
   next_down: Point?,
+  speeds: [Kbps],
 ) -> Point? {
   claim if result is some(kept) {
-    tested.has(kept) and may_replace(brief, tested, encoded, version, next_down, kept)
+    tested.has(kept) and may_replace(brief, tested, encoded, version, next_down, speeds, kept)
   }
 
   claim every point in tested {
-    if may_replace(brief, tested, encoded, version, next_down, point) {
+    if may_replace(brief, tested, encoded, version, next_down, speeds, point) {
       result is some(kept)
         and (kept.quality > point.quality
           or (kept.quality == point.quality and kept.bytes <= point.bytes))
@@ -92,10 +126,12 @@ fn stand_in(
 
   if encoded.has(version.setting) { return none }
 
-  allowed = tested.filter(point => {
+  paid = tested.filter(point => encoded.has(point.setting))
+  playable = paid.filter(point => speeds.any(speed => brief.fits(point.bytes, speed)))
+  allowed = paid.filter(point => {
     0 < version.quality - point.quality <= brief.keep_within
       and (next_down is not some(lower) or point.quality > lower.quality or point == lower)
-      and encoded.has(point.setting)
+      and not playable.any(other => other.quality > point.quality)
       and not is_outclassed(point, tested)
   })
 
@@ -108,6 +144,7 @@ spec fn may_replace(
   encoded: Set<Setting>,
   version: Point,
   next_down: Point?,
+  speeds: [Kbps],
   point: Point,
 ) -> Bool {
   encoded.has(point.setting)
@@ -119,6 +156,7 @@ spec fn may_replace(
       true
     })
     and every other in tested { point.bytes <= other.bytes or point.quality >= other.quality }
+    and every speed in speeds { is_as_good_as_paid(brief, tested, encoded, speed, point) }
 }
 
 // No version may be both larger and worse than another tested setting, even one that's paid for.

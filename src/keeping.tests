@@ -33,10 +33,19 @@ test "an encode isn't kept for a connection that it doesn't fit" {
 test "an encode that's both larger and worse than a tested setting is passed over" {
   (outclassed, fresh) = (point(4_750, 90), point(4_700, 90.5))
   expect ladder_within(1, [outclassed], [fresh]) == [fresh]
-  expect ladder_within(1, [outclassed, point(4_000, 89.5)], [fresh]) == [point(4_000, 89.5)]
 
   // The setting that outclasses it needn't be in the ladder.
   expect ladder_within(1, [outclassed], [fresh, point(5_700, 91)]) == [point(5_700, 91)]
+}
+
+test "an encode isn't kept if a better one fits a speed that the version is best for" {
+  (worse, fresh) = (point(4_000, 89.5), point(4_700, 90.5))
+  better = each(point(4_750, 90), point(6_000, 89.51))
+  expect ladder_within(1, [better, worse], [fresh]) == [fresh]
+
+  // One that's only as good, or that's too large for 6,000 kbps, doesn't stand in the way.
+  other = each(point(4_750, 89.5), point(6_001, 90))
+  expect ladder_within(1, [other, worse], [fresh]) == [worse]
 }
 
 test "an encode that's only larger, or only worse, than a tested setting is kept" {
@@ -88,6 +97,8 @@ fn modeled_ladder(brief: Brief, tested: [Point], paid: [Point]) -> List<Point> {
       if speeds.any(speed => other.bytes > speed * 1_000) { continue }
       if at > 0 and other != picked[at - 1] and other.quality <= picked[at - 1].quality { continue }
       if tested.any(it => other.bytes > it.bytes and other.quality < it.quality) { continue }
+      better = paid.filter(it => it.quality > other.quality)
+      if better.any(it => speeds.any(speed => it.bytes <= speed * 1_000)) { continue }
       if best is some(it) and (other.quality, it.bytes) <= (it.quality, other.bytes) { continue }
       best = other
     }

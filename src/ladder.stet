@@ -1,6 +1,6 @@
 // Picks the versions to encode from the tested settings, and names the quality gaps that they
 // leave.
-import ./brief { Brief, Kbps, Score }
+import ./brief { Brief, Kbps }
 import ./tradeoffs { Point, frontier, is_rising }
 
 // A version has to save this much over the next, unless a connection's speed lies between them.
@@ -44,13 +44,6 @@ spec fn serves_as_well(brief: Brief, ladder: [Point], connection: Kbps, other: P
   not brief.fits(other.bytes, connection) or any version in ladder {
     brief.fits(version.bytes, connection)
       and (version.quality >= other.quality or version.quality >= brief.target_quality)
-  }
-}
-
-// Whether a version that fits this connection is at least this good.
-pub spec fn gives(brief: Brief, ladder: [Point], connection: Kbps, quality: Score) -> Bool {
-  any version in ladder {
-    brief.fits(version.bytes, connection) and version.quality >= quality
   }
 }
 
