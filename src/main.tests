@@ -1247,6 +1247,36 @@ test "a version stays if a better encode fits just one of the speeds that it's b
   })
 }
 
+// Returns a revision of `paid_title` whose first pick has a bridge of 87, between 84 and 91.
+fn bridged_title(max_quality_jump: Int) -> Text {
+  changes = `{"trial_budget":2,"connections_kbps":[500,6000],"keep_within":1,"max_quality_jump":`
+    + "{max_quality_jump}}"
+  title = path_of(revise(paid_title(), changes))
+  do_trial(5_700, 5_100_000, 91)
+  do_trial(1_645, 1_600_000, 87)
+  title
+}
+
+test "a bridge isn't encoded if keeping an encode has closed its jump" {
+  with_server(() => {
+    title = bridged_title(6)
+    shown = operator().get(title)
+    expect ladder_of(shown) == [(475, "[500]"), (4_750, "[6000]")]
+    expect shown.text_at("status") == "ready" and reused_in(shown) == [475, 4_750]
+    expect shown.int_at("gaps.size") == 1 and shown.text_at("gaps.0.kind") == "below_target"
+    expect claim_job("ann").status() == 204
+    expect verdicts_of(title) == ["475 chosen", "4750 chosen", "5700 unbeaten", "1645 unbeaten"]
+  })
+}
+
+test "a bridge is encoded if the kept encodes are still too far apart" {
+  with_server(() => {
+    title = bridged_title(5)
+    expect ladder_of(operator().get(title)) == [(475, "[500]"), (1_645, "[]"), (4_750, "[6000]")]
+    expect jobs_of(title) == ["1 trial 5700", "2 trial 1645", "3 full 1645"]
+  })
+}
+
 fn submit_cartoon(budget: Int) -> Text {
   brief = `{"name":"Cartoon","source":"films/cartoon.mov",`
     + `"scenes":[{"start_ms":0,"duration_ms":8000}],`
