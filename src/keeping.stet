@@ -41,6 +41,15 @@ pub fn final_ladder(brief: Brief, tested: [Point], encoded: Set<Setting>) -> Lis
 
   claim if brief.keep_within == 0 or encoded.is_empty() { result == ladder.pick(brief, tested) }
 
+  // Keeping leaves no version to be encoded that's neither a connection's best nor a bridge.
+  claim result == ladder.pick(brief, tested) or every at in 1..result.size - 1 {
+    encoded.has(result[at].setting)
+      or result[at + 1].quality - result[at - 1].quality > brief.max_quality_jump
+      or any connection in brief.connections_kbps {
+        ladder.is_best_for(brief, result, connection, result[at])
+      }
+  }
+
   // As in the first pick, each can be played, and none is larger than one that meets the target.
   claim every version in result { ladder.is_playable(brief, version) }
   claim every i in 1..result.size { result[i - 1].quality < brief.target_quality }

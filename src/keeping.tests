@@ -80,15 +80,18 @@ test "a bridge gives way too, even if that opens a jump" {
   expect ladder_within(10, [low, high], [bridge]) == [low, high]
 }
 
+fn best_speeds(brief: Brief, versions: [Point], version: Point) -> List<Kbps> {
+  brief.connections_kbps.filter(speed => {
+    versions.last_where(it => it.bytes <= speed * 1_000) == version
+  })
+}
+
 // A plain model, from the ticket's words and rule 1. It shares only the first pick with the code.
 fn modeled_ladder(brief: Brief, tested: [Point], paid: [Point]) -> List<Point> {
   picked = ladder.pick(brief, tested)
   var versions = List<Point>()
   for at, version in picked {
-    speeds = brief.connections_kbps.filter(speed => {
-      picked.last_where(it => it.bytes <= speed * 1_000) == version
-    })
-
+    speeds = best_speeds(brief, picked, version)
     var best: Point? = none
     for other in tested {
       if paid.has(version) or not paid.has(other) { continue }
@@ -113,9 +116,8 @@ fn modeled_ladder(brief: Brief, tested: [Point], paid: [Point]) -> List<Point> {
 type Noise = Int where 0 <= it <= 3
 data Tried { size: Notch, noise: Noise, is_paid: Bool }
 
-test "the ladder agrees with a plain model, and needs no more encodes than the first pick" (
-  settings: List<Tried>,
-) {
+// Returns the tested points, and those of them that have an encode.
+fn points_of(settings: [Tried]) -> (List<Point>, List<Point>) {
   var tested = List<Point>(), paid = List<Point>()
   for at, tried in settings {
     delivered = point(tried.size * 250, Quality.units((tried.size + tried.noise) * 400))
@@ -123,12 +125,36 @@ test "the ladder agrees with a plain model, and needs no more encodes than the f
     if tried.is_paid { paid.push(tested[at]) }
   }
 
+  (tested, paid)
+}
+
+const limits: List<Quality> = [0, 3.99, 4, 8, 12, 100]
+
+test "the ladder agrees with a plain model, and needs no more encodes than the first pick" (
+  settings: List<Tried>,
+) {
+  (tested, paid) = points_of(settings)
   picked = ladder.pick(film(), tested)
-  for keep_within in List<Quality>() + [0, 3.99, 4, 8, 12, 100] {
+  for keep_within in limits {
     brief = Brief { ..film(), keep_within }
     versions = final_ladder(brief, tested, Set.of(paid.map(it => it.setting)))
     expect versions == modeled_ladder(brief, tested, paid)
     expect versions.all(it => paid.has(it) or picked.has(it))
     if keep_within == 0 { expect versions == picked }
+  }
+}
+
+test "each version that has to be encoded is some connection's best, or bridges a jump" (
+  settings: [Tried; 12],
+  max_quality_jump: Notch,
+) {
+  (tested, paid) = points_of(settings)
+  for keep_within in limits {
+    brief = Brief { ..film(), keep_within, max_quality_jump: Quality.units(max_quality_jump * 200) }
+    versions = final_ladder(brief, tested, Set.of(paid.map(it => it.setting)))
+    for at, version in versions {
+      if paid.has(version) or not best_speeds(brief, versions, version).is_empty() { continue }
+      expect versions[at + 1].quality - versions[at - 1].quality > brief.max_quality_jump
+    }
   }
 }
