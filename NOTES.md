@@ -36,7 +36,7 @@
 - While a connection has no version and nothing else is left to try for it, the smallest picture size is ordered at half the rate each round, down to 1 kbps.
 - For the trials, a connection is *under the target* if its version in the ladder as first picked is. The larger picture size is ordered for it once nothing else is left to try, at 95% of its speed, unless it has been ordered within 4% of that.
 - In the ladder as first picked, a version that only bridges a jump has to be at least a tenth smaller than the next. Within that, bridges are chosen to close the jumps with the fewest versions, and a jump that's left has no such setting inside it. Of two settings that tie, the one ordered first is chosen. Inherited settings come before a revision's own, in the original's order.
-- A bridge gives way to an inherited encode as any version does. Nothing is picked again afterward, so keeping an encode may open a jump, or leave a bridge that's no longer needed.
+- A bridge gives way to an inherited encode as any version does. No bridge is added afterward, so keeping an encode may open a jump. A bridge that's no longer needed stays if it's reused.
 - A kept encode may tie with another tested setting in size or in rounded quality, and be behind it in the other. It's `chosen`, and its `beaten_by` names that setting.
 - A setting is ordered for all the scenes or for none, so a remainder of the budget can go unused.
 - Workers get the oldest title's jobs first. An operator's token works on the workers' routes too.

@@ -94,7 +94,9 @@ The trials and the first pick of the ladder take no notice of it. Then each vers
 
 **So an old encode isn't kept if the new version is both smaller and better.** Nor is one of equal quality. If it fits a speed that the new version is best for, no worse encode is kept either, and the new one is encoded.
 
-Of several, the best in quality is kept, then the smallest, then the one ordered first. It shows as `reused`, and the status, `best_for_kbps`, gaps and verdicts describe the ladder that results.
+Of several, the best in quality is kept, then the smallest, then the one ordered first. It shows as `reused`.
+
+Then, going up from the slow end, each version that's best for no speed and would need a new full encode is dropped, if its neighbors at that point are within `max_quality_jump` of each other. The status, `best_for_kbps`, gaps and verdicts describe the ladder that results.
 
 ## What's proved
 
@@ -105,6 +107,7 @@ These hold of the search and the ladder, for every title and whatever is reporte
 - Every connection that no version fits, every jump that's too wide and a best version under the target are named as gaps.
 - In the ladder as first picked, before any encode is kept, each connection gets a version as good as any tested setting that fits it, or one that meets the target.
 - Keeping an encode never leaves a connection without a version, or more than `keep_within` in quality below its first pick. Nor does it drop a connection below an inherited encode that fits it. It never adds a full encode, and at 0 it changes nothing.
+- If keeping has changed a ladder, each version between its ends that needs a new full encode is some connection's best, or has neighbors that are further apart than `max_quality_jump`.
 - From the same evidence, the planner proposes the same trials whatever `keep_within` is.
 - No version is too large for every connection, or larger than another version that meets the target.
 - With budget to spare, a search leaves a connection without a version only after ordering the smallest picture size at 1 kbps.

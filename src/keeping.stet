@@ -4,8 +4,8 @@ import ./brief { Brief, Kbps }
 import ./ladder
 import ./tradeoffs { Point, Setting, is_rising }
 
-// Returns the ladder as first picked, with each version that isn't among the `encoded` settings
-// replaced by one that is, where the brief allows. `tested` is in the order that it was ordered.
+// Returns the ladder as first picked, once the `encoded` settings have been kept where the brief
+// allows. `tested` is in the order that it was ordered.
 pub fn final_ladder(brief: Brief, tested: [Point], encoded: Set<Setting>) -> List<Point> {
   claim never panics
   claim is_rising(result)
@@ -15,24 +15,7 @@ pub fn final_ladder(brief: Brief, tested: [Point], encoded: Set<Setting>) -> Lis
     }
   }
 
-  // No connection loses its version, or more quality than the brief allows.
-  claim every connection in brief.connections_kbps {
-    every first in ladder.pick(brief, tested) {
-      not brief.fits(first.bytes, connection) or any version in result {
-        brief.fits(version.bytes, connection)
-          and (version == first
-            or (encoded.has(version.setting)
-              and first.quality - version.quality <= brief.keep_within))
-      }
-    }
-  }
-
-  // Nor does it drop below an encode that's been paid for.
-  claim every connection in brief.connections_kbps {
-    if ladder.best_for(brief, ladder.pick(brief, tested), connection) is some(first) {
-      wastes_no_encode(brief, tested, encoded, result, connection, first)
-    }
-  }
+  claim every it in brief.connections_kbps { loses_little(brief, tested, encoded, result, it) }
 
   // It never adds a full encode, and changes nothing unless it's asked to and has one to keep.
   claim every version in result {
@@ -40,59 +23,35 @@ pub fn final_ladder(brief: Brief, tested: [Point], encoded: Set<Setting>) -> Lis
   }
 
   claim if brief.keep_within == 0 or encoded.is_empty() { result == ladder.pick(brief, tested) }
-
-  // Keeping leaves no version to be encoded that's neither a connection's best nor a bridge.
-  claim result == ladder.pick(brief, tested) or every at in 1..result.size - 1 {
-    encoded.has(result[at].setting)
-      or result[at + 1].quality - result[at - 1].quality > brief.max_quality_jump
-      or any connection in brief.connections_kbps {
-        ladder.is_best_for(brief, result, connection, result[at])
-      }
-  }
+  claim result == ladder.pick(brief, tested) or has_no_spare_bridge(brief, encoded, result)
 
   // As in the first pick, each can be played, and none is larger than one that meets the target.
   claim every version in result { ladder.is_playable(brief, version) }
   claim every i in 1..result.size { result[i - 1].quality < brief.target_quality }
 
   picked = ladder.pick(brief, tested)
-  var versions = List<Point>()
-  for at, version in picked {
-    invariant every earlier in versions {
-      at > 0 and earlier.bytes <= picked[at - 1].bytes and earlier.quality <= picked[at - 1].quality
-    }
+  versions = with_stand_ins(brief, tested, encoded, picked)
 
-    invariant if at > 0 and encoded.has(picked[at - 1].setting) {
-      versions.last() == picked[at - 1]
-    }
-
-    invariant every connection in brief.connections_kbps {
-      every first in picked[..at] {
-        if ladder.best_for(brief, picked, connection) == first {
-          wastes_no_encode(brief, tested, encoded, versions, connection, first)
-        }
-      }
-    }
-
-    speeds = brief.connections_kbps.filter(it => ladder.best_for(brief, picked, it) == version)
-    kept = stand_in(brief, tested, encoded, version, picked.get(at - 1), speeds) else version
-    if versions.last() != kept { versions.push(kept) }
-  }
-
-  versions
+  // The first pick has as few bridges as will do.
+  if versions == picked { picked } else { without_spare_bridges(brief, encoded, versions) }
 }
 
-// Whether a connection has its first pick, or else no less than any encode could give it.
-spec fn wastes_no_encode(
+// Whether a connection has a version as good as its first pick, or else an inherited encode that's
+// within the brief's limit of it, and is no worse than any other that's been paid for.
+spec fn loses_little(
   brief: Brief,
   tested: [Point],
   encoded: Set<Setting>,
   versions: [Point],
   connection: Kbps,
-  first: Point,
 ) -> Bool {
+  first = ladder.best_for(brief, ladder.pick(brief, tested), connection) else return true
   any version in versions {
     brief.fits(version.bytes, connection)
-      and (version == first or is_as_good_as_paid(brief, tested, encoded, connection, version))
+      and (version.quality >= first.quality
+        or (encoded.has(version.setting)
+          and first.quality - version.quality <= brief.keep_within
+          and is_as_good_as_paid(brief, tested, encoded, connection, version)))
   }
 }
 
@@ -109,6 +68,65 @@ spec fn is_as_good_as_paid(
       paid.quality <= version.quality
     }
   }
+}
+
+// Whether each version that has to be encoded is a connection's best, or bridges a jump.
+spec fn has_no_spare_bridge(brief: Brief, encoded: Set<Setting>, versions: [Point]) -> Bool {
+  every at in 1..versions.size - 1 {
+    encoded.has(versions[at].setting)
+      or versions[at + 1].quality - versions[at - 1].quality > brief.max_quality_jump
+      or any connection in brief.connections_kbps {
+        ladder.is_best_for(brief, versions, connection, versions[at])
+      }
+  }
+}
+
+// Replaces each version that has no encode by a setting that has one, where the brief allows.
+fn with_stand_ins(
+  brief: Brief,
+  tested: [Point],
+  encoded: Set<Setting>,
+  picked: [Point],
+) -> List<Point> {
+  proved require picked == ladder.pick(brief, tested)
+  claim is_rising(result)
+  claim every version in result {
+    picked.has(version)
+      or (encoded.has(version.setting)
+        and tested.has(version)
+        and not is_outclassed(version, tested))
+  }
+
+  claim every version in result { ladder.is_playable(brief, version) }
+  claim every version in result {
+    version.quality < brief.target_quality or result.last() == version
+  }
+
+  claim every it in brief.connections_kbps { loses_little(brief, tested, encoded, result, it) }
+  claim if brief.keep_within == 0 or encoded.is_empty() { result == picked }
+
+  var versions = List<Point>()
+  for at, version in picked {
+    invariant every earlier in versions {
+      at > 0 and earlier.bytes <= picked[at - 1].bytes and earlier.quality <= picked[at - 1].quality
+    }
+
+    invariant if at > 0 and encoded.has(picked[at - 1].setting) {
+      versions.last() == picked[at - 1]
+    }
+
+    invariant every it in brief.connections_kbps {
+      if ladder.best_for(brief, picked, it) is some(first) and picked[..at].has(first) {
+        loses_little(brief, tested, encoded, versions, it)
+      }
+    }
+
+    speeds = ladder.speeds_served(brief, picked, version)
+    kept = stand_in(brief, tested, encoded, version, picked.get(at - 1), speeds) else version
+    if versions.last() != kept { versions.push(kept) }
+  }
+
+  versions
 }
 
 // Returns the encode that takes a version's place, if any does. It fits the `speeds` that the
@@ -172,4 +190,34 @@ spec fn may_replace(
 // Unlike `Point.beats`, this lets a tie in either pass.
 fn is_outclassed(point: Point, tested: [Point]) -> Bool {
   tested.any(other => other.bytes < point.bytes and other.quality > point.quality)
+}
+
+// Goes up the ladder, and drops each bridge that would need an encode and no longer spans a jump.
+fn without_spare_bridges(brief: Brief, encoded: Set<Setting>, versions: [Point]) -> List<Point> {
+  proved require is_rising(versions)
+  claim is_rising(result) and every version in result { versions.has(version) }
+  claim has_no_spare_bridge(brief, encoded, result)
+  claim every version in versions { result.has(version) or not encoded.has(version.setting) }
+  claim every connection in brief.connections_kbps {
+    if ladder.best_for(brief, versions, connection) is some(best) { result.has(best) }
+  }
+
+  var left = List<Point>()
+  for at, version in versions {
+    invariant is_rising(left) and every earlier in left { versions[..at].has(earlier) }
+    invariant every connection in brief.connections_kbps {
+      if ladder.best_for(brief, versions, connection) is some(best) and versions[..at].has(best) {
+        left.has(best)
+      }
+    }
+
+    is_spare = not encoded.has(version.setting)
+      and ladder.speeds_served(brief, versions, version).is_empty()
+      and left.last() is some(lower)
+      and versions.get(at + 1) is some(upper)
+      and not ladder.is_jump(brief, lower, upper)
+    if not is_spare { left.push(version) }
+  }
+
+  left
 }

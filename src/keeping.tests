@@ -80,6 +80,20 @@ test "a bridge gives way too, even if that opens a jump" {
   expect ladder_within(10, [low, high], [bridge]) == [low, high]
 }
 
+test "a bridge is dropped if its jump has closed, unless it's paid for or a connection's best" {
+  (low, bridge, kept, fresh) =
+    (point(500, 80), point(3_000, 85), point(5_500, 90), point(5_700, 91))
+  expect ladder_within(0, [low, kept], [bridge, fresh]) == [low, bridge, fresh]
+  expect ladder_within(1, [low, kept], [bridge, fresh]) == [low, kept]
+  expect ladder_within(1, [low, bridge, kept], [fresh]) == [low, bridge, kept]
+  expect ladder_within(1, [low, kept], [point(2_000, 85), fresh]) == [low, point(2_000, 85), kept]
+}
+
+test "bridges are dropped from the slow end, each by the neighbors that it has by then" {
+  versions = [point(2_000, 70), point(2_500, 74), point(3_000, 78), point(5_000, 82)]
+  expect without_spare_bridges(film(), Set(), versions) == [versions[0], versions[2], versions[3]]
+}
+
 fn best_speeds(brief: Brief, versions: [Point], version: Point) -> List<Kbps> {
   brief.connections_kbps.filter(speed => {
     versions.last_where(it => it.bytes <= speed * 1_000) == version
@@ -109,6 +123,17 @@ fn modeled_ladder(brief: Brief, tested: [Point], paid: [Point]) -> List<Point> {
     versions.push_unique(best else version)
   }
 
+  var at = 1
+  while at < versions.size - 1 {
+    is_close = versions[at + 1].quality - versions[at - 1].quality <= brief.max_quality_jump
+    is_idle = best_speeds(brief, versions, versions[at]).is_empty()
+    if is_close and is_idle and not paid.has(versions[at]) {
+      _ = versions.remove(at)
+    } else {
+      at += 1
+    }
+  }
+
   versions
 }
 
@@ -132,11 +157,12 @@ const limits: List<Quality> = [0, 3.99, 4, 8, 12, 100]
 
 test "the ladder agrees with a plain model, and needs no more encodes than the first pick" (
   settings: List<Tried>,
+  max_quality_jump: Notch,
 ) {
   (tested, paid) = points_of(settings)
-  picked = ladder.pick(film(), tested)
   for keep_within in limits {
-    brief = Brief { ..film(), keep_within }
+    brief = Brief { ..film(), keep_within, max_quality_jump: Quality.units(max_quality_jump * 200) }
+    picked = ladder.pick(brief, tested)
     versions = final_ladder(brief, tested, Set.of(paid.map(it => it.setting)))
     expect versions == modeled_ladder(brief, tested, paid)
     expect versions.all(it => paid.has(it) or picked.has(it))

@@ -134,7 +134,7 @@ pub fn is_clearly_smaller(lower: Point, upper: Point) -> Bool {
   lower.bytes * 100 <= upper.bytes * (100 - min_saving_percent)
 }
 
-fn is_jump(brief: Brief, lower: Point, upper: Point) -> Bool {
+pub fn is_jump(brief: Brief, lower: Point, upper: Point) -> Bool {
   upper.quality - lower.quality > brief.max_quality_jump
 }
 
@@ -147,6 +147,11 @@ pub fn best_for(brief: Brief, points: [Point], connection: Kbps) -> Point? {
   }
 
   points.last_where(point => brief.fits(point.bytes, connection))
+}
+
+// Returns the speeds that a version is the best of these for.
+pub fn speeds_served(brief: Brief, points: [Point], version: Point) -> List<Kbps> {
+  brief.connections_kbps.filter(it => best_for(brief, points, it) == version)
 }
 
 pub spec fn is_best_for(brief: Brief, points: [Point], connection: Kbps, point: Point) -> Bool {

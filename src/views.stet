@@ -174,7 +174,7 @@ fn versions(brief: Brief, points: [Point], jobs: [JobView], inherited: [Encoded]
 
   points.map(point => Version {
     point: Flat(PointView.of(brief, point)),
-    best_for_kbps: brief.connections_kbps.filter(it => ladder.best_for(brief, points, it) == point),
+    best_for_kbps: ladder.speeds_served(brief, points, point),
     job: jobs.first_where(job => job.setting == point.setting),
     reused: inherited.first_where(it => it.setting == point.setting)?.encode,
   })
