@@ -106,6 +106,7 @@ These hold of the search and the ladder, for every title and whatever is reporte
 - A search never calls for more trials than its budget, and blames the budget only if that can't pay for one more setting.
 - Every connection that no version fits, every jump that's too wide and a best version under the target are named as gaps.
 - In the ladder as first picked, before any encode is kept, each connection gets a version as good as any tested setting that fits it, or one that meets the target.
+- In the ladder that a title saves, that still holds of each connection, unless it gets an inherited encode that falls short by at most that title's own `keep_within`.
 - Keeping an encode never leaves a connection without a version, or more than `keep_within` in quality below its first pick. Nor does it drop a connection below an inherited encode that fits it. It never adds a full encode, and at 0 it changes nothing.
 - If keeping has changed a ladder, each version between its ends that needs a new full encode is some connection's best, or has neighbors that are further apart than `max_quality_jump`.
 - From the same evidence, the planner proposes the same trials whatever `keep_within` is.
@@ -148,7 +149,7 @@ These hold of what operators are shown:
 ### Where the proofs stop
 - They take the word of Stet's store and HTTP library.
 - They cover data that this build saved. A job that an earlier build saved is checked against its title only when one of them changes, and a ladder that an earlier build decided stays as it was.
-- The ladder's rules are proved of the code that picks it, and the store doesn't check them again. That this code is given the title's own brief and all its evidence is only tested.
+- The ladder's rules are proved of the code that decides it, and the store doesn't check them again. Rules 1, 5, 16 and 19 of NOTES.md are proved of the ladder that a title holds, by its own brief, evidence and inherited encodes. That its brief is the one that was sent is only tested.
 - They use the code's own test of whether a version fits a connection, so they wouldn't catch a mistake in it.
 
 ## What's only tested

@@ -9,6 +9,7 @@ import ./state { JobKey, State }
 pub fn submit(edit state: State, title_id: Str, brief: Brief) {
   require not state.titles.has(title_id)
   claim if (old state).is_valid() { state.is_valid() }
+  claim state.titles.row(title_id)?.brief == brief
 
   advance(edit state, title_id, Search(brief))
 }

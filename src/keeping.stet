@@ -38,7 +38,7 @@ pub fn final_ladder(brief: Brief, tested: [Point], encoded: Set<Setting>) -> Lis
 
 // Whether a connection has a version as good as its first pick, or else an inherited encode that's
 // within the brief's limit of it, and is no worse than any other that's been paid for.
-spec fn loses_little(
+pub spec fn loses_little(
   brief: Brief,
   tested: [Point],
   encoded: Set<Setting>,

@@ -1,7 +1,7 @@
 // One title's search for its ladder. It goes in rounds, and plans a round only when the last is
 // over, so the order in which workers report makes no difference to what it finds.
 import server/store
-import ./brief { Brief, Changes }
+import ./brief { Brief, Changes, Kbps }
 import ./job { Encode }
 import ./keeping
 import ./ladder
@@ -90,10 +90,42 @@ spec fn are_distinct(candidates: [Candidate]) -> Bool {
 }
 
 spec fn Search.follows_its_evidence(self) -> Bool {
-  if @decision is some(decision) { decision.ladder == @final_ladder() } else { true }
+  decision = @decision else return true
+  decision.ladder == @final_ladder() and @is_fair(decision.ladder)
+}
+
+// Whether a ladder keeps rules 1, 5, 16 and 19 of NOTES.md. It goes by this title's own brief,
+// evidence and encodes, and so holds `final_ladder` to passing those on.
+spec fn Search.is_fair(self, versions: [Point]) -> Bool {
+  encoded = Set.of(@inherited_encodes.map(it => it.setting))
+  every version in versions {
+    @tested().has(version) and not any other in @tested() {
+      version.bytes > other.bytes and version.quality < other.quality
+    }
+  }
+    and every connection in @brief.connections_kbps {
+      keeping.loses_little(@brief, @tested(), encoded, versions, connection)
+        and every other in @tested() { @serves_as_well(versions, connection, other) }
+    }
+}
+
+// Whether a connection gets all that `other` could give it, up to the target. Only an inherited
+// encode may fall short, and by no more than `keep_within`.
+spec fn Search.serves_as_well(self, versions: [Point], connection: Kbps, other: Point) -> Bool {
+  not @brief.fits(other.bytes, connection) or any version in versions {
+    short_by = min(other.quality, @brief.target_quality) - version.quality
+    @brief.fits(version.bytes, connection)
+      and (short_by <= 0
+        or (@has_inherited_encode(version.setting) and short_by <= @brief.keep_within))
+  }
 }
 
 fn Search.final_ladder(self) -> List<Point> {
+  claim @is_fair(result)
+  claim if ladder.serves_everyone(@brief, ladder.pick(@brief, @tested())) {
+    ladder.serves_everyone(@brief, result)
+  }
+
   // Any version that wasn't picked first has been paid for.
   claim every version in result {
     @has_inherited_encode(version.setting) or ladder.pick(@brief, @tested()).has(version)
@@ -270,7 +302,7 @@ pub fn Search.advance(edit self) {
   }
 
   claim if old @decision is none and @decision is some(decision) {
-    decision.ladder == @final_ladder()
+    decision.ladder == @final_ladder() and @is_fair(decision.ladder)
   }
 
   // The budget is blamed only if it can't pay for one more setting.
