@@ -4,8 +4,8 @@ import tasks
 import server/access_test { Customer }
 import server/request_search
 import server/scenarios {
-  Reply, TestClient, anonymous, as_user, checkpoint, kill, move_clock, power_loss, send_sigterm,
-  set_disk_fault, start, wait,
+  Reply, TestClient, anonymous, as_user, checkpoint, kill, main_host, move_clock, power_loss,
+  send_sigterm, set_disk_fault, start, wait,
 }
 
 with scenarios
@@ -505,6 +505,53 @@ test "a worker who's told that its lease is lost never gets it back by a crash" 
 
     expect last_job(title) == ("retrying", 1)
     expect send("ann", job, what, body).text_at("error") == "lease_lost"
+  })
+}
+
+fn freeze(time: Duration) {
+  main_host().pause(time)
+  wait(time)
+}
+
+const nearly_done = `{"percent":99}`
+
+test "full encodes outlast a freeze, and a time when nothing can be saved" {
+  with_server(() => {
+    title = submit_short([500, 5_000], budget: 2)
+    do_trial(475, 470_000, 84)
+    do_trial(4_750, 4_700_000, 90)
+    first = claim_job("ann")
+    expect send("ann", first, "progress", nearly_done).status() == 200
+    freeze(310s)
+    expect send("ann", first, "result", encoded).status() == 204
+
+    second = claim_job("ann")
+    set_disk_fault(:full)
+    for _ in 0..11 {
+      wait(30s)
+      expect send("ann", second, "progress", nearly_done).status() == 507
+    }
+
+    set_disk_fault(:ok)
+    expect send("ann", second, "result", encoded).status() == 204
+    shown = operator().get(title)
+    expect shown.text_at("status") == "ready"
+    expect [0, 1].all(at => shown.int_at("ladder.{at}.job.failures") == 0)
+  })
+}
+
+test "a lease ends five minutes after a freeze, and another freeze doesn't bring it back" {
+  with_server(() => {
+    title = submit_short()
+    job = claim_job("ann")
+    freeze(310s)
+    wait(290s)
+    expect last_job(title) == ("running", 0)
+    wait(20s)
+    expect last_job(title) == ("retrying", 1)
+
+    freeze(310s)
+    expect is_conflict(send("ann", job, "result", good_score), "lease_lost")
   })
 }
 
