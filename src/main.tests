@@ -1513,6 +1513,7 @@ fn Model.count_failure(edit self, at: Int) {
 type Message = result(Sent) | progress | failure
 type Age = Int where 0 <= it <= 2
 type Downtime = Int where 0 <= it <= 10  // in ticks
+type Outage = freeze | full_disk | failed_syncs
 
 type Action =
   | claim_job(Claim)
@@ -1520,6 +1521,7 @@ type Action =
   | claim_and_send(Claim, Message)
   | pass_time
   | restart(Stop, Downtime)
+  | outage(Outage, Downtime)
 
 fn Model.act(edit self, action: Action) {
   for job in @jobs {
@@ -1536,6 +1538,7 @@ fn Model.act(edit self, action: Action) {
     }
     :pass_time => @pass_time()
     :restart(stop, downtime) => @restart(stop, downtime)
+    :outage(outage, downtime) => if downtime > 0 { @outage(outage, downtime) }
   }
 
   @decide_if_due()
@@ -1616,6 +1619,30 @@ fn Model.restart(edit self, stop: Stop, downtime: Downtime) {
   for edit job in @jobs {
     job.idle_ticks = 0
     if job.phase is :retrying and downtime > 0 { job.phase = :queued }
+  }
+}
+
+// However the service was out, a running job loses nothing, and has its whole time again.
+fn Model.outage(edit self, outage: Outage, downtime: Downtime) {
+  time_to_notice = 5s
+  length = tick * downtime - time_to_notice
+  if outage is :freeze {
+    freeze(length)
+  } else {
+    // Only one worker is refused, and only once.
+    job = @jobs.first_where(it => it.phase is :running) else return
+    set_disk_fault(if outage is :full_disk { :full } else { :error })
+    reply = client(job.claimed_by.worker.name).post("/leases/{job.lease}/progress", nearly_done)
+    expect reply.status() >= 500
+    wait(length)
+    set_disk_fault(:ok)
+  }
+
+  wait(time_to_notice)
+  @ticks += downtime
+  for edit job in @jobs {
+    job.idle_ticks = 0
+    if job.phase is :retrying { job.phase = :queued }
   }
 }
 
