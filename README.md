@@ -55,7 +55,11 @@ The two lists come in pages. Pass a reply's `next` as `?from=`, and a size of up
 
 A job gets three attempts. A claim passes over a job that this worker gave back or let run out, as long as a worker that hasn't failed it is on hand for its kind, by a claim or a lease in the last ten minutes. So a lone worker still gets its retries. Workers that share a token are one worker, and three broken ones can still fail a job.
 
-A worker that gets 409 `lease_lost` should drop the job. One that can't reach the service should carry on, since every running job gets five more minutes when the service starts. `GET /healthz` needs no token.
+A worker that gets 409 `lease_lost` should drop the job. One that can't reach the service, or gets a 5xx, should carry on. Every running job gets five more minutes when the service starts, comes back from a freeze of over a minute, or can save again after refusing a renewal or a result. A clock that jumps over a minute ahead counts as a freeze. A lease that was already lost stays lost.
+
+**A freeze of a minute or less may give no more time,** so a lease that ends during one is lost. A worker that renews at least every three minutes is safe from it.
+
+`GET /healthz` needs no token.
 
 ## Look, revise, then approve
 
@@ -121,6 +125,7 @@ These hold for every route, for the timer that ends leases and for the service's
 - A title never has more trial jobs than its budget, and no job is removed unless its title is.
 - A result comes only from the job's holder, before the lease ends, and is never replaced or dropped while its title stays. A trial's result is in the evidence, under its setting and scene, and the evidence has no other reports but those inherited.
 - Until a lease ends, no caller but its holder can renew it or give the job back. The service itself may extend it to five minutes from now, as it does when it starts.
+- No lease runs out while the service's heartbeat is over a minute old, as it is after a freeze. Keeping that heartbeat is only tested.
 - A job is withdrawn only when its title is removed, or when another trial of its setting has failed for good.
 - Only a queued job gets a new lease, and only for the worker who asks, so a restart can't revive a lost one.
 - A job remembers each worker that gave it back or let its lease run out. It isn't handed to one of them while a worker that hasn't failed it is recorded as on hand for its kind. Keeping that record is only tested.
@@ -160,8 +165,9 @@ These hold of what operators are shown:
 - That an encode is kept whenever one qualifies, which one it is, and that a whole search orders the same trials whatever `keep_within` is.
 - That a queued job is handed out, oldest first and with the right scene, unless it has to be passed over, and that the timer fires when a lease ends or a retry is due.
 - That no lease runs out while the server is shutting down, and that a worker who was told `lease_lost` doesn't get that lease back by a crash.
+- That every running job gets five more minutes after a freeze, and that no lease runs out between a refused renewal or result and the time that it's given back.
 - That a route passes on what was sent, to the job that the lease is for, and that a token names the right caller.
 - The rest of what's shown, such as the other gaps' details, the order of the `may_not_fit` gaps and that none is needless, the `frontier`, the counts of trials and a job's progress, and the JSON itself.
 - That accepted results survive crashes, disk faults and workers acting at once.
 
-Tests compare the server with a plain model through three workers' generated claims, results, failures and silences, and through stops, kills and power cuts, and then finish the title. Another model follows a family of titles through generated revisions, approvals, removals and failed jobs, and a third says which encodes are kept. test/run.py takes the largest title and its largest revision through the built server. slow/broken_worker.py, which is run by hand, times a claim that has 20,000 jobs to pass over.
+Tests compare the server with a plain model through three workers' generated claims, results, failures and silences, and through stops, kills, power cuts, freezes and failing disks, and then finish the title. Another model follows a family of titles through generated revisions, approvals, removals and failed jobs, and a third says which encodes are kept. test/run.py takes the largest title and its largest revision through the built server. slow/broken_worker.py, which is run by hand, times a claim that has 20,000 jobs to pass over.

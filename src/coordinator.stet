@@ -97,7 +97,7 @@ pub fn give_back(edit state: State, key: JobKey, worker: Str, reason: Str, now: 
 pub fn resume(edit state: State, key: JobKey, now: Moment) {
   claim if (old state).is_valid() { state.is_valid() }
 
-  var job = state.job(key)
+  var job = state.jobs.get(key) else return  // Its title has just been removed.
   job.resume(now)
   state.jobs.put(key, job)
   if job.status is :running(lease) { state.see_worker(lease.worker, lease.wanted, now) }

@@ -123,7 +123,7 @@ pub fn Job.renew(edit self, worker: Str, percent_done: Percent, now: Moment) -> 
   lease.expires_at
 }
 
-// Gives the holder its whole time again after a stop of the service, however long that was.
+// Gives the holder its whole time again after a stop or an outage, however long that was.
 pub fn Job.resume(edit self, now: Moment) {
   claim if old @status is :running(held) {
     self == Job { ..old self, status: :running(Lease { ..held, expires_at: now + 5m }) }

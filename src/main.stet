@@ -10,6 +10,7 @@ import server/saved_state
 import ./access { Callers }
 import ./deadlines
 import ./operator_routes
+import ./refusals { RefusalCount, Refusals }
 import ./state { database }
 import ./worker_routes
 
@@ -31,8 +32,8 @@ fn main() {
 
   // Check the settings first, since opening the data may upgrade it, and that can't be undone.
   http_config.validate(host)
-  with saved_state.Store = database.open() {
-    deadlines.resume_leases()
+  with saved_state.Store = database.open(), Refusals = RefusalCount.new() {
+    deadlines.resume_leases(is_start: true)
     cores.each(config.core_count(port), _ => {
       http.serve(
         host,

@@ -499,7 +499,8 @@ test "a worker who's told that its lease is lost never gets it back by a crash" 
     (what, body) = each(("result", score), ("progress", `{"percent":1}`), ("failure", crash))
 
     // The timer takes a moment to notice this, so the worker is the first to find the lease over.
-    move_clock(5m)
+    wait(290s)
+    move_clock(10s)
     expect send("ann", job, what, body).text_at("error") == "lease_lost"
     restart(each(Stop.kill, :power_loss))
 
@@ -508,9 +509,10 @@ test "a worker who's told that its lease is lost never gets it back by a crash" 
   })
 }
 
+// In a scene, the HTTP library answers 503 to a request that comes just as a long freeze ends.
 fn freeze(time: Duration) {
   main_host().pause(time)
-  wait(time)
+  wait(time + 1s)
 }
 
 const nearly_done = `{"percent":99}`
@@ -552,6 +554,67 @@ test "a lease ends five minutes after a freeze, and another freeze doesn't bring
 
     freeze(310s)
     expect is_conflict(send("ann", job, "result", good_score), "lease_lost")
+  })
+}
+
+test "a freeze gives a lease more time only if it lasts over a minute" {
+  with_server(() => {
+    title = submit_short()
+    expect claim_job("ann").status() == 201
+    (length, expected) = each((58s, ("retrying", 1)), (60s + 1ms, ("running", 0)))
+    freeze(length)
+    wait(310s - length)
+    expect last_job(title) == expected
+  })
+}
+
+test "whoever is first to find that the clock has jumped, no running job loses its lease" {
+  with_server(() => {
+    titles = [submit_short(), submit_short(), submit_short(), submit_short()]
+    jobs = titles.map(_ => claim_job("ann"))
+    replies = simulate(only: [], () => {
+      move_clock(310s)
+      tasks.map_index(3, i => match i {
+        0 => send("ann", jobs[0], "result", good_score)
+        1 => send("ann", jobs[1], "progress", nearly_done)
+        else => operator().delete(titles[2])
+      })
+    })
+
+    expect replies.map(reply => reply.status()) == [204, 200, 204]
+    wait(290s)
+    expect last_job(titles[1]) == ("running", 0) and last_job(titles[3]) == ("running", 0)
+  })
+}
+
+test "once it can save again after refusing a renewal or a result, every job has five minutes" {
+  with_server(() => {
+    (_, title) = (submit_short(), submit_short())
+    (refused, _) = (claim_job("ann"), claim_job("bo"))
+    (what, body) = each(("result", good_score), ("progress", nearly_done))
+    wait(299s)
+    set_disk_fault(:full)
+    expect send("ann", refused, what, body).status() == 507
+    wait(each(0s, 20m))
+    set_disk_fault(:ok)
+
+    wait(295s)
+    expect last_job(title) == ("running", 0)
+    wait(10s)
+    expect last_job(title) == ("retrying", 1)
+  })
+}
+
+test "a refused claim or failure gives no lease more time" {
+  with_server(() => {
+    (title, _) = (submit_short(), submit_short())
+    job = claim_job("ann")
+    wait(4m)
+    set_disk_fault(:full)
+    expect claim_job("bo").status() == 507 and send("ann", job, "failure", crash).status() == 507
+    set_disk_fault(:ok)
+    wait(65s)
+    expect last_job(title) == ("retrying", 1)
   })
 }
 

@@ -20,6 +20,9 @@ pub type State {
   // When each worker was last seen, by the kind of job that it would take and then by its name. It
   // isn't saved, so that a claim that finds no job costs no write.
   last_seen: store.Table<(Text, Text), Moment, store.Unsaved> = store.Table(),
+
+  // When the service was last known to be running, in its only row. It's set every second.
+  heartbeat: store.Table<Int, Moment, store.Unsaved> = store.Table(),
 }
 
 pub State is store.Tables
@@ -112,6 +115,15 @@ pub fn State.running_jobs(self) -> List<JobKey> {
   @jobs.all_by(it => it.wakes_at.index).keys().filter(key => @job(key).status is :running(_))
 }
 
+const longest_ignored_freeze = 1m
+
+pub fn State.see_service(edit self, at: Moment) { @heartbeat.put(0, at) }
+
+// Whether the service has been frozen, and hasn't yet resumed every lease since.
+pub fn State.was_frozen(self, now: Moment) -> Bool {
+  @heartbeat.get(0) is some(seen) and now - seen > longest_ignored_freeze
+}
+
 pub State is saved_state.Stored {
   fn add_to_change(before: State, edit after: State, edit tx: Tx) {
     after.see_holders(before, tx.now)
@@ -119,7 +131,7 @@ pub State is saved_state.Stored {
 
   fn rules(before: State, after: State, edit tx: Tx) {
     // A new table won't compile until it's listed here.
-    State { titles, jobs, last_seen: _ } = after
+    State { titles, jobs, last_seen: _, heartbeat: _ } = after
 
     same_titles =
       titles.all_changes(before.titles, (_, was, now) => was is not none and now is not none)
@@ -162,6 +174,15 @@ pub State is saved_state.Stored {
     kept_fair_leases =
       tx.keeps_rule("only its holder can renew a lease or give it back", fair_leases)
     proved require kept_fair_leases
+
+    fair_endings = jobs.all_changes(before.jobs, (_, was, now) => {
+      (some(:running(held)), some(:queued | :retrying(_) | :failed)) =
+        (was?.status, now?.status) else return true
+      tx.now < held.expires_at or not before.was_frozen(tx.now)
+    })
+
+    kept_fair_endings = tx.keeps_rule("no lease runs out by a freeze", fair_endings)
+    proved require kept_fair_endings
 
     known_failures = jobs.all_changes(before.jobs, (_, was, now) => {
       if was is some(earlier) and now is some(job) {
@@ -224,8 +245,8 @@ fn respects_lease(was: Status?, next: Status?, caller: Str, now: Moment) -> Bool
     (_, none | some(:canceled)) => true  // Its title is removed, or its setting is abandoned.
     (some(:running(held)), some(:running(renewed))) => {
       is_by_holder = held.worker == caller and now < held.expires_at
-      is_by_start = caller == "" and renewed == Lease { ..held, expires_at: now + lease_time }
-      (is_by_holder or is_by_start) and renewed.worker == held.worker and renewed.id == held.id
+      is_by_service = caller == "" and renewed == Lease { ..held, expires_at: now + lease_time }
+      (is_by_holder or is_by_service) and renewed.worker == held.worker and renewed.id == held.id
     }
     (some(:running(held)), _) => held.worker == caller or now >= held.expires_at
     (_, some(:running(taken))) => was is some(:queued) and taken.worker == caller

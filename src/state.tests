@@ -113,6 +113,24 @@ test "a start can give a running job five minutes, and can't change or revive a 
   expect broken_rule(before, "", state => set_status(edit state, 1, :running(resumed))) == rule
 }
 
+test "no lease runs out by a freeze" {
+  for (last_seen, broken) in [(1m, ""), (1m + 1ms, "no lease runs out by a freeze")] {
+    var before = trialing()
+    set_status(edit before, 1, :running(Lease {
+      id: "1",
+      worker: "ann",
+      expires_at: Moment.epoch(),
+    }))
+
+    before.see_service(Moment.epoch() - last_seen)
+    expect broken_rule(
+      before,
+      "",
+      state => coordinator.wake(edit state, ("film", 1), Moment.epoch()),
+    ) == broken
+  }
+}
+
 fn set_failed_by(edit state: State, workers: List<Text>) {
   expect state.jobs.update(("film", 1), job => { job.failed_by = workers })
 }

@@ -8,6 +8,7 @@ import ./brief { Location, Scene, Score }
 import ./coordinator
 import ./deadlines
 import ./job { Encode, Kind, Output, Percent, Refusal }
+import ./refusals { Refusals }
 import ./state { JobKey, State, database }
 import ./tradeoffs { ByteCount, Report, Setting }
 
@@ -77,7 +78,9 @@ fn report_result(worker: SignedIn<Text>, request: Request, id: Str, sent: SentRe
   write_leased(worker, request, id, (state, tx, key) => {
     coordinator.finish(edit state, key, tx.user_id, output, tx.now)
     http.empty(204)
-  })
+  }) catch e {
+    fail noted(e)
+  }
 }
 
 data SentProgress is Json { percent: Percent }
@@ -94,7 +97,9 @@ fn report_progress(
     expires_at = job.renew(tx.user_id, sent.percent, tx.now)
     state.jobs.put(key, job)
     http.json_of(200, Renewed { expires_at })
-  })
+  }) catch e {
+    fail noted(e)
+  }
 }
 
 type Reason = Text where not it.is_blank() and it.size <= 2_000, "must have 1 to 2,000 bytes"
@@ -119,13 +124,24 @@ fn write_leased(
   lease_id: Str,
   change: fn(edit State, Tx, JobKey) -> Response fails Refusal,
 ) -> Response {
-  database.write(request, worker, (state, tx) => {
-    (key, _) = state.jobs.find(it => it.lease, lease_id) else fail refused(:lease_lost)
-    change(edit state, tx, key) catch refusal { fail refused(refusal) }
-  }) catch e {
-    if e.code == "lease_lost" { deadlines.end_if_overdue(lease_id, worker.id) }
-    fail e
+  loop {
+    return database.write(request, worker, (state, tx) => {
+      (key, _) = state.jobs.find(it => it.lease, lease_id) else fail refused(:lease_lost)
+      change(edit state, tx, key) catch refusal {
+        tx.rollback()  // so that this request may write again
+        fail refused(refusal)
+      }
+    }) catch e {
+      if e.code == "lease_lost" and deadlines.resume_or_end(lease_id, worker.id) { continue }
+      fail e
+    }
   }
+}
+
+// If a renewal or a result was refused through the service's own fault, the leases are owed time.
+fn noted(take failure: error.Error) -> error.Error {
+  if failure.status >= 500 { Refusals.note() }
+  failure
 }
 
 fn refused(refusal: Refusal) -> error.Error {
