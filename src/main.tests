@@ -605,6 +605,19 @@ test "once it can save again after refusing a renewal or a result, every job has
   })
 }
 
+test "a lease that falls due in a short failure to save is kept, however soon its worker is back" {
+  with_server(() => {
+    _ = submit_short()
+    job = claim_job("ann")
+    wait(295s)
+    set_disk_fault(:full)
+    expect send("ann", job, "result", good_score).status() == 507
+    wait(10s + each(0s, 300ms, 700ms))
+    set_disk_fault(:ok)
+    expect send("ann", job, "result", good_score).status() == 204
+  })
+}
+
 test "a refused claim or failure gives no lease more time" {
   with_server(() => {
     (title, _) = (submit_short(), submit_short())
