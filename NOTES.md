@@ -44,7 +44,7 @@
 - A worker has *failed* a job if it gave it back or let its lease run out, and an operator's retry doesn't undo that. Failures that an earlier build saved don't count.
 - A worker is *on hand* for a kind of job if, in the last ten minutes, it sent a claim that allowed that kind, even one that got 204, or held a lease from such a claim. A claim that names no kind allows both, and so does one that an earlier build answered. Of what came before a restart, only the leases still held count.
 - At a start, each job that was running keeps its worker, lease, progress and failures, and its lease ends five minutes later. If that can't be saved, the service exits. A lease is lost for good once its job is no longer `running` or its worker has been told `lease_lost`.
-- The same happens within about a second of a freeze, or of being able to save again after a renewal or a result got a 5xx. A refused claim or failure gives no more time, so a worker that was silent throughout a failure to save may still lose its lease.
+- The same happens within about a second of the end of a freeze, or of being able to save again after a renewal or a result got a 5xx. A refused claim or failure gives no more time, so a worker that was silent throughout a failure to save may still lose its lease.
 - When a trial uses up its attempts, its setting is abandoned and that setting's other trials are canceled. The budget isn't refunded. Where rule 18 calls for a tenth less, that goes at the end of the next round. It's also ordered if the best version is under the target, and the abandoned rate was over nine tenths of that version's.
 - A title is `failed` if its ladder is empty or one of its full encodes has failed. Its other full encodes go on.
 - A full encode's size is recorded, but doesn't change the ladder.

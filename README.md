@@ -96,7 +96,7 @@ The trials and the first pick of the ladder take no notice of it. Then each vers
 - isn't both larger and worse than another tested setting; and
 - is as good as every inherited encode that fits any speed that the version was best for.
 
-**So an old encode isn't kept if the new version is both smaller and better.** Nor is one of equal quality. If it fits a speed that the new version is best for, no worse encode is kept either, and the new one is encoded.
+**So an old encode isn't kept if the new version is both smaller and better.** Nor is one of equal quality. If such an encode fits a speed that the new version is best for, no worse encode is kept either, and the new one is encoded.
 
 Of several, the best in quality is kept, then the smallest, then the one ordered first. It shows as `reused`.
 
@@ -116,7 +116,7 @@ These hold of the search and the ladder, for every title and whatever is reporte
 - From the same evidence, the planner proposes the same trials whatever `keep_within` is.
 - No version is too large for every connection, or larger than another version that meets the target.
 - With budget to spare, a search leaves a connection without a version only after ordering the smallest picture size at 1 kbps.
-- With budget to spare, a search leaves a connection's first pick under the target only after the next picture size up, if there is one, has been ordered within 4% of 95% of its speed. Each abandoned setting has then been ordered at a tenth less too, if that's above the rate of that pick, and within both that speed and 95% of the fastest.
+- With budget to spare, a search leaves a connection's first pick under the target only after the next picture size up, if there is one, has been ordered at 95% of its speed, give or take 4%. Each abandoned setting has then been ordered at a tenth less too, if that's above the rate of that pick, and within both that speed and 95% of the fastest.
 - No title orders a setting twice, and planning a round or picking the ladder can't panic. The planner proposes no rate above 95% of the fastest speed, rounded up.
 
 These hold for every route, for the timer that ends leases and for the service's start. The store also checks each change against them before it saves it:
@@ -162,7 +162,7 @@ These hold of what operators are shown:
 - How well the trials are chosen, including with encoders that miss their rates and with settings that fail. `nothing_left_to_try` means that the search has run out of guesses, and not that no setting would narrow a gap.
 - Which settings a revision's first round has, that an inherited setting wins a tie, how a revision's brief is put together, and that a revision is refused only for the reasons above.
 - That the ladder as first picked closes its jumps whenever the tested settings allow, with the fewest versions.
-- That an encode is kept whenever one qualifies, which one it is, and that a whole search orders the same trials whatever `keep_within` is.
+- That an encode is kept whenever one qualifies, which one it is, which bridges are then dropped, and that a whole search orders the same trials whatever `keep_within` is.
 - That a queued job is handed out, oldest first and with the right scene, unless it has to be passed over, and that the timer fires when a lease ends or a retry is due.
 - That no lease runs out while the server is shutting down, and that a worker who was told `lease_lost` doesn't get that lease back by a crash.
 - That every running job gets five more minutes after a freeze, and that no lease runs out between a refused renewal or result and the time that it's given back.
