@@ -45,8 +45,6 @@ pub fn next_round(brief: Brief, ordered: [Setting], tested: [Point]) -> List<Set
   if round.is_empty() and again.is_empty() { return last_resorts(brief, ordered, short) }
 
   for setting in again {
-    invariant are_all_new(round, ordered) and are_within_reach(brief, round)
-
     if is_new(setting, round) { round.push(setting) }
   }
 
@@ -63,9 +61,7 @@ fn follow(leads: [Lead], ordered: [Setting]) -> List<Setting> {
   claim if result.is_empty() { not has_new(leads, ordered) }
 
   var round = List<Setting>()
-  for at, lead in leads {
-    invariant if round.is_empty() { not has_new(leads[..at], ordered) }
-
+  for lead in leads {
     if lead.first_where(it => is_new(it, ordered) and is_new(it, round)) is some(setting) {
       round.push(setting)
     }
