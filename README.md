@@ -170,4 +170,4 @@ These hold of what operators are shown:
 - The rest of what's shown, such as the other gaps' details, the order of the `may_not_fit` gaps and that none is needless, the `frontier`, the counts of trials and a job's progress, and the JSON itself.
 - That accepted results survive crashes, disk faults and workers acting at once.
 
-Tests compare the server with a plain model through three workers' generated claims, results, failures and silences, and through stops, kills, power cuts, freezes and failing disks, and then finish the title. Another model follows a family of titles through generated revisions, approvals, removals and failed jobs, and a third says which encodes are kept. test/run.py takes the largest title and its largest revision through the built server. slow/broken_worker.py, which is run by hand, times a claim that has 20,000 jobs to pass over.
+Tests compare the server with a plain model through three workers' generated claims, results, failures and silences, and through stops, kills, power cuts, freezes and failing disks, and then finish the title. Another model follows a family of titles through generated revisions, approvals, removals and failed jobs, and a third says which encodes are kept. test/run.py takes the largest title and its largest revision through the built server. Two scripts are run by hand: slow/broken_worker.py times a claim that has 20,000 jobs to pass over, and slow/outages.py keeps 2,000 jobs running through a real freeze and real failed writes.

@@ -29,7 +29,7 @@ def server():
     )
     try:
         assert process.stdout.readline(), "the server didn't start"
-        yield
+        yield process
     finally:
         process.kill()
         process.wait()
