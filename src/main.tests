@@ -582,8 +582,20 @@ test "whoever is first to find that the clock has jumped, no running job loses i
     })
 
     expect replies.map(reply => reply.status()) == [204, 200, 204]
-    wait(290s)
+    wait(3s)  // The timer notices the jump within 2 s.
     expect last_job(titles[1]) == ("running", 0) and last_job(titles[3]) == ("running", 0)
+  })
+}
+
+test "a lease ends five minutes after the clock has jumped" {
+  with_server(() => {
+    title = submit_short()
+    expect claim_job("ann").status() == 201
+    move_clock(310s)
+    wait(295s)
+    expect last_job(title) == ("running", 0)
+    wait(10s)
+    expect last_job(title) == ("retrying", 1)
   })
 }
 
