@@ -154,7 +154,7 @@ These hold of what operators are shown:
 ### Where the proofs stop
 - They take the word of Stet's store and HTTP library.
 - They cover data that this build saved. A job that an earlier build saved is checked against its title only when one of them changes, and a ladder that an earlier build decided stays as it was.
-- The ladder's rules are proved of the code that decides it, and the store doesn't check them again. Rules 1, 5, 16 and 19 of NOTES.md are proved of the ladder that a title holds, by its own brief, evidence and inherited encodes. That its brief is the one that was sent is only tested.
+- The ladder's rules are proved of the code that decides it, and the store doesn't check them again. Rules 1 and 5 of NOTES.md are proved of the ladder that a title holds, by its own brief, evidence and inherited encodes. That its brief is the one that was sent is only tested.
 - They use the code's own test of whether a version fits a connection, so they wouldn't catch a mistake in it.
 
 ## What's only tested

@@ -94,7 +94,7 @@ spec fn Search.follows_its_evidence(self) -> Bool {
   decision.ladder == @final_ladder() and @is_fair(decision.ladder)
 }
 
-// Whether a ladder keeps rules 1, 5, 16 and 19 of NOTES.md. It goes by this title's own brief,
+// Whether a ladder keeps rules 1 and 5 of NOTES.md. It goes by this title's own brief,
 // evidence and encodes, and so holds `final_ladder` to passing those on.
 spec fn Search.is_fair(self, versions: [Point]) -> Bool {
   encoded = Set.of(@inherited_encodes.map(it => it.setting))
