@@ -1,5 +1,5 @@
 // These tests run the real server on a simulated network, disk and clock.
-import json
+import json { Json }
 import tasks
 import server/access_test { Customer }
 import server/request_search
@@ -7,6 +7,8 @@ import server/scenarios {
   Reply, TestClient, anonymous, as_user, checkpoint, kill, main_host, move_clock, power_loss,
   send_sigterm, set_disk_fault, start, wait,
 }
+import ./brief { Picture, Scene }
+import ./samples { large, small }
 
 with scenarios
 
@@ -27,21 +29,56 @@ fn client(name: Str) -> TestClient {
 
 fn operator() -> TestClient { client("olga") }
 
-// Returns a title with two scenes and two connection speeds.
-fn brief_json(budget: Int) -> Text {
-  `{"name":"Cup final","source":"films/final.mov",`
-    + `"scenes":[{"start_ms":0,"duration_ms":2000},{"start_ms":60000,"duration_ms":6000}],`
-    + `"pictures":[{"width":640,"height":360},{"width":1920,"height":1080}],`
-    + `"connections_kbps":[500,5000],"trial_budget":`
-    + "{budget}}"
+// A brief as an operator sends it. What's none is left out, so that the server's default applies.
+data SentBrief is Json {
+  name: Text,
+  source: Text,
+  scenes: List<Scene>,
+  pictures: List<Picture>,
+  connections_kbps: List<Int>,
+  trial_budget: Int,
+  target_quality: Int? = none,
+  max_quality_jump: Int? = none,
+  needs_approval: Bool? = none,
+  keep_within: Int? = none,
 }
+
+// Its only trial is at 475 kbps. Its scene lasts 8 s, so 1,000 bytes are 1 kbps.
+const trailer = SentBrief {
+  name: "Trailer",
+  source: "films/trailer.mov",
+  scenes: [Scene { start_ms: 0, duration_ms: 8_000 }],
+  pictures: [small],
+  connections_kbps: [500],
+  trial_budget: 1,
+}
+
+// It has two scenes, so each setting takes two trials. The first two settings are 475 and 4,750
+// kbps.
+fn cup_final(budget: Int) -> SentBrief {
+  SentBrief {
+    name: "Cup final",
+    source: "films/final.mov",
+    scenes: [
+      Scene { start_ms: 0, duration_ms: 2_000 },
+      Scene { start_ms: 60_000, duration_ms: 6_000 },
+    ],
+    pictures: [small, large],
+    connections_kbps: [500, 5_000],
+    trial_budget: budget,
+  }
+}
+
+// Submits a title, and returns its path.
+fn submit(sent: SentBrief) -> Text { path_of(operator().post("/titles", json.encode(sent))) }
 
 test "only an operator may submit a title" {
   with_server(() => {
-    expect anonymous().post("/titles", brief_json(4)).status() == 401
-    expect client("stranger").post("/titles", brief_json(4)).status() == 401
-    expect client("ann").post("/titles", brief_json(4)).status() == 403
-    expect operator().post("/titles", brief_json(4)).status() == 201
+    sent = json.encode(cup_final(budget: 4))
+    expect anonymous().post("/titles", sent).status() == 401
+    expect client("stranger").post("/titles", sent).status() == 401
+    expect client("ann").post("/titles", sent).status() == 403
+    expect operator().post("/titles", sent).status() == 201
   })
 }
 
@@ -58,20 +95,15 @@ test "a title that makes no sense is refused, with the reason" {
       (`"trial_budget":4`, `"trial_budget":5001`, "trial_budget"),
       (`"name"`, `"target_quality":100.01,"name"`, "target_quality"),
     ] {
-      reply = operator().post("/titles", brief_json(4).replace(good, bad))
+      reply = operator().post("/titles", json.encode(cup_final(budget: 4)).replace(good, bad))
       expect reply.status() == 400 and reply.contains(reason)
     }
   })
 }
 
-// Submits a title, and returns its path.
-fn submit(budget: Int) -> Text {
-  "/titles/{operator().post("/titles", brief_json(budget)).text_at("id")}"
-}
-
 test "a new title has its first round ordered, and survives a crash" {
   with_server(() => {
-    title = submit(50)
+    title = submit(cup_final(budget: 50))
     kill()
     start([])
     expect operator().get(title).text_at("status") == "trialing"
@@ -93,7 +125,7 @@ const score = `{"bytes":100000,"quality":71.236}`
 
 test "workers get each scene in turn, oldest title first, until none is left" {
   with_server(() => {
-    titles = [submit(2), submit(2)]
+    titles = [submit(cup_final(budget: 2)), submit(cup_final(budget: 2))]
     expect client("ann").post("/leases?kind=full", "").status() == 204
     for i in 0..4 {
       job = claim_job("ann")
@@ -109,7 +141,7 @@ test "workers get each scene in turn, oldest title first, until none is left" {
 
 test "a result counts once, and only from the worker who holds the job" {
   with_server(() => {
-    title = submit(50)
+    title = submit(cup_final(budget: 50))
     job = claim_job("ann")
     expect send("bo", job, "result", score).text_at("error") == "lease_lost"
     for _ in 0..2 { expect send("ann", job, "result", score).status() == 204 }
@@ -121,7 +153,7 @@ test "a result counts once, and only from the worker who holds the job" {
 
 test "a result that makes no sense is refused, and the worker keeps the job" {
   with_server(() => {
-    _ = submit(50)
+    _ = submit(cup_final(budget: 50))
     job = claim_job("ann")
     for bad in [
       `{"bytes":0,"quality":50}`,
@@ -143,7 +175,7 @@ const workers = ["ann", "bo"]
 
 test "workers who act at once never share a job, and a version is commissioned once" {
   with_server(() => {
-    _ = submit(2)
+    _ = submit(cup_final(budget: 2))
     claims = simulate(only: [], () => tasks.map_index(3, i => {
       job = client(workers[i % 2]).post("/leases?kind=trial", "")
       if job.status() == 204 { return 0 }
@@ -159,7 +191,7 @@ test "workers who act at once never share a job, and a version is commissioned o
 
 test "whatever fails, an accepted result is kept, and a retry doesn't commission a version twice" {
   with_server(() => {
-    title = submit(2)
+    title = submit(cup_final(budget: 2))
     jobs = workers.map(worker => claim_job(worker))
     replies = simulate(() => tasks.map_index(2, i => send(workers[i], jobs[i], "result", score)))
     accepted = replies.count(reply => reply.end is :status(204))
@@ -179,7 +211,7 @@ const crash = `{"reason":"the encoder crashed"}`
 
 test "a silent worker loses its job, even across a restart, and its late result is refused" {
   with_server(() => {
-    _ = submit(2)
+    _ = submit(cup_final(budget: 2))
     (silent, busy) = (claim_job("ann"), claim_job("bo"))
     kill()
     start([])
@@ -214,7 +246,7 @@ fn fail_next_job(is_silent: Bool = false, second_worker: Str = "ann") {
 
 test "a scene that fails three times drops its setting, and the search goes on without it" {
   with_server(() => {
-    _ = submit(4)
+    _ = submit(cup_final(budget: 4))
     fail_next_job(is_silent: each(false, true))
     for number in 3..=4 {
       job = claim_job("bo")
@@ -229,7 +261,7 @@ test "a scene that fails three times drops its setting, and the search goes on w
 
 test "a worker who holds another scene of a dropped setting is told to stop" {
   with_server(() => {
-    _ = submit(2)
+    _ = submit(cup_final(budget: 2))
     held = claim_job("bo")
     fail_next_job(second_worker: "bo")
     expect send("bo", held, "result", score).text_at("error") == "lease_lost"
@@ -239,7 +271,7 @@ test "a worker who holds another scene of a dropped setting is told to stop" {
 
 // Submits a title whose budget covers two settings, and reports them at 400 and 4,800 kbps.
 fn decided_title() -> Text {
-  title = submit(5)
+  title = submit(cup_final(budget: 5))
   for result in [
     `{"bytes":100000,"quality":40}`,
     `{"bytes":300000,"quality":60}`,
@@ -298,7 +330,7 @@ test "operators follow the full encodes until the title is ready" {
 
 test "a title with no setting that works fails, and names its unserved connections" {
   with_server(() => {
-    title = submit(2)
+    title = submit(cup_final(budget: 2))
     fail_next_job()
     shown = operator().get(title)
     expect shown.text_at("status") == "failed" and shown.int_at("ladder.size") == 0
@@ -309,7 +341,7 @@ test "a title with no setting that works fails, and names its unserved connectio
 
 test "the evidence has each scene's report as it comes" {
   with_server(() => {
-    title = submit(2)
+    title = submit(cup_final(budget: 2))
     expect send("ann", claim_job("ann"), "result", score).status() == 204
     shown = operator().get("{title}/evidence")
     expect shown.json_at("settings.0.scenes") == `[{"bytes":100000,"quality":71.24},null]`
@@ -319,7 +351,7 @@ test "the evidence has each scene's report as it comes" {
 
 test "titles and jobs are listed in pages" {
   with_server(() => {
-    (older, newer) = (decided_title(), submit(2))
+    (older, newer) = (decided_title(), submit(cup_final(budget: 2)))
     first = operator().get("/titles?limit=1")
     expect "/titles/{first.text_at("titles.0.id")}" == newer
     second = operator().get("/titles?limit=1&from={first.text_at("next")}")
@@ -346,7 +378,7 @@ test "an operator can retry a full encode that has failed, and no other job" {
     expect send("bo", claim_job("bo"), "result", encoded).status() == 204
     expect operator().get(title).text_at("status") == "ready"
 
-    hopeless = submit(2)
+    hopeless = submit(cup_final(budget: 2))
     fail_next_job(second_worker: "bo")
     expect operator().post("{hopeless}/jobs/1/retry", "").status() == 409
   })
@@ -354,7 +386,7 @@ test "an operator can retry a full encode that has failed, and no other job" {
 
 test "removing a title withdraws its jobs, and leaves the others'" {
   with_server(() => {
-    (removed, kept) = (submit(2), submit(2))
+    (removed, kept) = (submit(cup_final(budget: 2)), submit(cup_final(budget: 2)))
     held = claim_job("ann")
     expect operator().delete(removed).status() == 204
     expect operator().delete(removed).status() == 404
@@ -366,7 +398,7 @@ test "removing a title withdraws its jobs, and leaves the others'" {
 
 test "workers can't use the operators' routes, and strangers can't use any" {
   with_server(() => {
-    title = submit(2)
+    title = submit(cup_final(budget: 2))
     lease = "/leases/{claim_job("ann").text_at("lease")}"
     for path in ["/titles", title, "{title}/evidence", "{title}/jobs"] {
       expect client("ann").get(path).status() == 403 and anonymous().get(path).status() == 401
@@ -383,15 +415,6 @@ test "workers can't use the operators' routes, and strangers can't use any" {
       expect anonymous().post(path, score).status() == 401
     }
   })
-}
-
-// Submits a title with one scene of 8 s and one picture size, and returns its path.
-fn submit_short(speeds: [Int] = [500], budget: Int = 1, needs_approval: Bool = false) -> Text {
-  brief = `{"name":"Trailer","source":"films/trailer.mov",`
-    + `"scenes":[{"start_ms":0,"duration_ms":8000}],"pictures":[{"width":640,"height":360}],`
-    + (if needs_approval { `"needs_approval":true,` } else { "" })
-    + "\"connections_kbps\":{json.encode(speeds)},\"trial_budget\":{budget}}"
-  "/titles/{operator().post("/titles", brief).text_at("id")}"
 }
 
 const good_score = `{"bytes":470000,"quality":96}`
@@ -420,7 +443,7 @@ fn restart(stop: Stop, downtime: Duration = 0s) {
 
 test "a full encode outlasts a long stop of the service" {
   with_server(() => {
-    title = submit_short()
+    title = submit(trailer)
     expect send("ann", claim_job("ann"), "result", good_score).status() == 204
     full = claim_job("ann")
     expect send("ann", full, "progress", `{"percent":99}`).status() == 200
@@ -438,7 +461,7 @@ test "a full encode outlasts a long stop of the service" {
 
 test "a lease ends five minutes after a start, and another start doesn't bring it back" {
   with_server(() => {
-    title = submit_short()
+    title = submit(trailer)
     job = claim_job("ann")
     restart(:sigterm, downtime: 20m)
     wait(299s)
@@ -454,7 +477,7 @@ test "a lease ends five minutes after a start, and another start doesn't bring i
 
 test "a start that can't save its leases doesn't serve, and costs them nothing" {
   with_server(() => {
-    title = submit_short()
+    title = submit(trailer)
     expect claim_job("ann").status() == 201
     kill()
     wait(20m)
@@ -472,7 +495,7 @@ test "a start that can't save its leases doesn't serve, and costs them nothing" 
 
 test "a lease that's due to end while the service is stopping is kept" {
   with_server(() => {
-    title = submit_short()
+    title = submit(trailer)
     job = claim_job("ann")
     wait(297s)
 
@@ -494,7 +517,7 @@ test "a lease that's due to end while the service is stopping is kept" {
 
 test "a worker who's told that its lease is lost never gets it back by a crash" {
   with_server(() => {
-    title = submit_short()
+    title = submit(trailer)
     job = claim_job("ann")
     (what, body) = each(("result", score), ("progress", `{"percent":1}`), ("failure", crash))
 
@@ -519,7 +542,7 @@ const nearly_done = `{"percent":99}`
 
 test "full encodes outlast a freeze, and a time when nothing can be saved" {
   with_server(() => {
-    title = submit_short([500, 5_000], budget: 2)
+    title = submit(SentBrief { ..trailer, connections_kbps: [500, 5_000], trial_budget: 2 })
     do_trial(475, 470_000, 84)
     do_trial(4_750, 4_700_000, 90)
     first = claim_job("ann")
@@ -544,7 +567,7 @@ test "full encodes outlast a freeze, and a time when nothing can be saved" {
 
 test "a lease ends five minutes after a freeze, and another freeze doesn't bring it back" {
   with_server(() => {
-    title = submit_short()
+    title = submit(trailer)
     job = claim_job("ann")
     freeze(310s)
     wait(290s)
@@ -559,7 +582,7 @@ test "a lease ends five minutes after a freeze, and another freeze doesn't bring
 
 test "a freeze gives a lease more time only if it lasts over a minute" {
   with_server(() => {
-    title = submit_short()
+    title = submit(trailer)
     expect claim_job("ann").status() == 201
     (length, expected) = each((58s, ("retrying", 1)), (60s + 1ms, ("running", 0)))
     freeze(length)
@@ -570,7 +593,7 @@ test "a freeze gives a lease more time only if it lasts over a minute" {
 
 test "whoever is first to find that the clock has jumped, no running job loses its lease" {
   with_server(() => {
-    titles = [submit_short(), submit_short(), submit_short(), submit_short()]
+    titles = [submit(trailer), submit(trailer), submit(trailer), submit(trailer)]
     jobs = titles.map(_ => claim_job("ann"))
     replies = simulate(only: [], () => {
       move_clock(310s)
@@ -589,7 +612,7 @@ test "whoever is first to find that the clock has jumped, no running job loses i
 
 test "a lease ends five minutes after the clock has jumped" {
   with_server(() => {
-    title = submit_short()
+    title = submit(trailer)
     expect claim_job("ann").status() == 201
     move_clock(310s)
     wait(295s)
@@ -601,7 +624,7 @@ test "a lease ends five minutes after the clock has jumped" {
 
 test "once it can save again after refusing a renewal or a result, every job has five minutes" {
   with_server(() => {
-    (_, title) = (submit_short(), submit_short())
+    (_, title) = (submit(trailer), submit(trailer))
     (refused, _) = (claim_job("ann"), claim_job("bo"))
     (what, body) = each(("result", good_score), ("progress", nearly_done))
     wait(299s)
@@ -619,7 +642,7 @@ test "once it can save again after refusing a renewal or a result, every job has
 
 test "a lease that falls due in a short failure to save is kept, however soon its worker is back" {
   with_server(() => {
-    _ = submit_short()
+    _ = submit(trailer)
     job = claim_job("ann")
     wait(295s)
     set_disk_fault(:full)
@@ -632,7 +655,7 @@ test "a lease that falls due in a short failure to save is kept, however soon it
 
 test "a refused claim or failure gives no lease more time" {
   with_server(() => {
-    (title, _) = (submit_short(), submit_short())
+    (title, _) = (submit(trailer), submit(trailer))
     job = claim_job("ann")
     wait(4m)
     set_disk_fault(:full)
@@ -651,7 +674,7 @@ fn claim_and_give_back(worker: Str) {
 
 test "a job that a broken worker gave back waits for one who's busy" {
   with_server(() => {
-    (_, title) = (submit_short(), submit_short())
+    (_, title) = (submit(trailer), submit(trailer))
     busy = claim_job("bo")
     claim_and_give_back("ann")
     for minutes in 1..=12 {
@@ -668,7 +691,7 @@ test "a job that a broken worker gave back waits for one who's busy" {
 
 test "a trial doesn't wait for a worker who only takes full encodes" {
   with_server(() => {
-    title = submit_short()
+    title = submit(trailer)
     for _ in 0..3 {
       expect claim_job("bo", "full").status() == 204
       claim_and_give_back("ann")
@@ -682,12 +705,12 @@ test "a trial doesn't wait for a worker who only takes full encodes" {
 test "a job is passed over for the next, until the other worker has been gone for ten minutes" {
   with_server(() => {
     expect claim_job("bo").status() == 204
-    older = submit_short()
+    older = submit(trailer)
     claim_and_give_back("ann")
     wait(9m)
     expect claim_job("ann").status() == 204
 
-    newer = submit_short()
+    newer = submit(trailer)
     expect title_of(claim_job("ann")) == newer
     wait(2m)
     expect title_of(claim_job("ann")) == older
@@ -699,11 +722,11 @@ type Ending = result | failure | silence | removal
 test "a worker is on hand for all that its claim allowed, until ten minutes after its lease ends" {
   with_server(() => {
     // Bo holds a full encode, by a claim that allows trials too or by one that doesn't.
-    held_title = submit_short()
+    held_title = submit(trailer)
     expect send("ann", claim_job("ann"), "result", good_score).status() == 204
     takes_trials = each(true, false)
     held = claim_job("bo", if takes_trials { none } else { "full" })
-    title = submit_short()
+    title = submit(trailer)
     claim_and_give_back("ann")
     if each(false, true) { restart(:kill, downtime: 20m) }
     wait(4m)
@@ -727,7 +750,7 @@ test "a worker is on hand for all that its claim allowed, until ten minutes afte
 
 test "a restart remembers who has failed a job, and who holds a lease" {
   with_server(() => {
-    (_, title) = (submit_short(), submit_short())
+    (_, title) = (submit(trailer), submit(trailer))
     claim_and_give_back("ann")
     expect title_of(claim_job("bo")) == title
     wait(61s)
@@ -740,7 +763,7 @@ test "a restart remembers who has failed a job, and who holds a lease" {
 
 test "workers who ask at once each get only the job that the other failed" {
   with_server(() => {
-    titles = [submit_short(), submit_short()]
+    titles = [submit(trailer), submit(trailer)]
     for worker in workers { claim_and_give_back(worker) }
     wait(61s)
     claims = simulate(only: [], () => tasks.map_index(2, i => claim_job(workers[i])))
@@ -750,7 +773,7 @@ test "workers who ask at once each get only the job that the other failed" {
 
 test "a claim that finds no job is answered even when the disk is full" {
   with_server(() => {
-    _ = submit_short()  // The store's files aren't made until its first change.
+    _ = submit(trailer)  // The store's files aren't made until its first change.
     set_disk_fault(:full, optional: true)
     expect claim_job("ann", "full").status() == 204
   })
@@ -758,7 +781,7 @@ test "a claim that finds no job is answered even when the disk is full" {
 
 test "a job that every worker has failed goes to any of them" {
   with_server(() => {
-    title = submit_short()
+    title = submit(trailer)
     for worker in workers {
       claim_and_give_back(worker)
       wait(61s)
@@ -771,7 +794,7 @@ test "a job that every worker has failed goes to any of them" {
 
 // Submits a short title, and reports each of its trials: the rate ordered, its bytes and quality.
 fn title_after_trials(speeds: [Int], trials: [(Int, Int, Int)]) -> Reply {
-  title = submit_short(speeds, budget: trials.size)
+  title = submit(SentBrief { ..trailer, connections_kbps: speeds, trial_budget: trials.size })
   for _ in trials {
     job = claim_job("ann", "trial")
     kbps = job.int_at("setting.kbps")
@@ -862,7 +885,7 @@ fn everything_about(title: Str) -> List<Text> {
 
 // Its only version is at 475 kbps.
 fn proposed_title() -> Text {
-  title = submit_short([500, 5_000], needs_approval: true)
+  title = submit(SentBrief { ..trailer, connections_kbps: [500, 5_000], needs_approval: true })
   do_trial(475, 470_000, 70)
   title
 }
@@ -899,7 +922,7 @@ test "however many approve at once, and whatever fails, a version is ordered onc
 test "approving a title whose full encodes were ordered changes nothing, even if one has failed" {
   with_server(() => {
     needs_approval = each(false, true)
-    title = submit_short(needs_approval: needs_approval)
+    title = submit(SentBrief { ..trailer, needs_approval })
     do_trial(475, 470_000, 96)
     if needs_approval { expect approve(title).status() == 200 }
     if each(false, true) { fail_next_job() }
@@ -912,7 +935,7 @@ test "approving a title whose full encodes were ordered changes nothing, even if
 
 test "a title can't be approved during its trials, or with an empty ladder" {
   with_server(() => {
-    title = submit_short(needs_approval: each(false, true))
+    title = submit(SentBrief { ..trailer, needs_approval: each(false, true) })
     expect is_conflict(approve(title), "cannot_approve")
     fail_next_job()
     expect status_of(title) == "failed" and is_conflict(approve(title), "cannot_approve")
@@ -961,9 +984,14 @@ test "a revision orders only what it didn't inherit, and leaves its original as 
 
 test "a revision's brief has each field that it was sent, and the original's for the rest" {
   with_server(() => {
-    settings =
-      `"target_quality":90,"max_quality_jump":5,"needs_approval":true,"keep_within":2,"name"`
-    title = path_of(operator().post("/titles", brief_json(2).replace(`"name"`, settings)))
+    title = submit(SentBrief {
+      ..cup_final(budget: 2),
+      target_quality: 90,
+      max_quality_jump: 5,
+      needs_approval: true,
+      keep_within: 2,
+    })
+
     for _ in 0..2 {
       expect send("ann", claim_job("ann"), "result", score).status() == 204
     }
@@ -989,7 +1017,7 @@ test "a revision's brief has each field that it was sent, and the original's for
 
 test "a title can't be revised while a job is queued, running or about to be retried" {
   with_server(() => {
-    title = submit_short()
+    title = submit(trailer)
     if each(false, true) { do_trial(475, 470_000, 96) }
     expect is_conflict(revise(title, one_more_trial), "cannot_revise")
     job = claim_job("ann")
@@ -1025,14 +1053,14 @@ test "a revision that makes no sense is refused, and adds no title" {
     }
 
     expect revise("/titles/nothing", one_more_trial).status() == 404
-    expect operator().post("/titles", brief_json(0)).status() == 400
+    expect operator().post("/titles", json.encode(cup_final(budget: 0))).status() == 400
     expect operator().get("/titles").int_at("titles.size") == 1
   })
 }
 
 test "a revision orders an abandoned setting and a failed full encode again" {
   with_server(() => {
-    hopeless = submit_short(needs_approval: true)
+    hopeless = submit(SentBrief { ..trailer, needs_approval: true })
     fail_next_job()
     revision = path_of(revise(hopeless, one_more_trial))
     do_trial(475, 470_000, 96)
@@ -1049,7 +1077,7 @@ test "a revision orders an abandoned setting and a failed full encode again" {
 test "a revision queues behind the titles that came before it" {
   with_server(() => {
     original = proposed_title()
-    other = submit_short()
+    other = submit(trailer)
     revision = path_of(revise(original, one_more_trial))
     expect title_of(claim_job("ann")) == other and title_of(claim_job("ann")) == revision
   })
@@ -1181,7 +1209,7 @@ test "a revision that races its original's approval gets nothing that's half don
 
 test "whatever fails, a revision that was accepted has all that it inherited" {
   with_server(() => {
-    original = submit_short()
+    original = submit(trailer)
     do_trial(475, 470_000, 96)
     do_full_encode(475)
     (revised, _) = simulate(() => {
@@ -1204,7 +1232,8 @@ test "keep_within is 0 unless it's sent, and has to be a score" {
     for bad in ["-1", "100.01", "0.001", "null"] {
       fields = "\"keep_within\":{bad},\"trial_budget\""
       for reply in [
-        operator().post("/titles", brief_json(4).replace(`"trial_budget"`, fields)),
+        operator()
+          .post("/titles", json.encode(cup_final(budget: 4)).replace(`"trial_budget"`, fields)),
         revise(title, "\{{fields}:1}"),
       ] {
         expect reply.status() == 400 and reply.contains("keep_within")
@@ -1217,7 +1246,7 @@ test "keep_within is 0 unless it's sent, and has to be a score" {
 
 // Returns a ready title, whose ladder is 475 at a quality of 84, and 4,750 at 90.
 fn paid_title() -> Text {
-  title = submit_short([500, 5_000], budget: 2)
+  title = submit(SentBrief { ..trailer, connections_kbps: [500, 5_000], trial_budget: 2 })
   do_trial(475, 470_000, 84)
   do_trial(4_750, 4_700_000, 90)
   for kbps in [475, 4_750] { do_full_encode(kbps) }
@@ -1305,10 +1334,13 @@ test "a connection that no inherited encode fits gets a new one, whatever keep_w
 test "a title that inherited nothing encodes every version, whatever keep_within is" {
   with_server(() => {
     _ = paid_title()
-    brief = `{"name":"Trailer","source":"films/trailer.mov",`
-      + `"scenes":[{"start_ms":0,"duration_ms":8000}],"pictures":[{"width":640,"height":360}],`
-      + `"connections_kbps":[500,5000],"trial_budget":2,"keep_within":5}`
-    title = path_of(operator().post("/titles", brief))
+    title = submit(SentBrief {
+      ..trailer,
+      connections_kbps: [500, 5_000],
+      trial_budget: 2,
+      keep_within: 5,
+    })
+
     do_trial(475, 470_000, 84)
     do_trial(4_750, 4_700_000, 85)
     expect ladder_of(operator().get(title)) == [(475, "[500]"), (4_750, "[5000]")]
@@ -1412,13 +1444,14 @@ test "a bridge is encoded if the kept encodes are still too far apart" {
   })
 }
 
-fn submit_cartoon(budget: Int) -> Text {
-  brief = `{"name":"Cartoon","source":"films/cartoon.mov",`
-    + `"scenes":[{"start_ms":0,"duration_ms":8000}],`
-    + `"pictures":[{"width":640,"height":360},{"width":1920,"height":1080}],`
-    + `"connections_kbps":[500,4000],"needs_approval":true,"trial_budget":`
-    + "{budget}}"
-  path_of(operator().post("/titles", brief))
+fn cartoon(budget: Int) -> SentBrief {
+  SentBrief {
+    ..trailer,
+    pictures: [small, large],
+    connections_kbps: [500, 4_000],
+    trial_budget: budget,
+    needs_approval: true,
+  }
 }
 
 // The small picture gains nothing from a higher rate, and the large one is worse at a low rate.
@@ -1450,7 +1483,7 @@ fn check_cartoon_meets_target(title: Str) {
 
 test "a cartoon's larger picture is tried for its faster connection" {
   with_server(() => {
-    title = submit_cartoon(100)
+    title = submit(cartoon(budget: 100))
     do_cartoon_trials()
     check_cartoon_meets_target(title)
   })
@@ -1458,7 +1491,7 @@ test "a cartoon's larger picture is tried for its faster connection" {
 
 test "a revision tries a cartoon's larger picture for its faster connection" {
   with_server(() => {
-    original = submit_cartoon(each(2, 3))
+    original = submit(cartoon(budget: each(2, 3)))
     do_cartoon_trials()
     shown = operator().get(original)
     expect shown.text_at("status") == "proposed" and ladder_of(shown) == [(475, "[500,4000]")]
@@ -1473,11 +1506,14 @@ test "a revision tries a cartoon's larger picture for its faster connection" {
 
 test "a middle connection's abandoned setting is ordered again at a tenth less" {
   with_server(() => {
-    brief = `{"name":"Trailer","source":"films/trailer.mov",`
-      + `"scenes":[{"start_ms":0,"duration_ms":8000}],"pictures":[{"width":640,"height":360}],`
-      + `"connections_kbps":[500,2000,5000],"trial_budget":50,"max_quality_jump":30,`
-      + `"needs_approval":true}`
-    title = path_of(operator().post("/titles", brief))
+    title = submit(SentBrief {
+      ..trailer,
+      connections_kbps: [500, 2_000, 5_000],
+      trial_budget: 50,
+      max_quality_jump: 30,
+      needs_approval: true,
+    })
+
     do_trial(475, 475_000, 60)
     do_trial(4_750, 4_750_000, 90)
     fail_next_job()
@@ -1766,7 +1802,7 @@ fn results_from_ann(count: Int) -> List<Action> {
 // Runs the actions, and then has Ann do all that's left, once the others are gone.
 fn run_with_model(actions: [Action]) {
   with_server(() => {
-    title = submit(5)
+    title = submit(cup_final(budget: 5))
     var model = Model { jobs: [475, 475, 4_750, 4_750].map(kbps => ModelJob { kbps }) }
     finishing = List.filled(7, Action.pass_time) + results_from_ann(6)
     for action in actions + finishing {
@@ -2046,7 +2082,13 @@ test "revisions agree with a plain model, and each can be finished" (
 ) {
   set_time_limit(120s)
   with_server(() => {
-    path = submit_short([500, 5_000], budget: 2, needs_approval: needs_approval)
+    path = submit(SentBrief {
+      ..trailer,
+      connections_kbps: [500, 5_000],
+      trial_budget: 2,
+      needs_approval,
+    })
+
     var family = Family { titles: [Relative { path, needs_approval }] }
     family.compare(0)
     for errand in errands { family.run(errand) }
