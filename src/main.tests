@@ -272,14 +272,15 @@ test "a worker who holds another scene of a dropped setting is told to stop" {
 // Submits a title whose budget covers two settings, and reports them at 400 and 4,800 kbps.
 fn decided_title() -> Text {
   title = submit(cup_final(budget: 5))
-  for result in [
-    `{"bytes":100000,"quality":40}`,
-    `{"bytes":300000,"quality":60}`,
-    `{"bytes":1200000,"quality":89.996}`,
-    `{"bytes":3600000,"quality":90}`,
-  ] {
+  trials: List<(Int, Int, SentScore)> = [
+    (475, 100_000, 40),
+    (475, 300_000, 60),
+    (4_750, 1_200_000, 89.996),
+    (4_750, 3_600_000, 90),
+  ]
+  for (kbps, bytes, quality) in trials {
     expect not operator().get(title).contains("ladder")
-    expect send("ann", claim_job("ann"), "result", result).status() == 204
+    do_trial(kbps, bytes, quality)
   }
 
   title
@@ -342,7 +343,7 @@ test "a title with no setting that works fails, and names its unserved connectio
 test "the evidence has each scene's report as it comes" {
   with_server(() => {
     title = submit(cup_final(budget: 2))
-    expect send("ann", claim_job("ann"), "result", score).status() == 204
+    do_trial(475, 100_000, 71.236)
     shown = operator().get("{title}/evidence")
     expect shown.json_at("settings.0.scenes") == `[{"bytes":100000,"quality":71.24},null]`
     expect shown.text_at("settings.0.verdict") == "waiting" and shown.int_at("frontier.size") == 0
@@ -367,7 +368,7 @@ test "titles and jobs are listed in pages" {
 test "an operator can retry a full encode that has failed, and no other job" {
   with_server(() => {
     title = decided_title()
-    expect send("bo", claim_job("bo"), "result", encoded).status() == 204
+    do_full_encode(475, worker: "bo")
     fail_next_job(second_worker: "bo")
     expect operator().get(title).text_at("status") == "failed"
     expect operator().get(title).text_at("ladder.1.job.last_failure") == "ann: the encoder crashed"
@@ -375,7 +376,7 @@ test "an operator can retry a full encode that has failed, and no other job" {
     expect operator().post("{title}/jobs/5/retry", "").status() == 409
     expect operator().post("{title}/jobs/7/retry", "").status() == 404
     expect operator().post("{title}/jobs/6/retry", "").text_at("status") == "queued"
-    expect send("bo", claim_job("bo"), "result", encoded).status() == 204
+    do_full_encode(4_750, worker: "bo")
     expect operator().get(title).text_at("status") == "ready"
 
     hopeless = submit(cup_final(budget: 2))
@@ -444,7 +445,7 @@ fn restart(stop: Stop, downtime: Duration = 0s) {
 test "a full encode outlasts a long stop of the service" {
   with_server(() => {
     title = submit(trailer)
-    expect send("ann", claim_job("ann"), "result", good_score).status() == 204
+    do_trial(475, 470_000, 96)
     full = claim_job("ann")
     expect send("ann", full, "progress", `{"percent":99}`).status() == 200
     restart(each(Stop.all), downtime: each(310s, 20m))
@@ -723,7 +724,7 @@ test "a worker is on hand for all that its claim allowed, until ten minutes afte
   with_server(() => {
     // Bo holds a full encode, by a claim that allows trials too or by one that doesn't.
     held_title = submit(trailer)
-    expect send("ann", claim_job("ann"), "result", good_score).status() == 204
+    do_trial(475, 470_000, 96)
     takes_trials = each(true, false)
     held = claim_job("bo", if takes_trials { none } else { "full" })
     title = submit(trailer)
@@ -787,23 +788,9 @@ test "a job that every worker has failed goes to any of them" {
       wait(61s)
     }
 
-    expect send("ann", claim_job("ann"), "result", good_score).status() == 204
+    do_trial(475, 470_000, 96)
     expect status_of(title) == "encoding"
   })
-}
-
-// Submits a short title, and reports each of its trials: the rate ordered, its bytes and quality.
-fn title_after_trials(speeds: [Int], trials: [(Int, Int, Int)]) -> Reply {
-  title = submit(SentBrief { ..trailer, connections_kbps: speeds, trial_budget: trials.size })
-  for _ in trials {
-    job = claim_job("ann", "trial")
-    kbps = job.int_at("setting.kbps")
-    (_, bytes, quality) = trials.first_where(it => it.0 == kbps) else panic("its rate is listed")
-    result = json.object().put("bytes", bytes).put("quality", quality).finish()
-    expect send("ann", job, "result", result).status() == 204
-  }
-
-  operator().get(title)
 }
 
 // Returns each version's ordered rate, and the speeds that it's best for.
@@ -815,22 +802,32 @@ fn ladder_of(shown: Reply) -> List<(Int, Text)> {
 
 test "a version that was ordered at more than its connection's speed is named" {
   with_server(() => {
-    easy = title_after_trials([500, 5_000], [(475, 450_000, 90), (4_750, 400_000, 96)])
+    first = submit(SentBrief { ..trailer, connections_kbps: [500, 5_000], trial_budget: 2 })
+    do_trial(475, 450_000, 90)
+    do_trial(4_750, 400_000, 96)
+    easy = operator().get(first)
     expect ladder_of(easy) == [(4_750, "[500,5000]")] and easy.text_at("status") == "encoding"
     expect easy.json_at("gaps")
       == `[{"kind":"may_not_fit","connection_kbps":500,"ordered_kbps":4750}]`
+    do_full_encode(4_750)
 
-    exact = title_after_trials([475, 500], [(452, 440_000, 90), (475, 460_000, 96)])
+    second = submit(SentBrief { ..trailer, connections_kbps: [475, 500], trial_budget: 2 })
+    do_trial(452, 440_000, 90)
+    do_trial(475, 460_000, 96)
+    exact = operator().get(second)
     expect ladder_of(exact) == [(475, "[475,500]")] and exact.json_at("gaps") == "[]"
   })
 }
 
 test "a version that may not fit is named after the other gaps" {
   with_server(() => {
-    shown = title_after_trials(
-      [300, 500, 600, 5_000],
-      [(285, 310_000, 60), (475, 510_000, 55), (570, 560_000, 70), (4_750, 550_000, 80)],
-    )
+    title =
+      submit(SentBrief { ..trailer, connections_kbps: [300, 500, 600, 5_000], trial_budget: 4 })
+    do_trial(285, 310_000, 60)
+    do_trial(4_750, 550_000, 80)
+    do_trial(570, 560_000, 70)
+    do_trial(475, 510_000, 55)
+    shown = operator().get(title)
 
     expect ladder_of(shown) == [(285, "[500]"), (4_750, "[600,5000]")]
     expect shown.int_at("gaps.size") == 4
@@ -846,22 +843,46 @@ test "a version that may not fit is named after the other gaps" {
 
 test "the connections that a version may not fit are named slowest first" {
   with_server(() => {
-    shown = title_after_trials(
-      [500, 600, 5_000],
-      [(475, 450_000, 90), (570, 460_000, 91), (4_750, 400_000, 96)],
-    )
+    title = submit(SentBrief { ..trailer, connections_kbps: [500, 600, 5_000], trial_budget: 3 })
+    do_trial(475, 450_000, 90)
+    do_trial(4_750, 400_000, 96)
+    do_trial(570, 460_000, 91)
+    shown = operator().get(title)
 
     expect shown.int_at("gaps.size") == 2
     expect [0, 1].map(at => shown.int_at("gaps.{at}.connection_kbps")) == [500, 600]
   })
 }
 
-// Has Ann do the next job, which has to be a trial at this rate.
-fn do_trial(kbps: Int, bytes: Int, quality: Int) {
-  job = claim_job("ann")
-  expect job.text_at("kind") == "trial" and job.int_at("setting.kbps") == kbps
-  result = json.object().put("bytes", bytes).put("quality", quality).finish()
-  expect send("ann", job, "result", result).status() == 204
+type SentScore = Decimal(3)
+
+fn trial_result(bytes: Int, quality: SentScore) -> Text {
+  "\{\"bytes\":{bytes},\"quality\":{quality.text().without_trailing_zeros()}}"
+}
+
+// Has a worker do the next job, which has to be a trial at this rate.
+fn do_trial(kbps: Int, bytes: Int, quality: SentScore, worker: Str = "ann") {
+  do_job(worker, "trial", kbps, trial_result(bytes, quality))
+}
+
+// Has Ann do trials until none is queued, and returns their picture heights and rates. `encoder` is
+// given those two, and returns the bytes and the quality.
+fn do_all_trials(encoder: fn(Int, Int) -> (Int, SentScore)) -> List<(Int, Int)> {
+  var done = List<(Int, Int)>()
+  loop {
+    job = claim_job("ann")
+    if job.status() == 204 { return done }
+    (height, kbps) = (job.int_at("setting.picture.height"), job.int_at("setting.kbps"))
+    (bytes, quality) = encoder(height, kbps)
+    expect send("ann", job, "result", trial_result(bytes, quality)).status() == 204
+    done.push((height, kbps))
+  }
+}
+
+fn do_job(worker: Str, kind: Str, kbps: Int, result: Str) {
+  job = claim_job(worker)
+  expect job.text_at("kind") == kind and job.int_at("setting.kbps") == kbps
+  expect send(worker, job, "result", result).status() == 204
 }
 
 fn approve(title: Str) -> Reply { operator().post("{title}/approve", "") }
@@ -992,9 +1013,7 @@ test "a revision's brief has each field that it was sent, and the original's for
       keep_within: 2,
     })
 
-    for _ in 0..2 {
-      expect send("ann", claim_job("ann"), "result", score).status() == 204
-    }
+    for _ in 0..2 { do_trial(475, 100_000, 71.236) }
 
     brief = operator().get(title).json_at("brief").replace(`"trial_budget":2`, `"trial_budget":0`)
 
@@ -1093,12 +1112,8 @@ fn encode_of(kbps: Int) -> Text {
   json.object().put("bytes", bytes).put("location", "out/{kbps}.mp4").finish()
 }
 
-// Has Ann do the next job, which has to be a full encode at this rate.
-fn do_full_encode(kbps: Int) {
-  job = claim_job("ann")
-  expect job.text_at("kind") == "full" and job.int_at("setting.kbps") == kbps
-  expect send("ann", job, "result", encode_of(kbps)).status() == 204
-}
+// Has a worker do the next job, which has to be a full encode at this rate.
+fn do_full_encode(kbps: Int, worker: Str = "ann") { do_job(worker, "full", kbps, encode_of(kbps)) }
 
 // Returns the rates of the versions that show an earlier encode in place of a job.
 fn reused_in(shown: Reply) -> List<Int> {
@@ -1379,25 +1394,20 @@ test "a kept encode that was ordered at more than its connection's speed is name
   })
 }
 
-// Returns a revision of `original`, once its only trial has reported.
-fn revised_by_one_trial(original: Str, changes: Str, kbps: Int, result: Str) -> Reply {
-  title = path_of(revise(original, changes))
-  job = claim_job("ann")
-  expect job.int_at("setting.kbps") == kbps and send("ann", job, "result", result).status() == 204
-  operator().get(title)
-}
-
 test "a version doesn't give way to an encode that's worse than another that's paid for" {
   with_server(() => {
     original = paid_title()
     changes =
       `{"trial_budget":1,"connections_kbps":[500,6000],"keep_within":7,"needs_approval":true}`
-    for (result, fastest, reused) in [
-      (`{"bytes":4600000,"quality":90.5}`, 5_700, List<Int>() + [475]),
-      (`{"bytes":4600000,"quality":90}`, 5_700, List<Int>() + [475]),
-      (`{"bytes":5600000,"quality":90.5}`, 4_750, List<Int>() + [475, 4_750]),
-    ] {
-      shown = revised_by_one_trial(original, changes, 5_700, result)
+    cases: List<(Int, SentScore, Int, List<Int>)> = [
+      (4_600_000, 90.5, 5_700, [475]),
+      (4_600_000, 90, 5_700, [475]),
+      (5_600_000, 90.5, 4_750, [475, 4_750]),
+    ]
+    for (bytes, quality, fastest, reused) in cases {
+      title = path_of(revise(original, changes))
+      do_trial(5_700, bytes, quality)
+      shown = operator().get(title)
       expect ladder_of(shown) == [(475, "[500]"), (fastest, "[6000]")]
       expect reused_in(shown) == reused
     }
@@ -1408,7 +1418,9 @@ test "a version stays if a better encode fits just one of the speeds that it's b
   with_server(() => {
     changes = `{"trial_budget":1,"connections_kbps":[500,3000,5000],"target_quality":85,`
       + `"keep_within":2,"needs_approval":true}`
-    shown = revised_by_one_trial(paid_title(), changes, 2_850, `{"bytes":2800000,"quality":86}`)
+    title = path_of(revise(paid_title(), changes))
+    do_trial(2_850, 2_800_000, 86)
+    shown = operator().get(title)
     expect ladder_of(shown) == [(475, "[500]"), (2_850, "[3000,5000]")]
     expect reused_in(shown) == [475] and shown.json_at("gaps") == "[]"
   })
@@ -1455,20 +1467,9 @@ fn cartoon(budget: Int) -> SentBrief {
 }
 
 // The small picture gains nothing from a higher rate, and the large one is worse at a low rate.
-fn do_cartoon_trials() {
-  loop {
-    job = claim_job("ann")
-    if job.status() == 204 { return }
-    kbps = job.int_at("setting.kbps")
-    (bytes, quality) = if job.int_at("setting.picture.height") == 360 {
-      (250_000, 77)
-    } else {
-      (kbps * 1_000, if kbps < 3_000 { 63 } else { 97 })
-    }
-
-    result = json.object().put("bytes", bytes).put("quality", quality).finish()
-    expect send("ann", job, "result", result).status() == 204
-  }
+fn cartoon_encoder(height: Int, kbps: Int) -> (Int, SentScore) {
+  if height == 360 { return (250_000, 77) }
+  (kbps * 1_000, if kbps < 3_000 { 63 } else { 97 })
 }
 
 fn check_cartoon_meets_target(title: Str) {
@@ -1484,7 +1485,7 @@ fn check_cartoon_meets_target(title: Str) {
 test "a cartoon's larger picture is tried for its faster connection" {
   with_server(() => {
     title = submit(cartoon(budget: 100))
-    do_cartoon_trials()
+    _ = do_all_trials(cartoon_encoder)
     check_cartoon_meets_target(title)
   })
 }
@@ -1492,14 +1493,14 @@ test "a cartoon's larger picture is tried for its faster connection" {
 test "a revision tries a cartoon's larger picture for its faster connection" {
   with_server(() => {
     original = submit(cartoon(budget: each(2, 3)))
-    do_cartoon_trials()
+    _ = do_all_trials(cartoon_encoder)
     shown = operator().get(original)
     expect shown.text_at("status") == "proposed" and ladder_of(shown) == [(475, "[500,4000]")]
     expect shown.int_at("ladder.0.setting.picture.height") == 360
     expect shown.json_at("gaps.0.short_by") == "18.00"
 
     revision = path_of(revise(original, `{"trial_budget":100}`))
-    do_cartoon_trials()
+    _ = do_all_trials(cartoon_encoder)
     check_cartoon_meets_target(revision)
   })
 }
@@ -1535,11 +1536,11 @@ fn use_every_route(_name: Str) -> Customer {
   expect send("bo", job, "result", encoded).status() == 204
   fail_next_job(second_worker: "bo")
   expect operator().post("{title}/jobs/6/retry", "").status() == 200
-  expect send("bo", claim_job("bo"), "result", encoded).status() == 204
+  do_full_encode(4_750, worker: "bo")
 
   revision = path_of(revise(proposed_title(), `{"trial_budget":0}`))
   expect approve(revision).status() == 200
-  expect send("bo", claim_job("bo"), "result", encoded).status() == 204
+  do_full_encode(475, worker: "bo")
   Customer { people: [operator(), client("ann"), client("bo")] }
 }
 
@@ -1699,8 +1700,7 @@ fn Model.claim_next(edit self, by: Claim) -> Reply? {
 fn Model.send(edit self, worker: Worker, message: Message, claimed: Reply) {
   at = claimed.int_at("job") - 1
   (what, body) = match message {
-    :result(sent) if at < 4 =>
-      ("result", json.object().put("bytes", sent.bytes).put("quality", sent.quality).finish())
+    :result(sent) if at < 4 => ("result", trial_result(sent.bytes, SentScore(sent.quality)))
     :result(sent) =>
       ("result", json.object().put("bytes", sent.bytes).put("location", sent.name).finish())
     :progress => ("progress", `{"percent":40}`)
