@@ -106,7 +106,7 @@ test "a new title has its first round ordered, and survives a crash" {
     title = submit(cup_final(budget: 50))
     kill()
     start([])
-    expect operator().get(title).text_at("status") == "trialing"
+    expect status_of(title) == "trialing"
     expect operator().get(title).json_at("trials") == `{"budget":50,"ordered":4,"reported":0}`
     expect operator().get("/titles/nothing").status() == 404
   })
@@ -126,10 +126,10 @@ const score = `{"bytes":100000,"quality":71.236}`
 test "workers get each scene in turn, oldest title first, until none is left" {
   with_server(() => {
     titles = [submit(cup_final(budget: 2)), submit(cup_final(budget: 2))]
-    expect client("ann").post("/leases?kind=full", "").status() == 204
+    expect claim_job("ann", "full").status() == 204
     for i in 0..4 {
       job = claim_job("ann")
-      expect "/titles/{job.text_at("title")}" == titles[i / 2]
+      expect title_of(job) == titles[i / 2]
       expect job.text_at("kind") == "trial" and job.text_at("source") == "films/final.mov"
       expect job.json_at("setting") == `{"picture":{"width":640,"height":360},"kbps":475}`
       expect job.int_at("scene.start_ms") == i % 2 * 60_000
@@ -143,10 +143,9 @@ test "a result counts once, and only from the worker who holds the job" {
   with_server(() => {
     title = submit(cup_final(budget: 50))
     job = claim_job("ann")
-    expect send("bo", job, "result", score).text_at("error") == "lease_lost"
+    expect is_conflict(send("bo", job, "result", score), "lease_lost")
     for _ in 0..2 { expect send("ann", job, "result", score).status() == 204 }
-    expect send("ann", job, "result", `{"bytes":1,"quality":99}`).text_at("error")
-      == "already_reported"
+    expect is_conflict(send("ann", job, "result", `{"bytes":1,"quality":99}`), "already_reported")
     expect operator().get(title).int_at("trials.reported") == 1
   })
 }
@@ -177,7 +176,7 @@ test "workers who act at once never share a job, and a version is commissioned o
   with_server(() => {
     _ = submit(cup_final(budget: 2))
     claims = simulate(only: [], () => tasks.map_index(3, i => {
-      job = client(workers[i % 2]).post("/leases?kind=trial", "")
+      job = claim_job(workers[i % 2], "trial")
       if job.status() == 204 { return 0 }
       expect send(workers[i % 2], job, "result", score).status() == 204
       job.int_at("job")
@@ -226,8 +225,8 @@ test "a silent worker loses its job, even across a restart, and its late result 
     again = claim_job("ann")
     expect again.int_at("job") == silent.int_at("job")
     for (what, body) in [("result", score), ("progress", `{"percent":1}`), ("failure", crash)] {
-      expect send("ann", silent, what, body).text_at("error") == "lease_lost"
-      expect send("ann", busy, what, body).text_at("error") == "lease_lost"
+      expect is_conflict(send("ann", silent, what, body), "lease_lost")
+      expect is_conflict(send("ann", busy, what, body), "lease_lost")
     }
 
     expect send("ann", again, "result", score).status() == 204
@@ -239,7 +238,7 @@ test "a silent worker loses its job, even across a restart, and its late result 
 fn fail_next_job(is_silent: Bool = false, second_worker: Str = "ann") {
   for worker in ["ann", second_worker, "ann"] {
     job = claim_job(worker)
-    if is_silent { wait(5m) } else { expect send(worker, job, "failure", crash).status() == 204 }
+    if is_silent { wait(5m) } else { give_back(worker, job) }
     wait(65s)
   }
 }
@@ -264,7 +263,7 @@ test "a worker who holds another scene of a dropped setting is told to stop" {
     _ = submit(cup_final(budget: 2))
     held = claim_job("bo")
     fail_next_job(second_worker: "bo")
-    expect send("bo", held, "result", score).text_at("error") == "lease_lost"
+    expect is_conflict(send("bo", held, "result", score), "lease_lost")
     expect claim_job("bo").status() == 204
   })
 }
@@ -323,7 +322,7 @@ test "operators follow the full encodes until the title is ready" {
       expect send("bo", job, "result", encoded).status() == 204
     }
 
-    expect operator().get(title).text_at("status") == "ready"
+    expect status_of(title) == "ready"
     expect operator().get(title).json_at("ladder.1.job.encode") == encoded
     expect claim_job("bo").status() == 204
   })
@@ -370,18 +369,18 @@ test "an operator can retry a full encode that has failed, and no other job" {
     title = decided_title()
     do_full_encode(475, worker: "bo")
     fail_next_job(second_worker: "bo")
-    expect operator().get(title).text_at("status") == "failed"
+    expect status_of(title) == "failed"
     expect operator().get(title).text_at("ladder.1.job.last_failure") == "ann: the encoder crashed"
 
-    expect operator().post("{title}/jobs/5/retry", "").status() == 409
-    expect operator().post("{title}/jobs/7/retry", "").status() == 404
-    expect operator().post("{title}/jobs/6/retry", "").text_at("status") == "queued"
+    expect is_conflict(retry(title, 5), "cannot_retry")
+    expect retry(title, 7).status() == 404
+    expect retry(title, 6).text_at("status") == "queued"
     do_full_encode(4_750, worker: "bo")
-    expect operator().get(title).text_at("status") == "ready"
+    expect status_of(title) == "ready"
 
     hopeless = submit(cup_final(budget: 2))
     fail_next_job(second_worker: "bo")
-    expect operator().post("{hopeless}/jobs/1/retry", "").status() == 409
+    expect is_conflict(retry(hopeless, 1), "cannot_retry")
   })
 }
 
@@ -392,8 +391,8 @@ test "removing a title withdraws its jobs, and leaves the others'" {
     expect operator().delete(removed).status() == 204
     expect operator().delete(removed).status() == 404
     expect operator().get("{removed}/jobs").status() == 404
-    expect send("ann", held, "result", score).text_at("error") == "lease_lost"
-    expect "/titles/{claim_job("ann").text_at("title")}" == kept
+    expect is_conflict(send("ann", held, "result", score), "lease_lost")
+    expect title_of(claim_job("ann")) == kept
   })
 }
 
@@ -453,7 +452,7 @@ test "a full encode outlasts a long stop of the service" {
     expect last_job(title) == ("running", 0)
     expect operator().get(title).int_at("ladder.0.job.percent_done") == 99
     expect claim_job("bo").status() == 204
-    expect send("bo", full, "result", encoded).text_at("error") == "lease_lost"
+    expect is_conflict(send("bo", full, "result", encoded), "lease_lost")
     wait(4m)
     expect send("ann", full, "result", encoded).status() == 204
     expect status_of(title) == "ready"
@@ -472,7 +471,7 @@ test "a lease ends five minutes after a start, and another start doesn't bring i
 
     restart(each(Stop.all))
     expect last_job(title) == ("retrying", 1)
-    expect send("ann", job, "result", good_score).text_at("error") == "lease_lost"
+    expect is_conflict(send("ann", job, "result", good_score), "lease_lost")
   })
 }
 
@@ -525,11 +524,11 @@ test "a worker who's told that its lease is lost never gets it back by a crash" 
     // The timer takes a moment to notice this, so the worker is the first to find the lease over.
     wait(290s)
     move_clock(10s)
-    expect send("ann", job, what, body).text_at("error") == "lease_lost"
+    expect is_conflict(send("ann", job, what, body), "lease_lost")
     restart(each(Stop.kill, :power_loss))
 
     expect last_job(title) == ("retrying", 1)
-    expect send("ann", job, what, body).text_at("error") == "lease_lost"
+    expect is_conflict(send("ann", job, what, body), "lease_lost")
   })
 }
 
@@ -669,9 +668,11 @@ test "a refused claim or failure gives no lease more time" {
 
 fn title_of(claimed: Reply) -> Text { "/titles/{claimed.text_at("title")}" }
 
-fn claim_and_give_back(worker: Str) {
-  expect send(worker, claim_job(worker), "failure", crash).status() == 204
+fn give_back(worker: Str, claimed: Reply) {
+  expect send(worker, claimed, "failure", crash).status() == 204
 }
+
+fn claim_and_give_back(worker: Str) { give_back(worker, claim_job(worker)) }
 
 test "a job that a broken worker gave back waits for one who's busy" {
   with_server(() => {
@@ -734,7 +735,7 @@ test "a worker is on hand for all that its claim allowed, until ten minutes afte
 
     match each(Ending.all) {
       :result => expect send("bo", held, "result", encoded).status() == 204
-      :failure => expect send("bo", held, "failure", crash).status() == 204
+      :failure => give_back("bo", held)
       :silence => wait(1m)
       :removal => expect operator().delete(held_title).status() == 204
     }
@@ -886,6 +887,8 @@ fn do_job(worker: Str, kind: Str, kbps: Int, result: Str) {
 }
 
 fn approve(title: Str) -> Reply { operator().post("{title}/approve", "") }
+
+fn retry(title: Str, job: Int) -> Reply { operator().post("{title}/jobs/{job}/retry", "") }
 
 fn is_conflict(reply: Reply, code: Str) -> Bool {
   reply.status() == 409 and reply.text_at("error") == code
@@ -1041,7 +1044,7 @@ test "a title can't be revised while a job is queued, running or about to be ret
     expect is_conflict(revise(title, one_more_trial), "cannot_revise")
     job = claim_job("ann")
     expect is_conflict(revise(title, one_more_trial), "cannot_revise")
-    expect send("ann", job, "failure", crash).status() == 204
+    give_back("ann", job)
     expect is_conflict(revise(title, one_more_trial), "cannot_revise")
     expect operator().get("/titles").int_at("titles.size") == 1
   })
@@ -1535,7 +1538,7 @@ fn use_every_route(_name: Str) -> Customer {
   expect send("bo", job, "progress", `{"percent":40}`).status() == 200
   expect send("bo", job, "result", encoded).status() == 204
   fail_next_job(second_worker: "bo")
-  expect operator().post("{title}/jobs/6/retry", "").status() == 200
+  expect retry(title, 6).status() == 200
   do_full_encode(4_750, worker: "bo")
 
   revision = path_of(revise(proposed_title(), `{"trial_budget":0}`))
@@ -1708,7 +1711,7 @@ fn Model.send(edit self, worker: Worker, message: Message, claimed: Reply) {
   }
 
   other = if worker is :bo { "ann" } else { "bo" }
-  expect send(other, claimed, what, body).text_at("error") == "lease_lost"
+  expect is_conflict(send(other, claimed, what, body), "lease_lost")
   reply = send(worker.name, claimed, what, body)
   is_latest = @jobs[at].lease == claimed.text_at("lease")
   match (@jobs[at].phase, message) {
@@ -1721,8 +1724,8 @@ fn Model.send(edit self, worker: Worker, message: Message, claimed: Reply) {
       }
     }
     (:done, :result(sent)) if is_latest and @jobs[at].sent == sent => expect reply.status() == 204
-    (:done, :result(_)) if is_latest => expect reply.text_at("error") == "already_reported"
-    else => expect reply.text_at("error") == "lease_lost"
+    (:done, :result(_)) if is_latest => expect is_conflict(reply, "already_reported")
+    else => expect is_conflict(reply, "lease_lost")
   }
 }
 
@@ -2050,7 +2053,7 @@ fn Family.work(edit self, work: Work) -> Bool {
   @results_sent += 1
   bytes = kbps * 900 + @results_sent
   if work is :fail_for_good {
-    expect send("ann", job, "failure", crash).status() == 204
+    give_back("ann", job)
     for _ in 0..2 {
       wait(61s)
       claim_and_give_back("ann")
