@@ -1,18 +1,21 @@
 // These tests run the real server on a simulated network, disk and clock.
-import json { Json }
+import json
 import tasks
 import server/access_test { Customer }
 import server/request_search
 import server/scenarios {
-  Reply, TestClient, anonymous, as_user, checkpoint, kill, main_host, move_clock, power_loss,
-  send_sigterm, set_disk_fault, start, wait,
+  Reply, anonymous, checkpoint, kill, move_clock, set_disk_fault, start, wait,
 }
-import ./brief { Picture, Scene }
 import ./samples { large, small }
+import ./scenarios/steps {
+  SentBrief, SentScore, Stop, approve, claim_and_give_back, claim_job, client, crash, cup_final,
+  decided_title, do_all_trials, do_full_encode, do_trial, encoded, everything_about, fail_next_job,
+  freeze, give_back, good_score, is_conflict, jobs_of, ladder_of, last_job, nearly_done,
+  one_more_trial, operator, path_of, proposed_title, restart, retry, reused_in, revise, score, send,
+  status_of, submit, title_of, token, trailer, trial_result, workers,
+}
 
 with scenarios
-
-fn token(name: Str) -> Text { "{name}-0123456789abcdef" }
 
 fn with_server(scene: fn()) {
   tokens = [
@@ -22,55 +25,6 @@ fn with_server(scene: fn()) {
 
   scenarios.run(main, settings: tokens, scene)
 }
-
-fn client(name: Str) -> TestClient {
-  as_user(name).with_header("authorization", "Bearer {token(name)}")
-}
-
-fn operator() -> TestClient { client("olga") }
-
-// A brief as an operator sends it. What's none is left out, so that the server's default applies.
-data SentBrief is Json {
-  name: Text,
-  source: Text,
-  scenes: List<Scene>,
-  pictures: List<Picture>,
-  connections_kbps: List<Int>,
-  trial_budget: Int,
-  target_quality: Int? = none,
-  max_quality_jump: Int? = none,
-  needs_approval: Bool? = none,
-  keep_within: Int? = none,
-}
-
-// Its only trial is at 475 kbps. Its scene lasts 8 s, so 1,000 bytes are 1 kbps.
-const trailer = SentBrief {
-  name: "Trailer",
-  source: "films/trailer.mov",
-  scenes: [Scene { start_ms: 0, duration_ms: 8_000 }],
-  pictures: [small],
-  connections_kbps: [500],
-  trial_budget: 1,
-}
-
-// It has two scenes, so each setting takes two trials. The first two settings are 475 and 4,750
-// kbps.
-fn cup_final(budget: Int) -> SentBrief {
-  SentBrief {
-    name: "Cup final",
-    source: "films/final.mov",
-    scenes: [
-      Scene { start_ms: 0, duration_ms: 2_000 },
-      Scene { start_ms: 60_000, duration_ms: 6_000 },
-    ],
-    pictures: [small, large],
-    connections_kbps: [500, 5_000],
-    trial_budget: budget,
-  }
-}
-
-// Submits a title, and returns its path.
-fn submit(sent: SentBrief) -> Text { path_of(operator().post("/titles", json.encode(sent))) }
 
 test "only an operator may submit a title" {
   with_server(() => {
@@ -111,17 +65,6 @@ test "a new title has its first round ordered, and survives a crash" {
     expect operator().get("/titles/nothing").status() == 404
   })
 }
-
-fn claim_job(worker: Str, kind: Str? = none) -> Reply {
-  client(worker).post(if kind is some(name) { "/leases?kind={name}" } else { "/leases" }, "")
-}
-
-// Sends something about a claimed job, such as its "result".
-fn send(worker: Str, claimed: Reply, what: Str, body: Str) -> Reply {
-  client(worker).post("/leases/{claimed.text_at("lease")}/{what}", body)
-}
-
-const score = `{"bytes":100000,"quality":71.236}`
 
 test "workers get each scene in turn, oldest title first, until none is left" {
   with_server(() => {
@@ -170,8 +113,6 @@ test "a result that makes no sense is refused, and the worker keeps the job" {
   })
 }
 
-const workers = ["ann", "bo"]
-
 test "workers who act at once never share a job, and a version is commissioned once" {
   with_server(() => {
     _ = submit(cup_final(budget: 2))
@@ -206,8 +147,6 @@ test "whatever fails, an accepted result is kept, and a retry doesn't commission
   })
 }
 
-const crash = `{"reason":"the encoder crashed"}`
-
 test "a silent worker loses its job, even across a restart, and its late result is refused" {
   with_server(() => {
     _ = submit(cup_final(budget: 2))
@@ -232,15 +171,6 @@ test "a silent worker loses its job, even across a restart, and its late result 
     expect send("ann", again, "result", score).status() == 204
     expect send("bo", busy, "result", score).status() == 204
   })
-}
-
-// Uses up the attempts of the job at the front of the queue. If Bo is on hand, he has to take one.
-fn fail_next_job(is_silent: Bool = false, second_worker: Str = "ann") {
-  for worker in ["ann", second_worker, "ann"] {
-    job = claim_job(worker)
-    if is_silent { wait(5m) } else { give_back(worker, job) }
-    wait(65s)
-  }
 }
 
 test "a scene that fails three times drops its setting, and the search goes on without it" {
@@ -268,23 +198,6 @@ test "a worker who holds another scene of a dropped setting is told to stop" {
   })
 }
 
-// Submits a title whose budget covers two settings, and reports them at 400 and 4,800 kbps.
-fn decided_title() -> Text {
-  title = submit(cup_final(budget: 5))
-  trials: List<(Int, Int, SentScore)> = [
-    (475, 100_000, 40),
-    (475, 300_000, 60),
-    (4_750, 1_200_000, 89.996),
-    (4_750, 3_600_000, 90),
-  ]
-  for (kbps, bytes, quality) in trials {
-    expect not operator().get(title).contains("ladder")
-    do_trial(kbps, bytes, quality)
-  }
-
-  title
-}
-
 test "when the budget is spent, operators get the ladder and the gaps that are left" {
   with_server(() => {
     shown = operator().get(decided_title())
@@ -305,8 +218,6 @@ test "when the budget is spent, operators get the ladder and the gaps that are l
       and shown.json_at("gaps.1.short_by") == "5.00"
   })
 }
-
-const encoded = `{"bytes":270000000,"location":"out/final.mp4"}`
 
 test "operators follow the full encodes until the title is ready" {
   with_server(() => {
@@ -417,30 +328,6 @@ test "workers can't use the operators' routes, and strangers can't use any" {
   })
 }
 
-const good_score = `{"bytes":470000,"quality":96}`
-
-fn status_of(title: Str) -> Text { operator().get(title).text_at("status") }
-
-// Returns the status of a title's latest job, and its count of failures.
-fn last_job(title: Str) -> (Text, Int) {
-  listed = operator().get("{title}/jobs")
-  last = "jobs.{listed.int_at("jobs.size") - 1}"
-  (listed.text_at("{last}.status"), listed.int_at("{last}.failures"))
-}
-
-type Stop = sigterm | kill | power_loss
-
-fn restart(stop: Stop, downtime: Duration = 0s) {
-  match stop {
-    :sigterm => send_sigterm()
-    :kill => kill()
-    :power_loss => power_loss()
-  }
-
-  wait(downtime)
-  start([])
-}
-
 test "a full encode outlasts a long stop of the service" {
   with_server(() => {
     title = submit(trailer)
@@ -531,14 +418,6 @@ test "a worker who's told that its lease is lost never gets it back by a crash" 
     expect is_conflict(send("ann", job, what, body), "lease_lost")
   })
 }
-
-// In a scene, the HTTP library answers 503 to a request that comes just as a long freeze ends.
-fn freeze(time: Duration) {
-  main_host().pause(time)
-  wait(time + 1s)
-}
-
-const nearly_done = `{"percent":99}`
 
 test "full encodes outlast a freeze, and a time when nothing can be saved" {
   with_server(() => {
@@ -666,14 +545,6 @@ test "a refused claim or failure gives no lease more time" {
   })
 }
 
-fn title_of(claimed: Reply) -> Text { "/titles/{claimed.text_at("title")}" }
-
-fn give_back(worker: Str, claimed: Reply) {
-  expect send(worker, claimed, "failure", crash).status() == 204
-}
-
-fn claim_and_give_back(worker: Str) { give_back(worker, claim_job(worker)) }
-
 test "a job that a broken worker gave back waits for one who's busy" {
   with_server(() => {
     (_, title) = (submit(trailer), submit(trailer))
@@ -794,13 +665,6 @@ test "a job that every worker has failed goes to any of them" {
   })
 }
 
-// Returns each version's ordered rate, and the speeds that it's best for.
-fn ladder_of(shown: Reply) -> List<(Int, Text)> {
-  List.filled_by(shown.int_at("ladder.size"), at => {
-    (shown.int_at("ladder.{at}.setting.kbps"), shown.json_at("ladder.{at}.best_for_kbps"))
-  })
-}
-
 test "a version that was ordered at more than its connection's speed is named" {
   with_server(() => {
     first = submit(SentBrief { ..trailer, connections_kbps: [500, 5_000], trial_budget: 2 })
@@ -855,65 +719,6 @@ test "the connections that a version may not fit are named slowest first" {
   })
 }
 
-type SentScore = Decimal(3)
-
-fn trial_result(bytes: Int, quality: SentScore) -> Text {
-  "\{\"bytes\":{bytes},\"quality\":{quality.text().without_trailing_zeros()}}"
-}
-
-// Has a worker do the next job, which has to be a trial at this rate.
-fn do_trial(kbps: Int, bytes: Int, quality: SentScore, worker: Str = "ann") {
-  do_job(worker, "trial", kbps, trial_result(bytes, quality))
-}
-
-// Has Ann do trials until none is queued, and returns their picture heights and rates. `encoder` is
-// given those two, and returns the bytes and the quality.
-fn do_all_trials(encoder: fn(Int, Int) -> (Int, SentScore)) -> List<(Int, Int)> {
-  var done = List<(Int, Int)>()
-  loop {
-    job = claim_job("ann")
-    if job.status() == 204 { return done }
-    (height, kbps) = (job.int_at("setting.picture.height"), job.int_at("setting.kbps"))
-    (bytes, quality) = encoder(height, kbps)
-    expect send("ann", job, "result", trial_result(bytes, quality)).status() == 204
-    done.push((height, kbps))
-  }
-}
-
-fn do_job(worker: Str, kind: Str, kbps: Int, result: Str) {
-  job = claim_job(worker)
-  expect job.text_at("kind") == kind and job.int_at("setting.kbps") == kbps
-  expect send(worker, job, "result", result).status() == 204
-}
-
-fn approve(title: Str) -> Reply { operator().post("{title}/approve", "") }
-
-fn retry(title: Str, job: Int) -> Reply { operator().post("{title}/jobs/{job}/retry", "") }
-
-fn is_conflict(reply: Reply, code: Str) -> Bool {
-  reply.status() == 409 and reply.text_at("error") == code
-}
-
-// Returns each job's number, kind and rate.
-fn jobs_of(title: Str) -> List<Text> {
-  listed = operator().get("{title}/jobs")
-  List.filled_by(listed.int_at("jobs.size"), at => {
-    ["number", "kind", "setting.kbps"].map(it => listed.text_at("jobs.{at}.{it}")).join(" ")
-  })
-}
-
-// Returns all that an operator can read of a title.
-fn everything_about(title: Str) -> List<Text> {
-  ["", "/evidence", "/jobs"].map(part => Text(operator().get("{title}{part}").body))
-}
-
-// Its only version is at 475 kbps.
-fn proposed_title() -> Text {
-  title = submit(SentBrief { ..trailer, connections_kbps: [500, 5_000], needs_approval: true })
-  do_trial(475, 470_000, 70)
-  title
-}
-
 test "a title that needs approval shows its ladder and gaps, and orders no full encode" {
   with_server(() => {
     title = proposed_title()
@@ -965,15 +770,6 @@ test "a title can't be approved during its trials, or with an empty ladder" {
     expect status_of(title) == "failed" and is_conflict(approve(title), "cannot_approve")
     expect approve("/titles/nothing").status() == 404
   })
-}
-
-const one_more_trial = `{"trial_budget":1}`
-
-fn revise(title: Str, changes: Str) -> Reply { operator().post("{title}/revisions", changes) }
-
-fn path_of(created: Reply) -> Text {
-  expect created.status() == 201
-  "/titles/{created.text_at("id")}"
 }
 
 test "a revision orders only what it didn't inherit, and leaves its original as it was" {
@@ -1102,29 +898,6 @@ test "a revision queues behind the titles that came before it" {
     other = submit(trailer)
     revision = path_of(revise(original, one_more_trial))
     expect title_of(claim_job("ann")) == other and title_of(claim_job("ann")) == revision
-  })
-}
-
-fn encode_of(kbps: Int) -> Text {
-  bytes = match kbps {
-    475 => 300_000_000
-    5_700 => 3_600_000_000
-    else => 3_000_000_000
-  }
-
-  json.object().put("bytes", bytes).put("location", "out/{kbps}.mp4").finish()
-}
-
-// Has a worker do the next job, which has to be a full encode at this rate.
-fn do_full_encode(kbps: Int, worker: Str = "ann") { do_job(worker, "full", kbps, encode_of(kbps)) }
-
-// Returns the rates of the versions that show an earlier encode in place of a job.
-fn reused_in(shown: Reply) -> List<Int> {
-  json.parse(shown.body).at("ladder").items().filter_map(version => {
-    reused = try version.get("reused")
-    kbps = version.at("setting").at("kbps").int()
-    expect reused.json() == encode_of(kbps) and version.get("job") is none
-    kbps
   })
 }
 
