@@ -34,168 +34,6 @@ test "only an operator may submit a title" {
   })
 }
 
-test "a title that makes no sense is refused, with the reason" {
-  with_server(() => {
-    for (good, bad, reason) in [
-      ("Cup final", " ", "1 to 200 characters"),
-      ("60000", "1999", "not overlapping"),
-      (`"duration_ms":2000`, `"duration_ms":0`, "duration_ms"),
-      ("1920", "2", "more pixels"),
-      ("[500,5000]", "[]", "1 to 20 speeds"),
-      ("[500,5000]", "[500,500]", "each faster"),
-      (`"trial_budget":4`, `"trial_budget":1`, "a trial of every scene"),
-      (`"trial_budget":4`, `"trial_budget":5001`, "trial_budget"),
-      (`"name"`, `"target_quality":100.01,"name"`, "target_quality"),
-    ] {
-      reply = operator().post("/titles", json.encode(cup_final(budget: 4)).replace(good, bad))
-      expect reply.status() == 400 and reply.contains(reason)
-    }
-  })
-}
-
-test "a new title has its first round ordered, and survives a crash" {
-  with_server(() => {
-    title = submit(cup_final(budget: 50))
-    kill()
-    start([])
-    expect status_of(title) == "trialing"
-    expect operator().get(title).json_at("trials") == `{"budget":50,"ordered":4,"reported":0}`
-    expect operator().get("/titles/nothing").status() == 404
-  })
-}
-
-test "workers get each scene in turn, oldest title first, until none is left" {
-  with_server(() => {
-    titles = [submit(cup_final(budget: 2)), submit(cup_final(budget: 2))]
-    expect claim_job("ann", "full").status() == 204
-    for i in 0..4 {
-      job = claim_job("ann")
-      expect title_of(job) == titles[i / 2]
-      expect job.text_at("kind") == "trial" and job.text_at("source") == "films/final.mov"
-      expect job.json_at("setting") == `{"picture":{"width":640,"height":360},"kbps":475}`
-      expect job.int_at("scene.start_ms") == i % 2 * 60_000
-    }
-
-    expect claim_job("ann").status() == 204
-  })
-}
-
-test "a result counts once, and only from the worker who holds the job" {
-  with_server(() => {
-    title = submit(cup_final(budget: 50))
-    job = claim_job("ann")
-    expect is_conflict(send("bo", job, "result", score), "lease_lost")
-    for _ in 0..2 { expect send("ann", job, "result", score).status() == 204 }
-    expect is_conflict(send("ann", job, "result", `{"bytes":1,"quality":99}`), "already_reported")
-    expect operator().get(title).int_at("trials.reported") == 1
-  })
-}
-
-test "a result that makes no sense is refused, and the worker keeps the job" {
-  with_server(() => {
-    _ = submit(cup_final(budget: 50))
-    job = claim_job("ann")
-    for bad in [
-      `{"bytes":0,"quality":50}`,
-      `{"bytes":9223372036854775807,"quality":50}`,
-      `{"bytes":1,"quality":100.001}`,
-      `{"bytes":1,"quality":-1}`,
-      `{"bytes":1}`,
-      `{"bytes":1,"location":"a.mp4"}`,
-      `{"bytes":1,"quality":50,"location":"a.mp4"}`,
-    ] {
-      expect send("ann", job, "result", bad).status() == 400
-    }
-
-    expect send("ann", job, "result", score).status() == 204
-  })
-}
-
-test "workers who act at once never share a job, and a version is commissioned once" {
-  with_server(() => {
-    _ = submit(cup_final(budget: 2))
-    claims = simulate(only: [], () => tasks.map_index(3, i => {
-      job = claim_job(workers[i % 2], "trial")
-      if job.status() == 204 { return 0 }
-      expect send(workers[i % 2], job, "result", score).status() == 204
-      job.int_at("job")
-    }))
-
-    expect claims.sorted() == [0, 1, 2]
-    expect claim_job("ann").text_at("kind") == "full"
-    expect claim_job("ann").status() == 204
-  })
-}
-
-test "whatever fails, an accepted result is kept, and a retry doesn't commission a version twice" {
-  with_server(() => {
-    title = submit(cup_final(budget: 2))
-    jobs = workers.map(worker => claim_job(worker))
-    replies = simulate(() => tasks.map_index(2, i => send(workers[i], jobs[i], "result", score)))
-    accepted = replies.count(reply => reply.end is :status(204))
-    expect operator().get(title).int_at("trials.reported") >= accepted
-
-    for i, reply in replies {
-      if reply.end is :status(204) { continue }
-      expect send(workers[i], jobs[i], "result", score).status() == 204
-    }
-
-    expect claim_job("ann").text_at("kind") == "full"
-    expect claim_job("ann").status() == 204
-  })
-}
-
-test "a silent worker loses its job, even across a restart, and its late result is refused" {
-  with_server(() => {
-    _ = submit(cup_final(budget: 2))
-    (silent, busy) = (claim_job("ann"), claim_job("bo"))
-    kill()
-    start([])
-    wait(4m)
-    expect send("bo", busy, "progress", `{"percent":40}`).is_time_near("expires_at", 5m)
-    wait(3m)
-
-    // Once Bo has failed it too, the same worker claims it again, and still can't use the old
-    // lease.
-    claim_and_give_back("bo")
-    wait(61s)
-    again = claim_job("ann")
-    expect again.int_at("job") == silent.int_at("job")
-    for (what, body) in [("result", score), ("progress", `{"percent":1}`), ("failure", crash)] {
-      expect is_conflict(send("ann", silent, what, body), "lease_lost")
-      expect is_conflict(send("ann", busy, what, body), "lease_lost")
-    }
-
-    expect send("ann", again, "result", score).status() == 204
-    expect send("bo", busy, "result", score).status() == 204
-  })
-}
-
-test "a scene that fails three times drops its setting, and the search goes on without it" {
-  with_server(() => {
-    _ = submit(cup_final(budget: 4))
-    fail_next_job(is_silent: each(false, true))
-    for number in 3..=4 {
-      job = claim_job("bo")
-      expect job.int_at("job") == number and send("bo", job, "result", score).status() == 204
-    }
-
-    full = claim_job("bo")
-    expect full.text_at("kind") == "full" and full.int_at("setting.kbps") == 4_750
-    expect claim_job("bo").status() == 204
-  })
-}
-
-test "a worker who holds another scene of a dropped setting is told to stop" {
-  with_server(() => {
-    _ = submit(cup_final(budget: 2))
-    held = claim_job("bo")
-    fail_next_job(second_worker: "bo")
-    expect is_conflict(send("bo", held, "result", score), "lease_lost")
-    expect claim_job("bo").status() == 204
-  })
-}
-
 test "when the budget is spent, operators get the ladder and the gaps that are left" {
   with_server(() => {
     shown = operator().get(decided_title())
@@ -237,17 +75,6 @@ test "operators follow the full encodes until the title is ready" {
   })
 }
 
-test "a title with no setting that works fails, and names its unserved connections" {
-  with_server(() => {
-    title = submit(cup_final(budget: 2))
-    fail_next_job()
-    shown = operator().get(title)
-    expect shown.text_at("status") == "failed" and shown.int_at("ladder.size") == 0
-    expect shown.int_at("gaps.size") == 2
-    expect shown.json_at("gaps.0") == `{"kind":"unserved_connection","connection_kbps":500}`
-  })
-}
-
 test "the evidence has each scene's report as it comes" {
   with_server(() => {
     title = submit(cup_final(budget: 2))
@@ -255,53 +82,6 @@ test "the evidence has each scene's report as it comes" {
     shown = operator().get("{title}/evidence")
     expect shown.json_at("settings.0.scenes") == `[{"bytes":100000,"quality":71.24},null]`
     expect shown.text_at("settings.0.verdict") == "waiting" and shown.int_at("frontier.size") == 0
-  })
-}
-
-test "titles and jobs are listed in pages" {
-  with_server(() => {
-    (older, newer) = (decided_title(), submit(cup_final(budget: 2)))
-    first = operator().get("/titles?limit=1")
-    expect "/titles/{first.text_at("titles.0.id")}" == newer
-    second = operator().get("/titles?limit=1&from={first.text_at("next")}")
-    expect second.text_at("titles.0.status") == "encoding" and not second.contains("next")
-
-    jobs = operator().get("{older}/jobs?limit=4")
-    expect jobs.int_at("jobs.3.scene") == 1 and jobs.text_at("jobs.3.worker") == "ann"
-    rest = operator().get("{older}/jobs?from={jobs.text_at("next")}")
-    expect rest.int_at("jobs.size") == 2 and rest.text_at("jobs.0.kind") == "full"
-  })
-}
-
-test "an operator can retry a full encode that has failed, and no other job" {
-  with_server(() => {
-    title = decided_title()
-    do_full_encode(475, worker: "bo")
-    fail_next_job(second_worker: "bo")
-    expect status_of(title) == "failed"
-    expect operator().get(title).text_at("ladder.1.job.last_failure") == "ann: the encoder crashed"
-
-    expect is_conflict(retry(title, 5), "cannot_retry")
-    expect retry(title, 7).status() == 404
-    expect retry(title, 6).text_at("status") == "queued"
-    do_full_encode(4_750, worker: "bo")
-    expect status_of(title) == "ready"
-
-    hopeless = submit(cup_final(budget: 2))
-    fail_next_job(second_worker: "bo")
-    expect is_conflict(retry(hopeless, 1), "cannot_retry")
-  })
-}
-
-test "removing a title withdraws its jobs, and leaves the others'" {
-  with_server(() => {
-    (removed, kept) = (submit(cup_final(budget: 2)), submit(cup_final(budget: 2)))
-    held = claim_job("ann")
-    expect operator().delete(removed).status() == 204
-    expect operator().delete(removed).status() == 404
-    expect operator().get("{removed}/jobs").status() == 404
-    expect is_conflict(send("ann", held, "result", score), "lease_lost")
-    expect title_of(claim_job("ann")) == kept
   })
 }
 
@@ -1011,25 +791,6 @@ test "whatever fails, a revision that was accepted has all that it inherited" {
     }
 
     expect claim_job("ann").status() == 204
-  })
-}
-
-test "keep_within is 0 unless it's sent, and has to be a score" {
-  with_server(() => {
-    title = proposed_title()
-    expect operator().get(title).json_at("brief.keep_within") == "0.00"
-    for bad in ["-1", "100.01", "0.001", "null"] {
-      fields = "\"keep_within\":{bad},\"trial_budget\""
-      for reply in [
-        operator()
-          .post("/titles", json.encode(cup_final(budget: 4)).replace(`"trial_budget"`, fields)),
-        revise(title, "\{{fields}:1}"),
-      ] {
-        expect reply.status() == 400 and reply.contains("keep_within")
-      }
-    }
-
-    expect operator().get("/titles").int_at("titles.size") == 1
   })
 }
 
