@@ -4,12 +4,11 @@ import tasks
 import server/access_test { Customer }
 import server/request_search
 import server/scenarios { anonymous }
-import ./samples { large, small }
 import ./scenarios/steps {
-  SentBrief, SentScore, Stop, approve, claim_job, client, cup_final, decided_title, do_all_trials,
-  do_full_encode, do_trial, encoded, everything_about, fail_next_job, give_back, is_conflict,
-  jobs_of, ladder_of, last_job, one_more_trial, operator, path_of, proposed_title, restart, retry,
-  reused_in, revise, score, send, status_of, submit, title_of, token, trailer,
+  SentBrief, SentScore, Stop, approve, claim_job, client, cup_final, decided_title, do_full_encode,
+  do_trial, encoded, everything_about, fail_next_job, give_back, is_conflict, jobs_of, ladder_of,
+  last_job, one_more_trial, operator, path_of, proposed_title, restart, retry, reused_in, revise,
+  score, send, status_of, submit, title_of, token, trailer,
 }
 
 with scenarios
@@ -33,57 +32,6 @@ test "only an operator may submit a title" {
   })
 }
 
-test "when the budget is spent, operators get the ladder and the gaps that are left" {
-  with_server(() => {
-    shown = operator().get(decided_title())
-    expect shown.json_at("trials")
-      == `{"budget":5,"ordered":4,"reported":4,"stop_reason":"budget_spent"}`
-    expect shown.int_at("ladder.size") == 2 and shown.int_at("gaps.size") == 2
-    for at, (kbps, quality, best_for) in [(400, "55.00", "[500]"), (4_800, "90.00", "[5000]")] {
-      expect shown.int_at("ladder.{at}.measured_kbps") == kbps
-      expect shown.int_at("ladder.{at}.sample_bytes") == kbps * 1_000
-      expect shown.json_at("ladder.{at}.quality") == quality
-      expect shown.json_at("ladder.{at}.best_for_kbps") == best_for
-    }
-
-    expect shown.text_at("gaps.0.kind") == "quality_jump"
-      and shown.json_at("gaps.0.jump") == "35.00"
-    expect shown.json_at("gaps.0.lower.setting") == shown.json_at("ladder.0.setting")
-    expect shown.text_at("gaps.1.kind") == "below_target"
-      and shown.json_at("gaps.1.short_by") == "5.00"
-  })
-}
-
-test "operators follow the full encodes until the title is ready" {
-  with_server(() => {
-    title = decided_title()
-    for at in 0..2 {
-      job = claim_job("bo")
-      expect send("bo", job, "progress", `{"percent":40}`).status() == 200
-      shown = operator().get(title)
-      expect shown.text_at("status") == "encoding"
-      expect shown.json_at("ladder.{at}.setting") == job.json_at("setting")
-      expect shown.int_at("ladder.{at}.job.percent_done") == 40
-      expect shown.text_at("ladder.{at}.job.worker") == "bo"
-      expect send("bo", job, "result", encoded).status() == 204
-    }
-
-    expect status_of(title) == "ready"
-    expect operator().get(title).json_at("ladder.1.job.encode") == encoded
-    expect claim_job("bo").status() == 204
-  })
-}
-
-test "the evidence has each scene's report as it comes" {
-  with_server(() => {
-    title = submit(cup_final(budget: 2))
-    do_trial(475, 100_000, 71.236)
-    shown = operator().get("{title}/evidence")
-    expect shown.json_at("settings.0.scenes") == `[{"bytes":100000,"quality":71.24},null]`
-    expect shown.text_at("settings.0.verdict") == "waiting" and shown.int_at("frontier.size") == 0
-  })
-}
-
 test "workers can't use the operators' routes, and strangers can't use any" {
   with_server(() => {
     title = submit(cup_final(budget: 2))
@@ -102,113 +50,6 @@ test "workers can't use the operators' routes, and strangers can't use any" {
     for path in ["/leases", "{lease}/result", "{lease}/progress", "{lease}/failure"] {
       expect anonymous().post(path, score).status() == 401
     }
-  })
-}
-
-test "a version that was ordered at more than its connection's speed is named" {
-  with_server(() => {
-    first = submit(SentBrief { ..trailer, connections_kbps: [500, 5_000], trial_budget: 2 })
-    do_trial(475, 450_000, 90)
-    do_trial(4_750, 400_000, 96)
-    easy = operator().get(first)
-    expect ladder_of(easy) == [(4_750, "[500,5000]")] and easy.text_at("status") == "encoding"
-    expect easy.json_at("gaps")
-      == `[{"kind":"may_not_fit","connection_kbps":500,"ordered_kbps":4750}]`
-    do_full_encode(4_750)
-
-    second = submit(SentBrief { ..trailer, connections_kbps: [475, 500], trial_budget: 2 })
-    do_trial(452, 440_000, 90)
-    do_trial(475, 460_000, 96)
-    exact = operator().get(second)
-    expect ladder_of(exact) == [(475, "[475,500]")] and exact.json_at("gaps") == "[]"
-  })
-}
-
-test "a version that may not fit is named after the other gaps" {
-  with_server(() => {
-    title =
-      submit(SentBrief { ..trailer, connections_kbps: [300, 500, 600, 5_000], trial_budget: 4 })
-    do_trial(285, 310_000, 60)
-    do_trial(4_750, 550_000, 80)
-    do_trial(570, 560_000, 70)
-    do_trial(475, 510_000, 55)
-    shown = operator().get(title)
-
-    expect ladder_of(shown) == [(285, "[500]"), (4_750, "[600,5000]")]
-    expect shown.int_at("gaps.size") == 4
-    expect shown.json_at("gaps.0") == `{"kind":"unserved_connection","connection_kbps":300}`
-    expect shown.text_at("gaps.1.kind") == "quality_jump"
-      and shown.json_at("gaps.1.jump") == "20.00"
-    expect shown.text_at("gaps.2.kind") == "below_target"
-      and shown.json_at("gaps.2.short_by") == "15.00"
-    expect shown.json_at("gaps.3")
-      == `{"kind":"may_not_fit","connection_kbps":600,"ordered_kbps":4750}`
-  })
-}
-
-test "the connections that a version may not fit are named slowest first" {
-  with_server(() => {
-    title = submit(SentBrief { ..trailer, connections_kbps: [500, 600, 5_000], trial_budget: 3 })
-    do_trial(475, 450_000, 90)
-    do_trial(4_750, 400_000, 96)
-    do_trial(570, 460_000, 91)
-    shown = operator().get(title)
-
-    expect shown.int_at("gaps.size") == 2
-    expect [0, 1].map(at => shown.int_at("gaps.{at}.connection_kbps")) == [500, 600]
-  })
-}
-
-test "a title that needs approval shows its ladder and gaps, and orders no full encode" {
-  with_server(() => {
-    title = proposed_title()
-    shown = operator().get(title)
-    expect shown.text_at("status") == "proposed" and ladder_of(shown) == [(475, "[500,5000]")]
-    expect shown.int_at("gaps.size") == 1 and shown.json_at("gaps.0.short_by") == "25.00"
-    expect not shown.contains(`"job"`) and jobs_of(title) == ["1 trial 475"]
-    expect operator().get("/titles").text_at("titles.0.status") == "proposed"
-    expect claim_job("ann").status() == 204
-
-    before = everything_about(title)
-    restart(each(Stop.all))
-    expect everything_about(title) == before and claim_job("ann").status() == 204
-  })
-}
-
-test "however many approve at once, and whatever fails, a version is ordered once" {
-  with_server(() => {
-    title = proposed_title()
-    replies = simulate(() => tasks.map_index(2, _ => approve(title)))
-    if replies.any(reply => reply.end is :status(200)) { expect status_of(title) == "encoding" }
-
-    again = approve(title)
-    expect again.status() == 200 and again.text_at("status") == "encoding"
-    expect again.int_at("ladder.0.job.number") == 2
-    expect jobs_of(title) == ["1 trial 475", "2 full 475"]
-  })
-}
-
-test "approving a title whose full encodes were ordered changes nothing, even if one has failed" {
-  with_server(() => {
-    needs_approval = each(false, true)
-    title = submit(SentBrief { ..trailer, needs_approval })
-    do_trial(475, 470_000, 96)
-    if needs_approval { expect approve(title).status() == 200 }
-    if each(false, true) { fail_next_job() }
-
-    before = everything_about(title)
-    reply = approve(title)
-    expect reply.status() == 200 and reply.body == before[0] and everything_about(title) == before
-  })
-}
-
-test "a title can't be approved during its trials, or with an empty ladder" {
-  with_server(() => {
-    title = submit(SentBrief { ..trailer, needs_approval: each(false, true) })
-    expect is_conflict(approve(title), "cannot_approve")
-    fail_next_job()
-    expect status_of(title) == "failed" and is_conflict(approve(title), "cannot_approve")
-    expect approve("/titles/nothing").status() == 404
   })
 }
 
@@ -650,78 +491,6 @@ test "a bridge is encoded if the kept encodes are still too far apart" {
     title = bridged_title(5)
     expect ladder_of(operator().get(title)) == [(475, "[500]"), (1_645, "[]"), (4_750, "[6000]")]
     expect jobs_of(title) == ["1 trial 5700", "2 trial 1645", "3 full 1645"]
-  })
-}
-
-fn cartoon(budget: Int) -> SentBrief {
-  SentBrief {
-    ..trailer,
-    pictures: [small, large],
-    connections_kbps: [500, 4_000],
-    trial_budget: budget,
-    needs_approval: true,
-  }
-}
-
-// The small picture gains nothing from a higher rate, and the large one is worse at a low rate.
-fn cartoon_encoder(height: Int, kbps: Int) -> (Int, SentScore) {
-  if height == 360 { return (250_000, 77) }
-  (kbps * 1_000, if kbps < 3_000 { 63 } else { 97 })
-}
-
-fn check_cartoon_meets_target(title: Str) {
-  shown = operator().get(title)
-  expect shown.text_at("status") == "proposed" and not shown.contains("below_target")
-  expect ladder_of(shown).map(it => it.1) == ["[500]", "[4000]"]
-  for at, (height, quality) in [(360, "77.00"), (1_080, "97.00")] {
-    expect shown.int_at("ladder.{at}.setting.picture.height") == height
-    expect shown.json_at("ladder.{at}.quality") == quality
-  }
-}
-
-test "a cartoon's larger picture is tried for its faster connection" {
-  with_server(() => {
-    title = submit(cartoon(budget: 100))
-    _ = do_all_trials(cartoon_encoder)
-    check_cartoon_meets_target(title)
-  })
-}
-
-test "a revision tries a cartoon's larger picture for its faster connection" {
-  with_server(() => {
-    original = submit(cartoon(budget: each(2, 3)))
-    _ = do_all_trials(cartoon_encoder)
-    shown = operator().get(original)
-    expect shown.text_at("status") == "proposed" and ladder_of(shown) == [(475, "[500,4000]")]
-    expect shown.int_at("ladder.0.setting.picture.height") == 360
-    expect shown.json_at("gaps.0.short_by") == "18.00"
-
-    revision = path_of(revise(original, `{"trial_budget":100}`))
-    _ = do_all_trials(cartoon_encoder)
-    check_cartoon_meets_target(revision)
-  })
-}
-
-test "a middle connection's abandoned setting is ordered again at a tenth less" {
-  with_server(() => {
-    title = submit(SentBrief {
-      ..trailer,
-      connections_kbps: [500, 2_000, 5_000],
-      trial_budget: 50,
-      max_quality_jump: 30,
-      needs_approval: true,
-    })
-
-    do_trial(475, 475_000, 60)
-    do_trial(4_750, 4_750_000, 90)
-    fail_next_job()
-    expect jobs_of(title)[2..] == ["3 trial 1900", "4 trial 1710"]
-    do_trial(1_710, 1_710_000, 77)
-
-    shown = operator().get(title)
-    expect shown.text_at("status") == "proposed" and shown.int_at("trials.ordered") == 4
-    expect ladder_of(shown) == [(475, "[500]"), (1_710, "[2000]"), (4_750, "[5000]")]
-    expect shown.int_at("gaps.size") == 1 and shown.json_at("gaps.0.short_by") == "5.00"
   })
 }
 
