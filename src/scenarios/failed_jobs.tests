@@ -1,9 +1,9 @@
 // What becomes of a title when one of its jobs uses up its attempts.
-import server/scenarios
+import server/scenarios { move_clock, wait }
 import ../main { with_server }
 import ./steps {
-  claim_job, cup_final, decided_title, do_full_encode, fail_next_job, is_conflict, operator, retry,
-  score, send, status_of, submit,
+  claim_and_give_back, claim_job, cup_final, decided_title, do_full_encode, do_trial, fail_next_job,
+  is_conflict, last_job, operator, restart, retry, score, send, status_of, submit, trailer,
 }
 
 with scenarios
@@ -61,5 +61,30 @@ test "an operator can retry a full encode that has failed, and no other job" {
     hopeless = submit(cup_final(budget: 2))
     fail_next_job(second_worker: "bo")
     expect is_conflict(retry(hopeless, 1), "cannot_retry")
+  })
+}
+
+test "an operator's retry gives a full encode just one more attempt" {
+  with_server(() => {
+    title = submit(trailer)
+    do_trial(475, 470_000, 96, worker: "olga")
+    fail_next_job(second_worker: "olga")
+    expect status_of(title) == "failed" and retry(title, 2).status() == 200
+    claim_and_give_back("ann")
+    expect status_of(title) == "failed" and last_job(title) == ("failed", 4)
+  })
+}
+
+test "a retry that's set while the clock is ahead waits out the error, even across a restart" {
+  with_server(() => {
+    title = submit(trailer)
+    move_clock(10m)
+    claim_and_give_back("ann")
+    move_clock(-10m)
+    restart(:sigterm)
+    wait(10m)
+    expect last_job(title) == ("retrying", 1)
+    wait(65s)
+    expect last_job(title) == ("queued", 1)
   })
 }

@@ -5,8 +5,8 @@ import json
 import server/scenarios { Reply, set_disk_fault, wait }
 import ../main { with_server }
 import ./steps {
-  SentScore, Stop, claim_job, client, crash, cup_final, freeze, is_conflict, nearly_done, operator,
-  restart, score, send, submit, trial_result,
+  SentScore, Stop, claim_job, client, crash, cup_final, freeze, full_result, is_conflict,
+  nearly_done, operator, restart, score, send, submit, trial_result,
 }
 
 with scenarios
@@ -166,8 +166,7 @@ fn Model.send(edit self, worker: Worker, message: Message, claimed: Reply) {
   at = claimed.int_at("job") - 1
   (what, body) = match message {
     :result(sent) if at < 4 => ("result", trial_result(sent.bytes, SentScore(sent.quality)))
-    :result(sent) =>
-      ("result", json.object().put("bytes", sent.bytes).put("location", sent.name).finish())
+    :result(sent) => ("result", full_result(sent.bytes, sent.name))
     :progress => ("progress", `{"percent":40}`)
     :failure => ("failure", crash)
   }

@@ -3,8 +3,8 @@ import tasks
 import server/scenarios { kill, start, wait }
 import ../main { with_server }
 import ./steps {
-  claim_and_give_back, claim_job, crash, cup_final, is_conflict, operator, score, send, submit,
-  title_of, workers,
+  claim_and_give_back, claim_job, crash, cup_final, do_full_encode, do_trial, good_score,
+  is_conflict, last_job, operator, score, send, submit, title_of, trailer, workers,
 }
 
 with scenarios
@@ -113,5 +113,43 @@ test "whatever fails, an accepted result is kept, and a retry doesn't commission
 
     expect claim_job("ann").text_at("kind") == "full"
     expect claim_job("ann").status() == 204
+  })
+}
+
+test "an operator can do a job, and repeat its result until its title is removed" {
+  with_server(() => {
+    title = submit(trailer)
+    job = claim_job("olga")
+    expect is_conflict(send("ann", job, "result", good_score), "lease_lost")
+    expect send("olga", job, "result", good_score).status() == 204
+    expect operator().get("{title}/jobs").text_at("jobs.0.worker") == "olga"
+
+    do_full_encode(475)
+    expect send("olga", job, "result", good_score).status() == 204
+    expect operator().delete(title).status() == 204
+    expect is_conflict(send("olga", job, "result", good_score), "lease_lost")
+  })
+}
+
+test "progress may go down, and a message that's refused leaves the job as it was" {
+  with_server(() => {
+    title = submit(trailer)
+    do_trial(475, 470_000, 96)
+    job = claim_job("ann")
+    for body in [`{"percent":60}`, `{"percent":20}`] {
+      expect send("ann", job, "progress", body).status() == 200
+    }
+
+    for (what, body, code) in [
+      ("progress", `{"percent":101}`, "bad_request"),
+      ("failure", `{"reason":" "}`, "bad_request"),
+      ("result", good_score, "wrong_kind"),
+    ] {
+      reply = send("ann", job, what, body)
+      expect reply.status() == 400 and reply.text_at("error") == code
+    }
+
+    expect last_job(title) == ("running", 0)
+    expect operator().get(title).int_at("ladder.0.job.percent_done") == 20
   })
 }

@@ -4,8 +4,9 @@ import json
 import server/scenarios { wait }
 import ../main { with_server }
 import ./steps {
-  SentBrief, Stop, approve, claim_and_give_back, claim_job, everything_about, give_back,
-  is_conflict, operator, path_of, restart, revise, send, status_of, submit, title_of, trailer,
+  SentBrief, Stop, approve, claim_and_give_back, claim_job, everything_about, full_result,
+  give_back, is_conflict, operator, path_of, restart, revise, send, status_of, submit, title_of,
+  trailer,
 }
 
 with scenarios
@@ -208,7 +209,7 @@ fn Family.work(edit self, work: Work) -> Bool {
     if is_full { title.has_failed_encode = true }
   } else {
     result = if is_full {
-      json.object().put("bytes", bytes).put("location", "out/{@results_sent}.mp4").finish()
+      full_result(bytes, "out/{@results_sent}.mp4")
     } else {
       "\{\"bytes\":{bytes},\"quality\":{quality_at(kbps)}.00}"
     }

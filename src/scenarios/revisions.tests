@@ -5,8 +5,9 @@ import server/scenarios
 import ../main { with_server }
 import ./steps {
   SentBrief, approve, claim_job, cup_final, do_full_encode, do_trial, everything_about,
-  fail_next_job, give_back, is_conflict, jobs_of, ladder_of, last_job, one_more_trial, operator,
-  path_of, proposed_title, restart, reused_in, revise, status_of, submit, title_of, trailer,
+  fail_next_job, full_result, give_back, is_conflict, jobs_of, ladder_of, last_job, one_more_trial,
+  operator, path_of, proposed_title, restart, retry, reused_in, revise, send, status_of, submit,
+  title_of, trailer,
 }
 
 with scenarios
@@ -252,5 +253,40 @@ test "whatever fails, a revision that was accepted has all that it inherited" {
     }
 
     expect claim_job("ann").status() == 204
+  })
+}
+
+test "a request to revise that deserves both 400 and 409 gets 400" {
+  with_server(() => {
+    title = submit(trailer)
+    expect claim_job("olga").status() == 201
+    drops_a_picture = `{"trial_budget":1,"pictures":[{"width":1280,"height":720}]}`
+    expect revise(title, drops_a_picture).status() == 400
+    expect is_conflict(revise(title, one_more_trial), "cannot_revise")
+  })
+}
+
+test "a failed full encode that's retried after its title was revised is made by both titles" {
+  with_server(() => {
+    original = submit(trailer)
+    do_trial(475, 470_000, 96)
+    fail_next_job()
+    revision = path_of(revise(original, `{"trial_budget":0}`))
+    expect retry(original, 2).status() == 200
+
+    encodes = [(original, 2, "b.mp4"), (revision, 1, "c.mp4")]
+    for (title, number, location) in encodes {
+      job = claim_job("ann")
+      expect title_of(job) == title and job.int_at("job") == number
+      expect job.text_at("kind") == "full" and job.int_at("setting.kbps") == 475
+      expect send("ann", job, "result", full_result(1, location)).status() == 204
+    }
+
+    for (title, _, location) in encodes {
+      expect status_of(title) == "ready"
+      expect operator().get(title).text_at("ladder.0.job.encode.location") == location
+    }
+
+    expect operator().delete(original).status() == 204 and status_of(revision) == "ready"
   })
 }

@@ -82,6 +82,10 @@ pub fn trial_result(bytes: Int, quality: SentScore) -> Text {
   "\{\"bytes\":{bytes},\"quality\":{quality.text().without_trailing_zeros()}}"
 }
 
+pub fn full_result(bytes: Int, location: Str) -> Text {
+  json.object().put("bytes", bytes).put("location", location).finish()
+}
+
 fn encode_of(kbps: Int) -> Text {
   bytes = match kbps {
     475 => 300_000_000
@@ -89,17 +93,13 @@ fn encode_of(kbps: Int) -> Text {
     else => 3_000_000_000
   }
 
-  json.object().put("bytes", bytes).put("location", "out/{kbps}.mp4").finish()
+  full_result(bytes, "out/{kbps}.mp4")
 }
 
 pub const score = `{"bytes":100000,"quality":71.236}`
-
 pub const good_score = `{"bytes":470000,"quality":96}`
-
 pub const encoded = `{"bytes":270000000,"location":"out/final.mp4"}`
-
 pub const nearly_done = `{"percent":99}`
-
 pub const crash = `{"reason":"the encoder crashed"}`
 
 // What a worker does

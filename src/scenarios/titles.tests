@@ -4,7 +4,7 @@ import server/scenarios { kill, start }
 import ../main { with_server }
 import ./steps {
   claim_job, cup_final, decided_title, is_conflict, operator, proposed_title, revise, score, send,
-  status_of, submit, title_of,
+  status_of, submit, title_of, trailer,
 }
 
 with scenarios
@@ -82,5 +82,15 @@ test "removing a title withdraws its jobs, and leaves the others'" {
     expect operator().get("{removed}/jobs").status() == 404
     expect is_conflict(send("ann", held, "result", score), "lease_lost")
     expect title_of(claim_job("ann")) == kept
+  })
+}
+
+test "a page has 1 to 200 titles or jobs" {
+  with_server(() => {
+    for list in ["/titles", "{submit(trailer)}/jobs"] {
+      for (limit, status) in [(0, 400), (200, 200), (201, 400)] {
+        expect operator().get("{list}?limit={limit}").status() == status
+      }
+    }
   })
 }

@@ -1,7 +1,7 @@
 // Which trials are ordered for a connection that the first round didn't satisfy.
 import server/scenarios
 import ../main { with_server }
-import ../samples { large, small }
+import ../samples { large, medium, small }
 import ./steps {
   SentBrief, SentScore, do_all_trials, do_trial, fail_next_job, jobs_of, ladder_of, operator,
   path_of, revise, submit, trailer,
@@ -78,5 +78,44 @@ test "a middle connection's abandoned setting is ordered again at a tenth less" 
     expect shown.text_at("status") == "proposed" and shown.int_at("trials.ordered") == 4
     expect ladder_of(shown) == [(475, "[500]"), (1_710, "[2000]"), (4_750, "[5000]")]
     expect shown.int_at("gaps.size") == 1 and shown.json_at("gaps.0.short_by") == "5.00"
+  })
+}
+
+test "a connection that nothing fits is tried at half the rate, down to 1 kbps" {
+  with_server(() => {
+    title = submit(SentBrief { ..trailer, trial_budget: 20 })
+    trials = do_all_trials((_, _) => (600_000, 80))
+    expect trials.map(((_, kbps)) => kbps) == [475, 377, 189, 95, 48, 24, 12, 6, 3, 2, 1]
+
+    shown = operator().get(title)
+    expect shown.text_at("status") == "failed" and ladder_of(shown).is_empty()
+    expect shown.text_at("trials.stop_reason") == "nothing_left_to_try"
+    expect shown.json_at("gaps") == `[{"kind":"unserved_connection","connection_kbps":500}]`
+  })
+}
+
+test "a search looks only one picture size up from a connection's version" {
+  with_server(() => {
+    title = submit(SentBrief {
+      ..trailer,
+      pictures: [small, medium, large],
+      connections_kbps: [500, 1_500],
+      trial_budget: 100,
+      needs_approval: true,
+    })
+
+    trials = do_all_trials((height, kbps) => if height == 360 {
+      (250_000, 77)
+    } else {
+      (kbps * 1_000, 70)
+    })
+
+    expect trials == [(360, 475), (360, 1_425), (720, 475), (720, 1_425)]
+
+    shown = operator().get(title)
+    expect shown.text_at("status") == "proposed" and ladder_of(shown) == [(475, "[500,1500]")]
+    expect shown.text_at("trials.stop_reason") == "nothing_left_to_try"
+    expect shown.int_at("ladder.0.setting.picture.height") == 360
+    expect shown.int_at("gaps.size") == 1 and shown.json_at("gaps.0.short_by") == "18.00"
   })
 }
