@@ -10,7 +10,7 @@ import server/saved_state
 import ./access { Callers }
 import ./deadlines
 import ./operator_routes
-import ./refusals { RefusalCount, Refusals }
+import ./outages { FailedSaveCount, FailedSaves }
 import ./state { database }
 import ./worker_routes
 
@@ -22,7 +22,7 @@ fn add_routes(edit router: http.Router<Text>) {
 }
 
 fn main() {
-  claim before http.serve { deadlines.resume_leases returned _ }
+  claim before http.serve { outages.resume_leases returned _ }
 
   system.private_file_modes()  // so that this machine's other users can't read what it saves
   host = settings.host("HOST") else "127.0.0.1"
@@ -32,8 +32,8 @@ fn main() {
 
   // Check the settings first, since opening the data may upgrade it, and that can't be undone.
   http_config.validate(host)
-  with saved_state.Store = database.open(), Refusals = RefusalCount.new() {
-    deadlines.resume_leases(is_start: true)
+  with saved_state.Store = database.open(), FailedSaves = FailedSaveCount.new() {
+    outages.resume_leases(is_start: true)
     cores.each(config.core_count(port), _ => {
       http.serve(
         host,

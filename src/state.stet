@@ -1,5 +1,5 @@
 // The stored data, and the rules that every change to it has to follow.
-part queue, validity
+part heartbeat, queue, validity
 
 import json
 import server/saved_state { Tx }
@@ -113,15 +113,6 @@ pub fn State.has_unfinished_job(self, title_id: Str) -> Bool {
 
 pub fn State.running_jobs(self) -> List<JobKey> {
   @jobs.all_by(it => it.wakes_at.index).keys().filter(key => @job(key).status is :running(_))
-}
-
-const longest_ignored_freeze = 1m
-
-pub fn State.see_service(edit self, at: Moment) { @heartbeat.put(0, at) }
-
-// Whether the service has been frozen, and hasn't yet resumed every lease since.
-pub fn State.was_frozen(self, now: Moment) -> Bool {
-  @heartbeat.get(0) is some(seen) and now - seen > longest_ignored_freeze
 }
 
 pub State is saved_state.Stored {

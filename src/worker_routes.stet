@@ -8,7 +8,7 @@ import ./brief { Location, Scene, Score }
 import ./coordinator
 import ./deadlines
 import ./job { Encode, Kind, Output, Percent, Refusal }
-import ./refusals { Refusals }
+import ./outages
 import ./state { JobKey, State, database }
 import ./tradeoffs { ByteCount, Report, Setting }
 
@@ -75,12 +75,10 @@ fn SentResult.output(self) -> Output {
 
 fn report_result(worker: SignedIn<Text>, request: Request, id: Str, sent: SentResult) -> Response {
   output = sent.output()
-  write_leased(worker, request, id, (state, tx, key) => {
+  write_leased(worker, request, id, :result, (state, tx, key) => {
     coordinator.finish(edit state, key, tx.user_id, output, tx.now)
     http.empty(204)
-  }) catch e {
-    fail noted(e)
-  }
+  })
 }
 
 data SentProgress is Json { percent: Percent }
@@ -92,14 +90,12 @@ fn report_progress(
   id: Str,
   sent: SentProgress,
 ) -> Response {
-  write_leased(worker, request, id, (state, tx, key) => {
+  write_leased(worker, request, id, :progress, (state, tx, key) => {
     var job = state.job(key)
     expires_at = job.renew(tx.user_id, sent.percent, tx.now)
     state.jobs.put(key, job)
     http.json_of(200, Renewed { expires_at })
-  }) catch e {
-    fail noted(e)
-  }
+  })
 }
 
 type Reason = Text where not it.is_blank() and it.size <= 2_000, "must have 1 to 2,000 bytes"
@@ -111,7 +107,7 @@ fn report_failure(
   id: Str,
   sent: SentFailure,
 ) -> Response {
-  write_leased(worker, request, id, (state, tx, key) => {
+  write_leased(worker, request, id, :failure, (state, tx, key) => {
     coordinator.give_back(edit state, key, tx.user_id, sent.reason, tx.now)
     http.empty(204)
   })
@@ -119,6 +115,23 @@ fn report_failure(
 
 // Makes a change to the job that a lease is for.
 fn write_leased(
+  worker: SignedIn<Text>,
+  request: Request,
+  lease_id: Str,
+  message: outages.Message,
+  change: fn(edit State, Tx, JobKey) -> Response fails Refusal,
+) -> Response {
+  write_unless_lost(worker, request, lease_id, change) catch e {
+    outages.note_error(message, e)
+    fail e
+  }
+}
+
+// A job refuses any lease that's past its end, even one that's owed time. A refused change saves
+// nothing, so `resume_or_end` settles that in a change of its own, and this tries again if the
+// worker still holds the lease. The lease then has time left, so the loop goes round once more only
+// if another outage or a jump of the clock comes in between.
+fn write_unless_lost(
   worker: SignedIn<Text>,
   request: Request,
   lease_id: Str,
@@ -136,12 +149,6 @@ fn write_leased(
       fail e
     }
   }
-}
-
-// If a renewal or a result was refused through the service's own fault, the leases are owed time.
-fn noted(take failure: error.Error) -> error.Error {
-  if failure.status >= 500 { Refusals.note() }
-  failure
 }
 
 fn refused(refusal: Refusal) -> error.Error {
