@@ -17,7 +17,7 @@ const usual_bits_per_pixel = 2
 type Lead = List<Setting>
 
 // A connection whose version is under the target.
-data Shortfall { connection: Kbps, version: Setting }
+data UnderTarget { connection: Kbps, version: Setting }
 
 // Returns a fresh title's first round, less what was inherited, or a later one if that leaves none.
 pub fn first_round(brief: Brief, inherited: [Setting], tested: [Point]) -> List<Setting> {
@@ -39,12 +39,15 @@ pub fn next_round(brief: Brief, ordered: [Setting], tested: [Point]) -> List<Set
   if ordered.is_empty() { return follow(opening_leads(brief), ordered) }
 
   versions = ladder.pick(brief, tested)
-  short = shortfalls(brief, versions)
-  var round = follow(later_leads(brief, ordered, tested, versions), ordered)
-  again = second_tries(brief, ordered, tested, short)
-  if round.is_empty() and again.is_empty() { return last_resorts(brief, ordered, short) }
+  under_target = find_under_target(brief, versions)
+  guesses = follow(later_leads(brief, ordered, tested, versions), ordered)
+  round = extended(guesses, owed_second_tries(brief, ordered, tested, under_target))
+  if round.is_empty() { larger_pictures(brief, ordered, under_target) } else { round }
+}
 
-  for setting in again {
+// Adds each of `more` to a round, unless that already has a setting that's close to it.
+fn extended(take round: List<Setting>, more: [Setting]) -> List<Setting> {
+  for setting in more {
     if is_new(setting, round) { round.push(setting) }
   }
 
@@ -197,41 +200,40 @@ fn to_close(
       + [less_than_before(brief, ordered)]
     :jump(lower, upper) => between(lower.setting, upper.setting) + just_below(brief, tested, upper)
     :below_target(top) => brief.connections_kbps.last_items(1).map(it => aimed_at(brief, top, it))
-      + below_abandoned(ordered, tested, top)
+      + second_tries(ordered, tested, abandoned_above: tenth_less(top.setting.kbps))
   }
 }
 
-// Tries a tenth less than each abandoned setting that might have bettered the best version.
-fn below_abandoned(ordered: [Setting], tested: [Point], top: Point) -> Lead {
-  abandoned(ordered, tested)
-    .filter(it => it.kbps > tenth_less(top.setting.kbps))
-    .map(it => Setting { ..it, kbps: tenth_less(it.kbps) })
-}
-
-// Tries a tenth less than each abandoned setting, where that might help a connection. Unlike a
-// lead, it isn't passed over for a rate that's only close, which may have failed or not have fit.
-fn second_tries(
+// Returns the second tries that might help a connection that's under the target. These are
+// promised, so unlike a lead, one isn't passed over for an earlier rate that's only close.
+fn owed_second_tries(
   brief: Brief,
   ordered: [Setting],
   tested: [Point],
-  short: [Shortfall],
+  under_target: [UnderTarget],
 ) -> List<Setting> {
   claim every setting in result { not ordered.has(setting) }
   claim are_within_reach(brief, result)
   claim if result.is_empty() {
-    every it in short {
+    every it in under_target {
       has_tried_again(brief, ordered, tested, it.connection, it.version)
     }
   }
 
   known = Set.of(ordered)
+  second_tries(ordered, tested).filter(again => {
+    again.kbps <= top_rate(brief)
+      and under_target.any(it => it.version.kbps < again.kbps <= it.connection)
+      and not known.has(again)
+  })
+}
+
+// Returns each abandoned setting at a tenth less. `owed_second_tries` orders all those that are
+// promised, and `to_close` may guess at one more, for the best version's sake.
+fn second_tries(ordered: [Setting], tested: [Point], abandoned_above: Int = 0) -> List<Setting> {
   abandoned(ordered, tested)
+    .filter(it => it.kbps > abandoned_above)
     .map(it => Setting { ..it, kbps: tenth_less(it.kbps) })
-    .filter(again => {
-      again.kbps <= top_rate(brief)
-        and short.any(it => it.version.kbps < again.kbps <= it.connection)
-        and not known.has(again)
-    })
 }
 
 fn abandoned(ordered: [Setting], tested: [Point]) -> List<Setting> {
@@ -278,38 +280,38 @@ fn to_fill(brief: Brief, best: [Point], connection: Kbps) -> List<Lead> {
   leads
 }
 
-fn shortfalls(brief: Brief, versions: [Point]) -> List<Shortfall> {
+fn find_under_target(brief: Brief, versions: [Point]) -> List<UnderTarget> {
   claim every it in result { brief.connections_kbps.has(it.connection) }
   claim every connection in brief.connections_kbps {
     if ladder.best_for(brief, versions, connection) is some(version)
         and version.quality < brief.target_quality {
-      result.has(Shortfall { connection, version: version.setting })
+      result.has(UnderTarget { connection, version: version.setting })
     }
   }
 
   brief.connections_kbps.filter_map(connection => {
     version = try ladder.best_for(brief, versions, connection)
     if version.quality >= brief.target_quality { return none }
-    Shortfall { connection, version: version.setting }
+    UnderTarget { connection, version: version.setting }
   })
 }
 
 // Tries the next larger picture size at each connection's own rate. On an easy film its version may
 // have been ordered at far less, where the larger size does worse.
-fn last_resorts(brief: Brief, ordered: [Setting], short: [Shortfall]) -> List<Setting> {
-  proved require every it in short { brief.connections_kbps.has(it.connection) }
+fn larger_pictures(brief: Brief, ordered: [Setting], under_target: [UnderTarget]) -> List<Setting> {
+  proved require every it in under_target { brief.connections_kbps.has(it.connection) }
   claim are_all_new(result, ordered)
   claim are_within_reach(brief, result)
   claim if result.is_empty() {
-    every it in short { has_tried_larger(brief, ordered, it.connection, it.version) }
+    every it in under_target { has_tried_larger(brief, ordered, it.connection, it.version) }
   }
 
-  follow(short.map(it => to_enlarge(brief, it)), ordered)
+  follow(under_target.map(it => to_enlarge(brief, it)), ordered)
 }
 
-fn to_enlarge(brief: Brief, shortfall: Shortfall) -> Lead {
-  picture = next_larger(brief, shortfall.version.picture) else return []
-  [Setting { picture, kbps: rate_for(shortfall.connection) }]
+fn to_enlarge(brief: Brief, under_target: UnderTarget) -> Lead {
+  picture = next_larger(brief, under_target.version.picture) else return []
+  [Setting { picture, kbps: rate_for(under_target.connection) }]
 }
 
 fn next_larger(brief: Brief, picture: Picture) -> Picture? {
