@@ -4,9 +4,9 @@ import ./brief { Brief, Kbps }
 import ./ladder
 import ./tradeoffs { Point, Setting, is_rising }
 
-// Returns the ladder as first picked, once the `encoded` settings have been kept where the brief
-// allows. `tested` is in the order that it was ordered.
-pub fn final_ladder(brief: Brief, tested: [Point], encoded: Set<Setting>) -> List<Point> {
+// Returns the ladder that a title saves, which is the first pick once the `encoded` settings have
+// been kept where the brief allows. `tested` is in the order that it was ordered.
+pub fn saved_ladder(brief: Brief, tested: [Point], encoded: Set<Setting>) -> List<Point> {
   claim never panics
   claim is_rising(result)
   claim every version in result {
@@ -15,7 +15,9 @@ pub fn final_ladder(brief: Brief, tested: [Point], encoded: Set<Setting>) -> Lis
     }
   }
 
-  claim every it in brief.connections_kbps { loses_little(brief, tested, encoded, result, it) }
+  claim every it in brief.connections_kbps {
+    saved_is_near_first_pick(brief, tested, encoded, result, it)
+  }
 
   // It never adds a full encode, and changes nothing unless it's asked to and has one to keep.
   claim every version in result {
@@ -36,9 +38,10 @@ pub fn final_ladder(brief: Brief, tested: [Point], encoded: Set<Setting>) -> Lis
   if versions == picked { picked } else { without_spare_bridges(brief, encoded, versions) }
 }
 
-// Whether a connection has a version as good as its first pick, or else an inherited encode that's
-// within the brief's limit of it, and is no worse than any other that's been paid for.
-pub spec fn loses_little(
+// What the saved ladder promises a connection, compared with the first pick. It has a version
+// that's as good, or else an inherited encode that's within the brief's limit of that, and is no
+// worse than any other that's been paid for and fits it.
+pub spec fn saved_is_near_first_pick(
   brief: Brief,
   tested: [Point],
   encoded: Set<Setting>,
@@ -102,7 +105,10 @@ fn with_stand_ins(
     version.quality < brief.target_quality or result.last() == version
   }
 
-  claim every it in brief.connections_kbps { loses_little(brief, tested, encoded, result, it) }
+  claim every it in brief.connections_kbps {
+    saved_is_near_first_pick(brief, tested, encoded, result, it)
+  }
+
   claim if brief.keep_within == 0 or encoded.is_empty() { result == picked }
 
   var versions = List<Point>()
@@ -117,7 +123,7 @@ fn with_stand_ins(
 
     invariant every it in brief.connections_kbps {
       if ladder.best_for(brief, picked, it) is some(first) and picked[..at].has(first) {
-        loses_little(brief, tested, encoded, versions, it)
+        saved_is_near_first_pick(brief, tested, encoded, versions, it)
       }
     }
 

@@ -6,7 +6,7 @@ import ./samples { Notch, film, large, point, small }
 
 // Returns the ladder of a revision that inherited an encode of each of `paid`, and tested `fresh`.
 fn ladder_within(keep_within: Quality, paid: [Point], fresh: [Point]) -> List<Point> {
-  final_ladder(Brief { ..film(), keep_within }, paid + fresh, Set.of(paid.map(it => it.setting)))
+  saved_ladder(Brief { ..film(), keep_within }, paid + fresh, Set.of(paid.map(it => it.setting)))
 }
 
 test "an encode is kept if it's worse by at most keep_within, even under the target" {
@@ -100,7 +100,8 @@ fn best_speeds(brief: Brief, versions: [Point], version: Point) -> List<Kbps> {
   })
 }
 
-// A plain model, from the ticket's words and rule 1. It shares only the first pick with the code.
+// A plain model of the conditions for keeping an encode and dropping a bridge, as README.md
+// gives them. It shares only the first pick with the code.
 fn modeled_ladder(brief: Brief, tested: [Point], paid: [Point]) -> List<Point> {
   picked = ladder.pick(brief, tested)
   var versions = List<Point>()
@@ -163,7 +164,7 @@ test "the ladder agrees with a plain model, and needs no more encodes than the f
   for keep_within in limits {
     brief = Brief { ..film(), keep_within, max_quality_jump: Quality.units(max_quality_jump * 200) }
     picked = ladder.pick(brief, tested)
-    versions = final_ladder(brief, tested, Set.of(paid.map(it => it.setting)))
+    versions = saved_ladder(brief, tested, Set.of(paid.map(it => it.setting)))
     expect versions == modeled_ladder(brief, tested, paid)
     expect versions.all(it => paid.has(it) or picked.has(it))
     if keep_within == 0 { expect versions == picked }
@@ -177,7 +178,7 @@ test "each version that has to be encoded is some connection's best, or bridges 
   (tested, paid) = points_of(settings)
   for keep_within in limits {
     brief = Brief { ..film(), keep_within, max_quality_jump: Quality.units(max_quality_jump * 200) }
-    versions = final_ladder(brief, tested, Set.of(paid.map(it => it.setting)))
+    versions = saved_ladder(brief, tested, Set.of(paid.map(it => it.setting)))
     for at, version in versions {
       if paid.has(version) or not best_speeds(brief, versions, version).is_empty() { continue }
       expect versions[at + 1].quality - versions[at - 1].quality > brief.max_quality_jump

@@ -1,5 +1,5 @@
-// Picks the versions to encode from the tested settings, and names the quality gaps that they
-// leave.
+// Makes the first pick of a ladder from the tested settings, and names the quality gaps that a
+// ladder leaves. keeping.stet turns the first pick into the ladder that a title saves.
 import ./brief { Brief, Kbps }
 import ./tradeoffs { Point, frontier, is_rising }
 
@@ -24,7 +24,7 @@ pub fn pick(brief: Brief, tested: [Point]) -> List<Point> {
   }
 
   // No viewer would have been better off with a setting that was passed over.
-  claim loses_nothing(brief, result, tested)
+  claim first_pick_loses_nothing(brief, result, tested)
 
   // Nothing is encoded that nobody can play, or that's larger than one that meets the target.
   claim every version in result { is_playable(brief, version) }
@@ -33,14 +33,15 @@ pub fn pick(brief: Brief, tested: [Point]) -> List<Point> {
   thin_out(brief, worthwhile(brief, frontier(tested)))
 }
 
-pub spec fn loses_nothing(brief: Brief, ladder: [Point], others: [Point]) -> Bool {
+// What the first pick promises each connection. The saved ladder's promises rest on this one.
+pub spec fn first_pick_loses_nothing(brief: Brief, ladder: [Point], others: [Point]) -> Bool {
   every connection in brief.connections_kbps {
-    every other in others { serves_as_well(brief, ladder, connection, other) }
+    every other in others { first_pick_matches(brief, ladder, connection, other) }
   }
 }
 
 // Whether the ladder gives this connection all that `other` could, up to the target.
-spec fn serves_as_well(brief: Brief, ladder: [Point], connection: Kbps, other: Point) -> Bool {
+spec fn first_pick_matches(brief: Brief, ladder: [Point], connection: Kbps, other: Point) -> Bool {
   not brief.fits(other.bytes, connection) or any version in ladder {
     brief.fits(version.bytes, connection)
       and (version.quality >= other.quality or version.quality >= brief.target_quality)
@@ -54,7 +55,7 @@ pub fn is_playable(brief: Brief, point: Point) -> Bool {
 // Cuts the frontier off where it meets the target, or outgrows the fastest connection.
 fn worthwhile(brief: Brief, best: [Point]) -> List<Point> {
   proved require is_rising(best)
-  claim loses_nothing(brief, result, best)
+  claim first_pick_loses_nothing(brief, result, best)
 
   for at, point in best {
     if not is_playable(brief, point) { return best[..at] }
@@ -68,7 +69,7 @@ fn worthwhile(brief: Brief, best: [Point]) -> List<Point> {
 fn thin_out(brief: Brief, choices: [Point]) -> List<Point> {
   proved require is_rising(choices)
   claim is_rising(result) and every version in result { choices.has(version) }
-  claim loses_nothing(brief, result, choices)
+  claim first_pick_loses_nothing(brief, result, choices)
 
   climbs = best_climbs(brief, choices)
   var ladder = List<Point>(), next_down: Int? = none

@@ -91,12 +91,14 @@ spec fn are_distinct(candidates: [Candidate]) -> Bool {
 
 spec fn Search.follows_its_evidence(self) -> Bool {
   decision = @decision else return true
-  decision.ladder == @final_ladder() and @is_fair(decision.ladder)
+  decision.ladder == @saved_ladder() and @saved_keeps_promises(decision.ladder)
 }
 
-// Whether a ladder keeps rules 1 and 5 of NOTES.md. It goes by this title's own brief,
-// evidence and encodes, and so holds `final_ladder` to passing those on.
-spec fn Search.is_fair(self, versions: [Point]) -> Bool {
+// All that a title's saved ladder promises. No version is both larger and worse than a tested
+// setting, and each connection stays near both its first pick and every tested setting that fits
+// it. It goes by this title's own brief, evidence and encodes, and so holds `saved_ladder` to
+// passing those on.
+spec fn Search.saved_keeps_promises(self, versions: [Point]) -> Bool {
   encoded = Set.of(@inherited_encodes.map(it => it.setting))
   every version in versions {
     @tested().has(version) and not any other in @tested() {
@@ -104,14 +106,22 @@ spec fn Search.is_fair(self, versions: [Point]) -> Bool {
     }
   }
     and every connection in @brief.connections_kbps {
-      keeping.loses_little(@brief, @tested(), encoded, versions, connection)
-        and every other in @tested() { @serves_as_well(versions, connection, other) }
+      keeping.saved_is_near_first_pick(@brief, @tested(), encoded, versions, connection)
+        and every other in @tested() { @saved_is_near_tested(versions, connection, other) }
     }
 }
 
 // Whether a connection gets all that `other` could give it, up to the target. Only an inherited
 // encode may fall short, and by no more than `keep_within`.
-spec fn Search.serves_as_well(self, versions: [Point], connection: Kbps, other: Point) -> Bool {
+//
+// This follows from `ladder.first_pick_loses_nothing` and `keeping.saved_is_near_first_pick`. It's
+// claimed as well because it names no first pick, so a slip in either of those can't hide the harm.
+spec fn Search.saved_is_near_tested(
+  self,
+  versions: [Point],
+  connection: Kbps,
+  other: Point,
+) -> Bool {
   not @brief.fits(other.bytes, connection) or any version in versions {
     short_by = min(other.quality, @brief.target_quality) - version.quality
     @brief.fits(version.bytes, connection)
@@ -120,8 +130,8 @@ spec fn Search.serves_as_well(self, versions: [Point], connection: Kbps, other: 
   }
 }
 
-fn Search.final_ladder(self) -> List<Point> {
-  claim @is_fair(result)
+fn Search.saved_ladder(self) -> List<Point> {
+  claim @saved_keeps_promises(result)
   claim if ladder.serves_everyone(@brief, ladder.pick(@brief, @tested())) {
     ladder.serves_everyone(@brief, result)
   }
@@ -131,7 +141,7 @@ fn Search.final_ladder(self) -> List<Point> {
     @has_inherited_encode(version.setting) or ladder.pick(@brief, @tested()).has(version)
   }
 
-  keeping.final_ladder(@brief, @tested(), Set.of(@inherited_encodes.map(it => it.setting)))
+  keeping.saved_ladder(@brief, @tested(), Set.of(@inherited_encodes.map(it => it.setting)))
 }
 
 pub fn Search.new(brief: Brief) -> Search {
@@ -302,7 +312,7 @@ pub fn Search.advance(edit self) {
   }
 
   claim if old @decision is none and @decision is some(decision) {
-    decision.ladder == @final_ladder() and @is_fair(decision.ladder)
+    decision.ladder == @saved_ladder() and @saved_keeps_promises(decision.ladder)
   }
 
   // The budget is blamed only if it can't pay for one more setting.
@@ -335,7 +345,7 @@ pub fn Search.advance(edit self) {
   affordable = @brief.trial_budget / @brief.scenes.size - @candidates.size
   if wanted.is_empty() or affordable == 0 {
     stop_reason: StopReason = if wanted.is_empty() { :nothing_left_to_try } else { :budget_spent }
-    @decision = Decision { ladder: @final_ladder(), stop_reason }
+    @decision = Decision { ladder: @saved_ladder(), stop_reason }
     return
   }
 
