@@ -58,6 +58,9 @@ pub data Brief {
 pub Brief is Json
 
 // A brief as it's first sent. Unlike a revision's, its budget has to pay for a setting.
+//
+// It repeats Brief's fields because a refusal is worded from the field's type. If it wrapped a
+// Brief, a budget of 5,001 would be told "must be 0 to 5000", though 0 is refused here too.
 pub data Submission {
   name: Name,
   source: Location,

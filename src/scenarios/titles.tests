@@ -30,7 +30,8 @@ test "a title that makes no sense is refused, with the reason" {
       ("[500,5000]", "[]", "1 to 20 speeds"),
       ("[500,5000]", "[500,500]", "each faster"),
       (`"trial_budget":4`, `"trial_budget":1`, "a trial of every scene"),
-      (`"trial_budget":4`, `"trial_budget":5001`, "trial_budget"),
+      (`"trial_budget":4`, `"trial_budget":0`, "trial_budget: must be 1 to 5000"),
+      (`"trial_budget":4`, `"trial_budget":5001`, "trial_budget: must be 1 to 5000"),
       (`"name"`, `"target_quality":100.01,"name"`, "target_quality"),
     ] {
       reply = operator().post("/titles", json.encode(cup_final(budget: 4)).replace(good, bad))
