@@ -36,9 +36,19 @@ A title's *first pick* is the ladder that its trials alone call for. Its *saved 
 - Any gain in quality, even 0.01, earns a version its place in the first pick, if it's a connection's best or narrows a jump.
 - In the first pick, a version that only bridges a jump has to be at least a tenth smaller than the next. Within that, bridges are chosen to close the jumps with the fewest versions, and a jump that's left has no such setting inside it.
 - Of two settings that tie, the one ordered first is chosen. Inherited settings come before a revision's own, in the original's order.
+- The `may_not_fit` gaps follow the others, slowest connection first.
+
+### Keeping an encode
+- Each version of the first pick that would need a new full encode gives way to a setting whose encode was inherited, if that setting:
+  - is lower in quality, by at most `keep_within`;
+  - fits every speed that the version was best for;
+  - is better than the next version down in the first pick, or is that version, which then appears once;
+  - isn't both larger and worse than another tested setting; and
+  - is as good as every inherited encode that fits any speed that the version was best for.
+- Of several, the best in quality is kept, then the smallest, then the one ordered first.
+- Then, going up from the slow end, each version that's best for no speed and would need a new full encode is dropped, if its neighbors at that point are within `max_quality_jump` of each other. The status, `best_for_kbps`, gaps and verdicts describe the ladder that results.
 - A bridge gives way to an inherited encode as any version does. No bridge is added afterward, so keeping an encode may open a jump.
 - A kept encode may tie with another tested setting in size or in rounded quality, and be behind it in the other. It's `chosen`, and its `beaten_by` names that setting.
-- The `may_not_fit` gaps follow the others, slowest connection first.
 
 ### Jobs
 - Workers get the oldest title's jobs first. An operator's token works on the workers' routes too.

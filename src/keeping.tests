@@ -100,7 +100,7 @@ fn best_speeds(brief: Brief, versions: [Point], version: Point) -> List<Kbps> {
   })
 }
 
-// A plain model of the conditions for keeping an encode and dropping a bridge, as README.md
+// A plain model of the conditions for keeping an encode and dropping a bridge, as NOTES.md
 // gives them. It shares only the first pick with the code.
 fn modeled_ladder(brief: Brief, tested: [Point], paid: [Point]) -> List<Point> {
   picked = ladder.pick(brief, tested)
