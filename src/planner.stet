@@ -41,7 +41,8 @@ pub fn next_round(brief: Brief, ordered: [Setting], tested: [Point]) -> List<Set
   under_target = find_under_target(brief, versions)
   guesses = follow(later_leads(brief, ordered, tested, versions), ordered)
   round = extended(guesses, owed_second_tries(brief, ordered, tested, under_target))
-  if round.is_empty() { larger_pictures(brief, ordered, under_target) } else { round }
+  if round.is_empty() { return larger_pictures(brief, ordered, under_target) }
+  round
 }
 
 // Returns the first setting of each lead that would teach something new.
@@ -71,6 +72,8 @@ spec fn has_new(leads: [Lead], ordered: [Setting]) -> Bool {
 
 // Adds each of `more` to a round, unless that already has a setting that's close to it.
 fn extended(take round: List<Setting>, more: [Setting]) -> List<Setting> {
+  claim result.is_empty() == ((old round).is_empty() and more.is_empty())
+
   for setting in more {
     if is_new(setting, round) { round.push(setting) }
   }

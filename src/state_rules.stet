@@ -159,7 +159,8 @@ fn State.remembers_who_failed(self, before: State) -> Bool {
   })
 }
 
-fn State.prefers_fresh_workers(self, before: State, now: Moment) -> Bool {
+// It's inline so that the prover can follow it through the loop that resumes leases.
+inline fn State.prefers_fresh_workers(self, before: State, now: Moment) -> Bool {
   @jobs.all_changes(before.jobs, (_, was, next) => {
     job = was else return true
     :running(lease) = (next else return true).status else return true
